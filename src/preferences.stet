@@ -1,0 +1,60 @@
+// Which pairs are suitable, and whom each person prefers. The spec functions are the rules, and the
+// code is proved to follow them.
+import ./week { Week }
+
+// What a matching knows about an employee or a mentor. People are known by their ids.
+pub data Profile {
+  id: Int,
+  managers: Set<Int>,  // Everyone above them in their reporting line.
+  excluded: Set<Int>,
+  topics: List<Text>,  // An employee's goals or a mentor's expertise, with none twice.
+  free_hours: Week,
+  ranking: List<Int>,  // Their favorites, with the best first.
+}
+
+pub spec fn topics_in_common(chooser: Profile, other: Profile) -> Int {
+  chooser.topics.count(topic => other.topics.has(topic))
+}
+
+pub spec fn is_eligible(employee: Profile, mentor: Profile) -> Bool {
+  employee.id != mentor.id
+    and not employee.managers.has(mentor.id)
+    and not mentor.managers.has(employee.id)
+    and not employee.excluded.has(mentor.id)
+    and not mentor.excluded.has(employee.id)
+    and employee.free_hours.overlaps(mentor.free_hours)
+    and (topics_in_common(employee, mentor) > 0 or employee.ranking.has(mentor.id))
+}
+
+// Those whom the chooser ranked come first, in that order. The rest follow by topics in common.
+pub spec fn prefers(chooser: Profile, one: Profile, other: Profile) -> Bool {
+  match (chooser.ranking.find(one.id), chooser.ranking.find(other.id)) {
+    (some(one_rank), some(other_rank)) => one_rank < other_rank
+    (some(_), none) => true
+    (none, some(_)) => false
+    (none, none) => topics_in_common(chooser, one) > topics_in_common(chooser, other)
+  }
+}
+
+pub fn is_suitable(employee: Profile, mentor: Profile) -> Bool {
+  claim result == is_eligible(employee, mentor)
+
+  employee.free_hours.overlaps(mentor.free_hours)
+    and employee.interest_in(mentor) > 0
+    and not employee.rules_out(mentor)
+    and not mentor.rules_out(employee)
+}
+
+fn Profile.rules_out(self, other: Profile) -> Bool {
+  @id == other.id or @managers.has(other.id) or @excluded.has(other.id)
+}
+
+// Completes a ranking, by giving everyone a number that's higher for those who are preferred.
+pub fn Profile.interest_in(self, other: Profile) -> Int {
+  if @ranking.find(other.id) is some(rank) { return @topics.size + @ranking.size - rank }
+  @topics.count(topic => other.topics.has(topic))
+}
+
+pub proof fn interest_follows_preference(chooser: Profile, one: Profile, other: Profile) {
+  claim prefers(chooser, one, other) == (chooser.interest_in(one) > chooser.interest_in(other))
+}
