@@ -1,11 +1,16 @@
 // Who is calling, and which rows they may reach. A statement takes each table from one of these
-// functions, and the library adds the owner's condition, so a handler can't forget it.
+// functions, so a handler can't forget a condition, or reach more than its caller may.
 
+import json { Json }
 import keys
-import sql
+import sql { Row }
 import server/auth
 import server/http
+import server/owned
 import server/tables
+
+// A list's `after` and `limit`, from the query string.
+pub type Paging = owned.Wanted<500>
 
 // ## Callers
 
@@ -27,11 +32,11 @@ pub fn sign_in(request: http.SignInRequest, coordinator_token: keys.Key) -> auth
 
 pub type People {}
 
-People is tables.OfMember {
-  name = "person"
-  member_column = "id"
-}
+People is tables.Shared { name = "person" }
 
-pub fn all_people(coordinator: Coordinator) -> sql.Writable<People, sql.Everyone> {
-  People.whole().for_staff(coordinator)
-}
+pub fn all_people(_: Coordinator) -> sql.Writable<People, sql.Everyone> { People.rows() }
+
+// What anyone who has signed in may know about a person.
+pub data Person is Json, Row { id: Int, name: Text, manager_id: Int? }
+
+pub fn directory() -> sql.Rows<Person> { "select id, name, manager_id from {People.rows()}" }

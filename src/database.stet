@@ -1,5 +1,6 @@
 // The tables, and the rules that the database checks before each commit.
 import server/db
+import server/db_rules
 import server/idempotency_sql
 
 pub type Migrations {}
@@ -11,6 +12,34 @@ pub Migrations is db.Schema {
     // Another app has another id, so neither starts on the other's database.
     db.app_id("8c7046577d6af1f7"),
     idempotency_sql.create_table,
-    db.step("create_person", "create table person (id bigserial primary key, name text not null)"),
+
+    // `managers` is everyone above a person, with the nearest first. The rule after it keeps that
+    // exact, which also rules out a cycle, since each list is longer than the manager's.
+    db.step(
+      "create_person",
+      """
+        create table person (
+          id bigserial primary key,
+          name text not null,
+          manager_id bigint references person,
+          managers bigint[] not null);
+        create index person_by_manager on person (manager_id)
+        """,
+    ),
+    db_rules.always(
+      "managers_follow_the_line",
+      "person",
+      """
+        managers = coalesce(
+          (select boss.id || boss.managers from person boss where boss.id = person.manager_id),
+          array[]::bigint[])
+        """,
+    ),
+    db_rules.always(
+      "line_is_not_too_long",
+      "person",
+      "cardinality(managers) <= 50",
+      message: "Nobody can have more than 50 people above them.",
+    ),
   ]
 }

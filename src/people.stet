@@ -1,25 +1,68 @@
-// The company's people, whom the coordinator keeps up to date.
+// The company's people and their reporting lines, which the coordinator keeps up to date.
+import error
 import json { Json }
 import sql { Row }
-import server/db { Tx }
-import server/http { Created }
+import server/db { Page, Tx }
+import server/http { Created, SignedIn }
 import server/row
 import server/verbs { Verbs }
-import ./access { Coordinator }
+import ./access { Coordinator, Paging, Person }
 
-pub fn add_routes(edit router: http.Router<Text>) { router.change("POST /people", add_person) }
+pub fn add_routes(edit router: http.Router<Text>) {
+  router.read("GET /people", list_people)
+  router.change("POST /people", add_person)
+  router.change("PATCH /people/:id", update_person)
+}
+
+fn list_people(_: SignedIn<Text>, paging: Paging) -> Page<Person> {
+  db.page<Person>(access.directory(), "id", paging.page())
+}
 
 type Name = Text where not it.is_blank() and it.char_count() <= 200, "must have 1 to 200 characters"
 
-data NewPerson is Json { name: Name }
+data NewPerson is Json { name: Name, manager_id: Int? = none }
 data Added is Json, Row { id: Int }
 
 fn add_person(coordinator: Coordinator, edit tx: Tx, new: NewPerson) -> Created<Added> {
-  Created(
-    row.required(
-      tx.execute_one<Added>(
-        "insert into {access.all_people(coordinator)} (name) values ({new.name}) returning *"
-      )
-    )
-  )
+  managers = line_from(coordinator, edit tx, new.manager_id)
+  added = tx.execute_one<Added>("""
+    insert into {access.all_people(coordinator)} (name, manager_id, managers)
+    values ({new.name}, {new.manager_id}, {managers}::bigint[]) returning *
+    """)
+  Created(row.required(added))
+}
+
+data Details is Json, Row { name: Name, manager_id: Int? }
+
+fn update_person(coordinator: Coordinator, edit tx: Tx, id: Int, patch: http.Patch<Details>) {
+  people = access.all_people(coordinator)
+  current = error.found(tx.one<Details>("select name, manager_id from {people} where id = {id}"))
+  wanted = patch.applied_to(current)
+  tx.execute("update {people} set name = {wanted.name} where id = {id}")
+  if wanted.manager_id != current.manager_id { move(coordinator, edit tx, id, wanted.manager_id) }
+}
+
+// Gives a person another manager, or none. Everyone below them moves too.
+fn move(coordinator: Coordinator, edit tx: Tx, id: Int, manager_id: Int?) {
+  people = access.all_people(coordinator)
+  managers = line_from(coordinator, edit tx, manager_id)
+  if managers.has(id) {
+    fail error.conflict("Nobody can be above themselves.", code: "reporting_cycle")
+  }
+
+  tx.execute("""
+    update {people} set manager_id = {manager_id}, managers = {managers}::bigint[] where id = {id}
+    """)
+  tx.execute("""
+    update {people}
+    set managers = managers[1:array_position(managers, {id})] || {managers}::bigint[]
+    where {id} = any(managers)
+    """)
+}
+
+// Returns this manager and everyone above them, with the nearest first.
+fn line_from(coordinator: Coordinator, edit tx: Tx, manager_id: Int?) -> List<Int> {
+  id = manager_id else return []
+  above = tx.one<List<Int>>("select managers from {access.all_people(coordinator)} where id = {id}")
+  [id] + error.check_field("manager_id", above, "isn't anyone's id")
 }

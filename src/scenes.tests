@@ -1,7 +1,8 @@
 // Steps for the tests that run the real server, beside an empty database.
+import json
 import keys { FakeKeys }
 import server/db { Schema }
-import server/scenarios { TestClient, as_user }
+import server/scenarios { Reply, TestClient, as_user }
 import server/test_db
 import ./database
 import ./main
@@ -20,3 +21,12 @@ pub fn with_token(name: Str, token: Str) -> TestClient {
 }
 
 pub fn coordinator() -> TestClient { with_token("coordinator", coordinator_token) }
+
+pub fn hire(name: Str, manager_id: Int? = none) -> Int {
+  body = json.object().put("name", name).put("manager_id", manager_id).finish()
+  coordinator().post("/people", body).int_at("id")
+}
+
+pub fn set_manager(id: Int, manager_id: Int?) -> Reply {
+  coordinator().patch("/people/{id}", "\{\"manager_id\":{json.encode(manager_id)}}")
+}
