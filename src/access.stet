@@ -1,6 +1,7 @@
 // Who is calling, and which rows they may reach. A statement takes each table from one of these
 // functions, so a handler can't forget a condition, or reach more than its caller may.
 
+import error
 import json { Json }
 import keys
 import sql { Row }
@@ -8,6 +9,7 @@ import server/auth
 import server/http
 import server/owned
 import server/tables
+import server/verbs
 
 // A list's `after` and `limit`, from the query string.
 pub type Paging = owned.Wanted<500>
@@ -20,12 +22,34 @@ pub type Role = member | coordinator
 // Whoever has COORDINATOR_TOKEN. It's an office, and has no row among the people.
 pub type Coordinator = http.Staff<Text>
 
+// A person who has signed in with their own token.
+pub check Member { pub readonly id: Int, owner: auth.Owner }
+
+pub Member is verbs.Caller<Text> {
+  checks = ["member"]
+
+  fn admit(take by: http.SignedIn<Text>, _given: (), edit _tx: verbs.NoDatabase) -> Member {
+    if by.role != Int(Role.member) { fail error.forbidden("This needs a person's own token.") }
+    Member { id: by.id.to_int() else panic("sign_in gives a member's row id"), owner: by.owner() }
+  }
+}
+
+data TokenOwner is Row { id: Int }
+
+// The coordinator's token is a setting. Every other is stored, as its hash.
 pub fn sign_in(request: http.SignInRequest, coordinator_token: keys.Key) -> auth.SignIn<Text> {
   proof = auth.verify_key("COORDINATOR_TOKEN", request.bearer(), coordinator_token) catch e {
     return auth.key_unavailable(e)
   }
 
-  auth.by_proof_lookup(proof, _ => :found("coordinator", Int(Role.coordinator)))
+  if proof is not none {
+    return auth.by_proof_lookup(proof, _ => :found("coordinator", Int(Role.coordinator)))
+  }
+
+  auth.by_hash(request.bearer(), hash => {
+    owner = People.whole().find_by_token<TokenOwner>("token_hash", hash) else return :unknown
+    :found("{owner.id}", Int(Role.member))
+  })
 }
 
 // ## People
@@ -37,6 +61,8 @@ People is tables.Shared { name = "person" }
 pub fn all_people(_: Coordinator) -> sql.Writable<People, sql.Everyone> { People.rows() }
 
 // What anyone who has signed in may know about a person.
-pub data Person is Json, Row { id: Int, name: Text, manager_id: Int? }
+pub data Person is Json, Row { id: Int, name: Text, manager_id: Int?, is_active: Bool }
 
-pub fn directory() -> sql.Rows<Person> { "select id, name, manager_id from {People.rows()}" }
+pub fn directory() -> sql.Rows<Person> {
+  "select id, name, manager_id, is_active from {People.rows()}"
+}

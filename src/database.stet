@@ -41,5 +41,14 @@ pub Migrations is db.Schema {
       "cardinality(managers) <= 50",
       message: "Nobody can have more than 50 people above them.",
     ),
+    db.step(
+      "add_sign_in",
+      """
+        alter table person
+          add token_hash bytea unique,
+          add is_active boolean not null default true,
+          add constraint leavers_have_no_token check (is_active or token_hash is null)
+        """,
+    ),
   ]
 }

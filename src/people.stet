@@ -2,17 +2,24 @@
 import error
 import json { Json }
 import sql { Row }
+import server/auth
 import server/db { Page, Tx }
 import server/http { Created, SignedIn }
 import server/row
 import server/verbs { Verbs }
-import ./access { Coordinator, Paging, Person }
+import ./access { Coordinator, Member, Paging, Person }
 
 pub fn add_routes(edit router: http.Router<Text>) {
+  router.read("GET /me", show_self)
   router.read("GET /people", list_people)
   router.change("POST /people", add_person)
   router.change("PATCH /people/:id", update_person)
+
+  // A token is never stored, so a retry can't be sent the same one. It gets a new one.
+  router.change("POST /people/:id/token", replace_token, key: :ignored)
 }
+
+fn show_self(me: Member) -> Person { row.required(db.find<Person>(access.directory(), me.id)) }
 
 fn list_people(_: SignedIn<Text>, paging: Paging) -> Page<Person> {
   db.page<Person>(access.directory(), "id", paging.page())
@@ -32,13 +39,20 @@ fn add_person(coordinator: Coordinator, edit tx: Tx, new: NewPerson) -> Created<
   Created(row.required(added))
 }
 
-data Details is Json, Row { name: Name, manager_id: Int? }
+data Details is Json, Row { name: Name, manager_id: Int?, is_active: Bool }
 
 fn update_person(coordinator: Coordinator, edit tx: Tx, id: Int, patch: http.Patch<Details>) {
   people = access.all_people(coordinator)
-  current = error.found(tx.one<Details>("select name, manager_id from {people} where id = {id}"))
+  current =
+    error.found(tx.one<Details>("select name, manager_id, is_active from {people} where id = {id}"))
   wanted = patch.applied_to(current)
-  tx.execute("update {people} set name = {wanted.name} where id = {id}")
+  if not wanted.is_active {
+    tx.execute("update {people} set token_hash = null where id = {id}")
+  }
+
+  tx.execute(
+    "update {people} set name = {wanted.name}, is_active = {wanted.is_active} where id = {id}"
+  )
   if wanted.manager_id != current.manager_id { move(coordinator, edit tx, id, wanted.manager_id) }
 }
 
@@ -65,4 +79,18 @@ fn line_from(coordinator: Coordinator, edit tx: Tx, manager_id: Int?) -> List<In
   id = manager_id else return []
   above = tx.one<List<Int>>("select managers from {access.all_people(coordinator)} where id = {id}")
   [id] + error.check_field("manager_id", above, "isn't anyone's id")
+}
+
+// The person's last token stops working.
+fn replace_token(coordinator: Coordinator, edit tx: Tx, id: Int) -> http.Response {
+  person = error.found(tx.find<Person>(access.directory(), id))
+  if not person.is_active {
+    fail error.conflict("That person has left.", code: "has_left")
+  }
+
+  token = auth.new_token()
+  tx.execute(
+    "update {access.all_people(coordinator)} set token_hash = {token.hash} where id = {id}"
+  )
+  http.json_with_token(201, "token", token)
 }

@@ -2,7 +2,10 @@ import keys
 import tasks
 import server/scenarios { anonymous }
 import server/test_db
-import ./scenes { hire, coordinator, set_manager, test_keys, with_server, with_token }
+import ./scenes {
+  colleague, coordinator, dismiss, hire, with_new_token, set_manager, test_keys, with_server,
+  with_token,
+}
 
 with scenarios
 with Keys, keys.KeyChecks = test_keys()
@@ -31,7 +34,8 @@ test "a move takes everyone below along, and a new name moves nobody" {
 
     expect set_manager(cy, bo).status() == 204
     expect coordinator().patch("/people/{cy}", `{"name":"Cyd"}`).status() == 204
-    expect coordinator().get("/people").json_at("items.2") == `{"id":3,"name":"Cyd","manager_id":2}`
+    expect coordinator().get("/people").json_at("items.2")
+      == `{"id":3,"name":"Cyd","manager_id":2,"is_active":true}`
     expect lines() == `{} {} {2} {3,2} {4,3,2}`
 
     expect set_manager(cy, none).status() == 204
@@ -63,5 +67,32 @@ test "a line is at most 50 long, whichever end grows" {
     for _ in 0..50 { last = hire("Next", last) }
     expect set_manager(hire("Below"), last).status() == 409
     expect set_manager(top, hire("Above")).status() == 409
+  })
+}
+
+test "a member can't act as the coordinator, nor the coordinator as a member" {
+  with_server(() => {
+    ann = colleague("Ann").client
+    expect ann.get("/me").text_at("name") == "Ann" and ann.get("/people").status() == 200
+    expect ann.post("/people", `{"name":"Bo"}`).status() == 403
+    expect ann.patch("/people/1", `{"manager_id":null}`).status() == 403
+    expect ann.post("/people/1/token", "").status() == 403
+    expect coordinator().get("/me").status() == 403
+  })
+}
+
+test "a token ends when it's replaced, or when its owner leaves" {
+  with_server(() => {
+    ann = colleague("Ann")
+    again = with_new_token("Ann", ann.id)
+    expect ann.client.get("/me").status() == 401 and again.get("/me").status() == 200
+
+    expect dismiss(ann.id).status() == 204
+    expect again.get("/me").status() == 401
+    expect coordinator().post("/people/{ann.id}/token", "").status() == 409
+
+    expect coordinator().patch("/people/{ann.id}", `{"is_active":true}`).status() == 204
+    expect again.get("/me").status() == 401
+    expect with_new_token("Ann", ann.id).get("/me").status() == 200
   })
 }

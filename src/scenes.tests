@@ -30,3 +30,16 @@ pub fn hire(name: Str, manager_id: Int? = none) -> Int {
 pub fn set_manager(id: Int, manager_id: Int?) -> Reply {
   coordinator().patch("/people/{id}", "\{\"manager_id\":{json.encode(manager_id)}}")
 }
+
+pub fn dismiss(id: Int) -> Reply { coordinator().patch("/people/{id}", `{"is_active":false}`) }
+
+pub fn with_new_token(name: Str, id: Int) -> TestClient {
+  with_token(name, coordinator().post("/people/{id}/token", "").text_at("token"))
+}
+
+pub data Colleague { id: Int, client: TestClient }
+
+pub fn colleague(name: Str, manager_id: Int? = none) -> Colleague {
+  id = hire(name, manager_id)
+  Colleague { id, client: with_new_token(name, id) }
+}
