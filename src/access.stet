@@ -66,3 +66,13 @@ pub data Person is Json, Row { id: Int, name: Text, manager_id: Int?, is_active:
 pub fn directory() -> sql.Rows<Person> {
   "select id, name, manager_id, is_active from {People.rows()}"
 }
+
+// ## Rounds
+
+pub data Round is Json { year: Int, matched_at: Moment? }
+pub Round is Row { keyed_by = ["year"] }
+Round is tables.Shared { name = "round" }
+
+pub fn rounds() -> sql.Rows<Round> { Round.rows().read_only() }
+
+pub fn all_rounds(_: Coordinator) -> sql.Writable<Round, sql.Everyone> { Round.rows() }

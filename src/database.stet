@@ -50,5 +50,6 @@ pub Migrations is db.Schema {
           add constraint leavers_have_no_token check (is_active or token_hash is null)
         """,
     ),
+    db.step("create_round", "create table round (year bigint primary key, matched_at timestamptz)"),
   ]
 }

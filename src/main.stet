@@ -11,9 +11,11 @@ import server/http
 import ./access { Role }
 import ./database
 import ./people
+import ./rounds
 
 fn add_routes(edit router: http.Router<Text>) {
   people.add_routes(edit router)
+  rounds.add_routes(edit router)
   router.health("/healthz", () => true)
 }
 

@@ -1,0 +1,28 @@
+// A round is one year's matching. It takes entries from when it's opened until it's matched.
+import error
+import json { Json }
+import server/db { Page, Tx }
+import server/http { Created, SignedIn }
+import server/verbs { Verbs }
+import ./access { Coordinator, Paging, Round }
+
+pub fn add_routes(edit router: http.Router<Text>) {
+  router.read("GET /rounds", list_rounds)
+  router.change("POST /rounds", open_round)
+}
+
+pub type Year = Int where 1 <= it <= 9999
+
+fn list_rounds(_: SignedIn<Text>, paging: Paging) -> Page<Round> {
+  db.page<Round>(access.rounds(), "year desc", paging.page())
+}
+
+data NewRound is Json { year: Year }
+
+fn open_round(coordinator: Coordinator, edit tx: Tx, new: NewRound) -> Created<Round> {
+  added = tx.execute_one<Round>("""
+    insert into {access.all_rounds(coordinator)} (year) values ({new.year})
+    on conflict (year) do nothing returning *
+    """)
+  Created(added else fail error.conflict("That year already has a round.", code: "round_exists"))
+}
