@@ -6,8 +6,10 @@ import json { Json }
 import keys
 import sql { Row }
 import server/auth
+import server/db { Tx }
 import server/http
 import server/owned
+import server/row
 import server/tables
 import server/verbs
 
@@ -76,3 +78,46 @@ Round is tables.Shared { name = "round" }
 pub fn rounds() -> sql.Rows<Round> { Round.rows().read_only() }
 
 pub fn all_rounds(_: Coordinator) -> sql.Writable<Round, sql.Everyone> { Round.rows() }
+
+pub fn lock_round_shared(edit tx: Tx, year: Int) -> Round? {
+  tx.one<Round>("select * from {Round.rows()} where year = {year} for share")
+}
+
+// ## Entries
+
+pub type Side = employee | mentor
+pub Side is Row
+
+pub type Entries {}
+
+Entries is tables.OfMember {
+  name = "entry"
+  member_column = "person_id"
+}
+
+pub fn own_entries(me: Member) -> sql.Writable<Entries> { Entries.writable(me.owner) }
+
+pub fn all_entries(coordinator: Coordinator) -> sql.Writable<Entries, sql.Everyone> {
+  Entries.whole().for_staff(coordinator)
+}
+
+// Hours, rankings and capacities stay private. Someone who knew them all could work out the
+// matching, and see where an exclusion had changed it.
+data PublicEntry is Row { person_id: Int, topics: List<Text> }
+
+fn public_entries(year: Int, side: Side) -> sql.Rows<PublicEntry> {
+  Entries.whole().any_owner_read<PublicEntry>("year = {year} and side = {side}")
+}
+
+pub data Entrant is Json, Row { id: Int, name: Text, topics: List<Text> }
+
+pub fn entrants(year: Int, side: Side) -> sql.Rows<Entrant> {
+  """
+    select person.id, person.name, stated.topics
+    from {public_entries(year, side)} stated join {People.rows()} on person.id = stated.person_id
+    """
+}
+
+pub fn count_entrants(edit tx: Tx, year: Int, side: Side) -> Int {
+  row.required(tx.one<Int>("select count(*) from {public_entries(year, side)}"))
+}

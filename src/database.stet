@@ -51,5 +51,24 @@ pub Migrations is db.Schema {
         """,
     ),
     db.step("create_round", "create table round (year bigint primary key, matched_at timestamptz)"),
+
+    // `number` gives the order in which people entered.
+    db.step(
+      "create_entry",
+      """
+        create table entry (
+          year bigint not null references round,
+          side text not null check (side in ('employee', 'mentor')),
+          person_id bigint not null references person,
+          number bigserial,
+          topics text[] not null,
+          free_hours jsonb not null,
+          ranking bigint[] not null,
+          capacity bigint check (capacity > 0),
+          primary key (year, side, person_id),
+          constraint mentors_have_a_capacity check ((side = 'mentor') = (capacity is not null)));
+        create index entry_by_person on entry (person_id)
+        """,
+    ),
   ]
 }

@@ -10,12 +10,14 @@ import server/db { Db }
 import server/http
 import ./access { Role }
 import ./database
+import ./entries
 import ./people
 import ./rounds
 
 fn add_routes(edit router: http.Router<Text>) {
   people.add_routes(edit router)
   rounds.add_routes(edit router)
+  entries.add_routes(edit router)
   router.health("/healthz", () => true)
 }
 

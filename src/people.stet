@@ -46,14 +46,22 @@ fn update_person(coordinator: Coordinator, edit tx: Tx, id: Int, patch: http.Pat
   current =
     error.found(tx.one<Details>("select name, manager_id, is_active from {people} where id = {id}"))
   wanted = patch.applied_to(current)
-  if not wanted.is_active {
-    tx.execute("update {people} set token_hash = null where id = {id}")
-  }
+  if not wanted.is_active { see_off(coordinator, edit tx, id) }
 
   tx.execute(
     "update {people} set name = {wanted.name}, is_active = {wanted.is_active} where id = {id}"
   )
   if wanted.manager_id != current.manager_id { move(coordinator, edit tx, id, wanted.manager_id) }
+}
+
+// Someone who leaves loses their token and their entries in open rounds. They stay in the reporting
+// line of anyone below them, so that those people are still kept from the managers further up.
+fn see_off(coordinator: Coordinator, edit tx: Tx, id: Int) {
+  tx.execute("update {access.all_people(coordinator)} set token_hash = null where id = {id}")
+  tx.execute("""
+    delete from {access.all_entries(coordinator)} where person_id = {id}
+      and year in (select round.year from {access.rounds()} where round.matched_at is null)
+    """)
 }
 
 // Gives a person another manager, or none. Everyone below them moves too.

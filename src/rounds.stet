@@ -26,3 +26,17 @@ fn open_round(coordinator: Coordinator, edit tx: Tx, new: NewRound) -> Created<R
     """)
   Created(added else fail error.conflict("That year already has a round.", code: "round_exists"))
 }
+
+pub fn find(edit tx: Tx, year: Year) -> Round { error.found(tx.find<Round>(access.rounds(), year)) }
+
+// Fails unless the round is open. The lock has an entry wait for a matching that has begun, which
+// would otherwise have to start again.
+pub fn keep_open(edit tx: Tx, year: Year) {
+  check_open(error.found(access.lock_round_shared(edit tx, year)))
+}
+
+fn check_open(round: Round) {
+  if round.matched_at is not none {
+    fail error.conflict("That round has been matched.", code: "round_closed")
+  }
+}

@@ -6,6 +6,7 @@ import server/scenarios { Reply, TestClient, as_user }
 import server/test_db
 import ./database
 import ./main
+import ./week { Span }
 
 const coordinator_token: Str = "the coordinator's token for tests"
 
@@ -42,4 +43,27 @@ pub data Colleague { id: Int, client: TestClient }
 pub fn colleague(name: Str, manager_id: Int? = none) -> Colleague {
   id = hire(name, manager_id)
   Colleague { id, client: with_new_token(name, id) }
+}
+
+pub fn start_round(year: Int = 2027) {
+  expect coordinator().post("/rounds", json.object().put("year", year).finish()).status() == 201
+}
+
+// Enters as an employee who is free on Monday mornings.
+pub fn seek(who: Colleague, goals: [Text], ranking: [Int] = [], year: Int = 2027) -> Reply {
+  hours: List<Span> = [Span { day: :mon, from: 9, to: 12 }]
+  body = json.object().put("goals", goals).put("free_hours", hours).put("ranking", ranking)
+  who.client.put("/rounds/{year}/employees/me", body.finish())
+}
+
+// Enters as a mentor who is always free.
+pub fn offer(
+  who: Colleague,
+  expertise: [Text],
+  capacity: Int,
+  ranking: [Int] = [],
+  year: Int = 2027,
+) -> Reply {
+  body = json.object().put("expertise", expertise).put("capacity", capacity).put("ranking", ranking)
+  who.client.put("/rounds/{year}/mentors/me", body.finish())
 }

@@ -1,0 +1,168 @@
+// What people state for a round. Each person may enter once as an employee and once as a mentor.
+import error
+import json { Json }
+import sql { Row }
+import unicode
+import server/db { Page, Tx }
+import server/http { SignedIn }
+import server/row
+import server/verbs { Verbs }
+import ./access { Entrant, Member, Paging, Person, Side }
+import ./matching { max_employees, max_mentors }
+import ./rounds { Year }
+import ./week { Span }
+
+pub fn add_routes(edit router: http.Router<Text>) {
+  router.query("GET /rounds/:year/employees", list_employees)
+  router.read("GET /rounds/:year/employees/me", show_employee)
+  router.change("PUT /rounds/:year/employees/me", enter_employee)
+  router.change("DELETE /rounds/:year/employees/me", withdraw_employee)
+
+  router.query("GET /rounds/:year/mentors", list_mentors)
+  router.read("GET /rounds/:year/mentors/me", show_mentor)
+  router.change("PUT /rounds/:year/mentors/me", enter_mentor)
+  router.change("DELETE /rounds/:year/mentors/me", withdraw_mentor)
+}
+
+type Topic = Text
+  where not unicode.trim(it).is_empty() and it.char_count() <= 60, "must have 1 to 60 characters"
+
+type Topics = List<Topic> where 1 <= it.size <= 20
+type FreeHours = List<Span> where 1 <= it.size <= 168
+type Ranking = List<Int> where it.size <= 100
+type Capacity = Int where 1 <= it <= max_employees
+
+// An entry as it's stored, for either side.
+data Entry is Row {
+  topics: Topics,
+  free_hours: json.AsText<FreeHours>,
+  ranking: Ranking,
+  capacity: Capacity?,
+}
+
+// ## Employees
+
+data EmployeeForm is Json { goals: Topics, free_hours: FreeHours, ranking: Ranking = [] }
+
+fn list_employees(_: SignedIn<Text>, edit tx: Tx, year: Year, paging: Paging) -> Page<Entrant> {
+  list(edit tx, year, :employee, paging)
+}
+
+fn show_employee(me: Member, year: Year) -> EmployeeForm {
+  entry = load(me, year, :employee)
+  EmployeeForm { goals: entry.topics, free_hours: entry.free_hours.value, ranking: entry.ranking }
+}
+
+fn enter_employee(me: Member, edit tx: Tx, year: Year, form: EmployeeForm) {
+  save(me, edit tx, year, :employee, Entry {
+    topics: form.goals,
+    free_hours: json.AsText(form.free_hours),
+    ranking: form.ranking,
+    capacity: none,
+  })
+}
+
+fn withdraw_employee(me: Member, edit tx: Tx, year: Year) { withdraw(me, edit tx, year, :employee) }
+
+// ## Mentors
+
+data MentorForm is Json {
+  expertise: Topics,
+  capacity: Capacity,
+  free_hours: FreeHours = week.any_time,
+  ranking: Ranking = [],
+}
+
+fn list_mentors(_: SignedIn<Text>, edit tx: Tx, year: Year, paging: Paging) -> Page<Entrant> {
+  list(edit tx, year, :mentor, paging)
+}
+
+fn show_mentor(me: Member, year: Year) -> MentorForm {
+  entry = load(me, year, :mentor)
+  MentorForm {
+    expertise: entry.topics,
+    capacity: entry.capacity else panic("a constraint gives every mentor a capacity"),
+    free_hours: entry.free_hours.value,
+    ranking: entry.ranking,
+  }
+}
+
+fn enter_mentor(me: Member, edit tx: Tx, year: Year, form: MentorForm) {
+  save(me, edit tx, year, :mentor, Entry {
+    topics: form.expertise,
+    free_hours: json.AsText(form.free_hours),
+    ranking: form.ranking,
+    capacity: form.capacity,
+  })
+}
+
+fn withdraw_mentor(me: Member, edit tx: Tx, year: Year) { withdraw(me, edit tx, year, :mentor) }
+
+// ## Either side
+
+fn list(edit tx: Tx, year: Year, side: Side, paging: Paging) -> Page<Entrant> {
+  _ = rounds.find(edit tx, year)
+  tx.page<Entrant>(access.entrants(year, side), "id", paging.page())
+}
+
+fn load(me: Member, year: Year, side: Side) -> Entry {
+  error.found(db.one<Entry>("""
+    select topics, free_hours, ranking, capacity from {access.own_entries(me)}
+    where year = {year} and side = {side}
+    """))
+}
+
+fn save(me: Member, edit tx: Tx, year: Year, side: Side, entry: Entry) {
+  rounds.keep_open(edit tx, year)
+  check_ranking(me, edit tx, entry.ranking)
+
+  // An entry that's changed keeps its number, and so its place in a tie.
+  changed = tx.execute_and_count("""
+    update {access.own_entries(me)}
+    set topics = {entry.topics}::text[], free_hours = {entry.free_hours},
+      ranking = {entry.ranking}::bigint[], capacity = {entry.capacity}
+    where year = {year} and side = {side}
+    """)
+  if changed > 0 { return }
+
+  check_may_enter(me, edit tx, year, side)
+  tx.execute("""
+    insert into {access.own_entries(me)} (year, side, topics, free_hours, ranking, capacity)
+    values ({year}, {side}, {entry.topics}::text[], {entry.free_hours},
+      {entry.ranking}::bigint[], {entry.capacity})
+    """)
+}
+
+// Anyone else may be ranked, since they may yet enter. Refusing someone who has excluded the caller
+// would give that away.
+fn check_ranking(me: Member, edit tx: Tx, ranking: [Int]) {
+  others = row.required(
+    tx.one<Int>(
+      "select count(*) from {access.directory()} p where id = any({ranking}) and id <> {me.id}"
+    )
+  )
+  if others != ranking.size {
+    fail error.bad_request("A ranking lists other people's ids, each once.", code: "bad_ranking")
+  }
+}
+
+fn check_may_enter(me: Member, edit tx: Tx, year: Year, side: Side) {
+  // Their token was checked before this transaction, so they may have left since.
+  if not row.required(tx.find<Person>(access.directory(), me.id)).is_active {
+    fail error.forbidden()
+  }
+
+  quota = match side {
+    :employee => max_employees
+    :mentor => max_mentors
+  }
+
+  if access.count_entrants(edit tx, year, side) >= quota {
+    fail error.conflict("This side of the round is full.", code: "round_full")
+  }
+}
+
+fn withdraw(me: Member, edit tx: Tx, year: Year, side: Side) {
+  rounds.keep_open(edit tx, year)
+  tx.must_change("delete from {access.own_entries(me)} where year = {year} and side = {side}")
+}

@@ -1,0 +1,63 @@
+import keys
+import server/scenarios
+import ./scenes {
+  colleague, start_round, seek, offer, test_keys, with_server, coordinator, dismiss,
+}
+
+with scenarios
+with Keys, keys.KeyChecks = test_keys()
+
+test "an entry can be read back, replaced and withdrawn, apart from the other side's" {
+  with_server(() => {
+    ann = colleague("Ann")
+    expect seek(ann, ["Go"]).status() == 404
+    start_round()
+    expect seek(ann, ["Go"]).status() == 204 and offer(ann, ["Art"], 3).status() == 204
+    expect seek(ann, ["SQL"], ranking: [colleague("Bo").id]).status() == 204
+    expect ann.client.get("/rounds/2027/employees/me").body
+      == `{"goals":["SQL"],"free_hours":[{"day":"mon","from":9,"to":12}],"ranking":[2]}`
+
+    expect ann.client.delete("/rounds/2027/employees/me").status() == 204
+    expect ann.client.get("/rounds/2027/employees/me").status() == 404
+    expect ann.client.get("/rounds/2027/mentors/me").int_at("capacity") == 3
+  })
+}
+
+test "others only see an entrant's name and topics, until they leave" {
+  with_server(() => {
+    start_round()
+    (ann, bo) = (colleague("Ann"), colleague("Bo"))
+    _ = offer(ann, ["Art"], 3, ranking: [bo.id])
+    for client in [bo.client, coordinator()] {
+      expect client.get("/rounds/2027/mentors").json_at("items")
+        == `[{"id":1,"name":"Ann","topics":["Art"]}]`
+      expect client.get("/rounds/2027/employees").json_at("items") == "[]"
+    }
+
+    expect bo.client.get("/rounds/2027/mentors/me").status() == 404
+    expect bo.client.get("/rounds/2028/mentors").status() == 404
+    _ = dismiss(ann.id)
+    expect bo.client.get("/rounds/2027/mentors").json_at("items") == "[]"
+  })
+}
+
+test "an entry that makes no sense is refused" {
+  with_server(() => {
+    start_round()
+    (ann, bo) = (colleague("Ann"), colleague("Bo"))
+    expect seek(ann, []).status() == 400 and seek(ann, ["\u{a0}"]).status() == 400
+    expect offer(ann, ["Go"], 0).status() == 400
+    expect seek(ann, ["Go"], ranking: [ann.id]).status() == 400
+    expect seek(ann, ["Go"], ranking: [bo.id, bo.id]).status() == 400
+    expect seek(ann, ["Go"], ranking: [99]).status() == 400
+    for body in [
+      `{"goals":["Go"]}`,
+      `{"goals":["Go"],"free_hours":[]}`,
+      `{"goals":["Go"],"free_hours":[{"day":"mon","from":9,"to":9}]}`,
+      `{"goals":["Go"],"free_hours":[{"day":"mon","from":9,"to":25}]}`,
+      `{"goals":["\u0000"],"free_hours":[{"day":"mon","from":9,"to":10}]}`,
+    ] {
+      expect ann.client.put("/rounds/2027/employees/me", body).status() == 400
+    }
+  })
+}
