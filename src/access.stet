@@ -121,3 +121,20 @@ pub fn entrants(year: Int, side: Side) -> sql.Rows<Entrant> {
 pub fn count_entrants(edit tx: Tx, year: Int, side: Side) -> Int {
   row.required(tx.one<Int>("select count(*) from {public_entries(year, side)}"))
 }
+
+// ## Exclusions
+// package.stet says which module may call each of these.
+
+pub type Exclusions {}
+
+Exclusions is tables.OfMember {
+  name = "exclusion"
+  member_column = "person_id"
+}
+
+pub fn own_exclusions(me: Member) -> sql.Writable<Exclusions> { Exclusions.writable(me.owner) }
+
+pub fn seal_exclusions(coordinator: Coordinator, edit tx: Tx, author_id: Int) {
+  all = Exclusions.whole().for_staff(coordinator)
+  tx.execute("update {all} set is_sealed = true where person_id = {author_id}")
+}

@@ -70,5 +70,17 @@ pub Migrations is db.Schema {
         create index entry_by_person on entry (person_id)
         """,
     ),
+
+    // An exclusion that's sealed still applies, but is no longer shown even to its author.
+    db.step(
+      "create_exclusion",
+      """
+        create table exclusion (
+          person_id bigint not null references person,
+          excluded_id bigint not null references person,
+          is_sealed boolean not null default false,
+          primary key (person_id, excluded_id))
+        """,
+    ),
   ]
 }

@@ -11,6 +11,7 @@ import server/http
 import ./access { Role }
 import ./database
 import ./entries
+import ./exclusions
 import ./people
 import ./rounds
 
@@ -18,6 +19,7 @@ fn add_routes(edit router: http.Router<Text>) {
   people.add_routes(edit router)
   rounds.add_routes(edit router)
   entries.add_routes(edit router)
+  exclusions.add_routes(edit router)
   router.health("/healthz", () => true)
 }
 

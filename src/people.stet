@@ -89,13 +89,15 @@ fn line_from(coordinator: Coordinator, edit tx: Tx, manager_id: Int?) -> List<In
   [id] + error.check_field("manager_id", above, "isn't anyone's id")
 }
 
-// The person's last token stops working.
+// The person's last token stops working. The coordinator sees the new one, so it mustn't show the
+// exclusions that were made before.
 fn replace_token(coordinator: Coordinator, edit tx: Tx, id: Int) -> http.Response {
   person = error.found(tx.find<Person>(access.directory(), id))
   if not person.is_active {
     fail error.conflict("That person has left.", code: "has_left")
   }
 
+  access.seal_exclusions(coordinator, edit tx, id)
   token = auth.new_token()
   tx.execute(
     "update {access.all_people(coordinator)} set token_hash = {token.hash} where id = {id}"

@@ -67,3 +67,5 @@ pub fn offer(
   body = json.object().put("expertise", expertise).put("capacity", capacity).put("ranking", ranking)
   who.client.put("/rounds/{year}/mentors/me", body.finish())
 }
+
+pub fn exclude(who: Colleague, id: Int) -> Reply { who.client.put("/me/exclusions/{id}", "") }

@@ -1,0 +1,44 @@
+// People whom someone never wants to be paired with, on either side and in any year. No route
+// shows an exclusion to anyone but its author, since the coordinator may be who is excluded.
+import error
+import server/db { Page, Tx }
+import server/http
+import server/row
+import server/verbs { Verbs }
+import ./access { Member, Paging, Person }
+
+pub fn add_routes(edit router: http.Router<Text>) {
+  router.read("GET /me/exclusions", list_excluded)
+  router.change("PUT /me/exclusions/:id", add_exclusion)
+  router.change("DELETE /me/exclusions/:id", lift_exclusion)
+}
+
+const max_exclusions = 100
+
+fn list_excluded(me: Member, paging: Paging) -> Page<Person> {
+  excluded = access.directory().where("""
+    id in (select own.excluded_id from {access.own_exclusions(me)} own where not own.is_sealed)
+    """)
+  db.page<Person>(excluded, "id", paging.page())
+}
+
+// Neither write's reply depends on a sealed exclusion, or a new token could probe for one.
+fn add_exclusion(me: Member, edit tx: Tx, id: Int) {
+  if id == me.id { fail error.bad_request("You can't exclude yourself.") }
+  _ = error.found(tx.find<Person>(access.directory(), id))
+
+  own = access.own_exclusions(me)
+  others = tx.one<Int>("select count(*) from {own} where not is_sealed and excluded_id <> {id}")
+  if row.required(others) >= max_exclusions {
+    fail error.conflict("You've excluded as many people as you can.", code: "too_many_exclusions")
+  }
+
+  tx.execute("""
+    insert into {own} (excluded_id) values ({id})
+    on conflict (person_id, excluded_id) do update set is_sealed = false
+    """)
+}
+
+fn lift_exclusion(me: Member, edit tx: Tx, id: Int) {
+  tx.execute("delete from {access.own_exclusions(me)} where excluded_id = {id}")
+}

@@ -1,0 +1,47 @@
+import keys
+import server/scenarios
+import server/test_db
+import ./scenes { colleague, exclude, hire, test_keys, with_new_token, with_server }
+
+with scenarios
+with Keys, keys.KeyChecks = test_keys()
+
+test "only its author sees or lifts an exclusion" {
+  with_server(() => {
+    (ann, bo) = (colleague("Ann"), colleague("Bo"))
+    expect exclude(ann, bo.id).status() == 204 and exclude(ann, bo.id).status() == 204
+    expect exclude(ann, ann.id).status() == 400 and exclude(ann, 99).status() == 404
+
+    expect bo.client.get("/me/exclusions").json_at("items") == "[]"
+    for id in [ann.id, bo.id] {
+      expect bo.client.delete("/me/exclusions/{id}").status() == 204
+    }
+
+    expect ann.client.get("/me/exclusions").json_at("items")
+      == `[{"id":2,"name":"Bo","is_active":true}]`
+
+    expect ann.client.delete("/me/exclusions/{bo.id}").status() == 204
+    expect ann.client.get("/me/exclusions").json_at("items") == "[]"
+  })
+}
+
+test "the coordinator can't read exclusions by making a new token for their author" {
+  with_server(() => {
+    (ann, bo) = (colleague("Ann"), hire("Bo"))
+    _ = exclude(ann, bo)
+    renewed = with_new_token("Ann", ann.id)
+    expect renewed.get("/me/exclusions").json_at("items") == "[]"
+    expect test_db.rows("select * from exclusion").size == 1
+
+    expect renewed.put("/me/exclusions/{bo}", "").status() == 204
+    expect renewed.get("/me/exclusions").int_at("items.0.id") == bo
+  })
+}
+
+test "an exclusion past the quota is refused" {
+  with_server(() => {
+    ann = colleague("Ann")
+    for _ in 0..100 { expect exclude(ann, hire("Other")).status() == 204 }
+    expect exclude(ann, 2).status() == 204 and exclude(ann, hire("Last")).status() == 409
+  })
+}
