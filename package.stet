@@ -9,4 +9,5 @@ limits src/main.stet
   only src/access may use server/tables
   only src/exclusions may use src/access.own_exclusions
   only src/people may use src/access.seal_exclusions
+  only src/matchmaker may use src/access.exclusions_for_matching
   nobody may use db.unchecked

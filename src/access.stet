@@ -138,3 +138,27 @@ pub fn seal_exclusions(coordinator: Coordinator, edit tx: Tx, author_id: Int) {
   all = Exclusions.whole().for_staff(coordinator)
   tx.execute("update {all} set is_sealed = true where person_id = {author_id}")
 }
+
+pub fn exclusions_for_matching(coordinator: Coordinator) -> sql.Rows<Exclusions> {
+  Exclusions.whole().for_staff(coordinator).read_only()
+}
+
+// ## Outcomes
+
+pub type Pairs {}
+
+Pairs is tables.Shared {
+  name = "pair"
+  fixed = ["year", "employee_id", "mentor_id"]
+}
+
+pub fn all_pairs(_: Coordinator) -> sql.Writable<Pairs, sql.Everyone> { Pairs.rows() }
+
+pub fn own_pairs(me: Member) -> sql.Rows<Pairs> {
+  Pairs.rows().where_any(["employee_id = {me.id}", "mentor_id = {me.id}"]).read_only()
+}
+
+pub type Shortages {}
+Shortages is tables.Shared { name = "shortage" }
+
+pub fn all_shortages(_: Coordinator) -> sql.Writable<Shortages, sql.Everyone> { Shortages.rows() }

@@ -82,5 +82,24 @@ pub Migrations is db.Schema {
           primary key (person_id, excluded_id))
         """,
     ),
+    db.step(
+      "create_outcome",
+      """
+        create table pair (
+          year bigint not null references round,
+          employee_id bigint not null references person,
+          mentor_id bigint not null references person,
+          primary key (year, employee_id));
+        create index pair_by_employee on pair (employee_id);
+        create index pair_by_mentor on pair (mentor_id);
+        create table shortage (
+          year bigint not null references round,
+          topic text not null,
+          wanted_by bigint not null,
+          unserved bigint not null,
+          unmatched bigint not null,
+          primary key (year, topic))
+        """,
+    ),
   ]
 }

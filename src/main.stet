@@ -12,6 +12,7 @@ import ./access { Role }
 import ./database
 import ./entries
 import ./exclusions
+import ./outcomes
 import ./people
 import ./rounds
 
@@ -20,6 +21,7 @@ fn add_routes(edit router: http.Router<Text>) {
   rounds.add_routes(edit router)
   entries.add_routes(edit router)
   exclusions.add_routes(edit router)
+  outcomes.add_routes(edit router)
   router.health("/healthz", () => true)
 }
 

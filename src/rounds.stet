@@ -35,6 +35,13 @@ pub fn keep_open(edit tx: Tx, year: Year) {
   check_open(error.found(access.lock_round_shared(edit tx, year)))
 }
 
+// Fails unless the round was open.
+pub fn close(coordinator: Coordinator, edit tx: Tx, year: Year) {
+  all = access.all_rounds(coordinator)
+  check_open(error.found(tx.find_for_update<Round>(all, year)))
+  tx.execute("update {all} set matched_at = now() where year = {year}")
+}
+
 fn check_open(round: Round) {
   if round.matched_at is not none {
     fail error.conflict("That round has been matched.", code: "round_closed")

@@ -69,3 +69,11 @@ pub fn offer(
 }
 
 pub fn exclude(who: Colleague, id: Int) -> Reply { who.client.put("/me/exclusions/{id}", "") }
+
+pub fn match_now(year: Int = 2027) -> Reply { coordinator().post("/rounds/{year}/matching", "") }
+
+pub fn pairs_in(reply: Reply) -> List<Text> {
+  List.filled_by(reply.int_at("pairs.size"), at => {
+    "{reply.text_at("pairs.{at}.employee")} with {reply.text_at("pairs.{at}.mentor")}"
+  })
+}

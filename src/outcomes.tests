@@ -1,0 +1,129 @@
+import keys
+import tasks
+import server/scenarios { kill, start }
+import ./scenes {
+  colleague, coordinator, dismiss, exclude, hire, match_now, offer, pairs_in, seek, set_manager,
+  start_round, test_keys, with_new_token, with_server,
+}
+
+with scenarios
+with Keys, keys.KeyChecks = test_keys()
+
+test "the coordinator gets the pairs and the shortages, and others only their own pairs" {
+  with_server(() => {
+    start_round()
+    (ann, bo, cy, mo) = (colleague("Ann"), colleague("Bo"), colleague("Cy"), colleague("Mo"))
+    _ = offer(mo, ["SQL", "Go"], 2, ranking: [cy.id])
+    _ = seek(ann, ["sql", " SQL", "Art"])  // That's only one shared topic, and Bo has two.
+    _ = seek(bo, ["go", "Sql"])
+    _ = seek(cy, ["go"])
+    expect coordinator().get("/rounds/2027/matching").status() == 404
+    expect mo.client.post("/rounds/2027/matching", "").status() == 403
+
+    outcome = match_now()
+    expect outcome.status() == 201 and pairs_in(outcome) == ["Bo with Mo", "Cy with Mo"]
+    expect outcome.json_at("unmatched") == `[{"id":1,"name":"Ann"}]`
+    expect outcome.json_at("shortages") == json.encode([
+      Shortage { topic: "art", wanted_by: 1, unserved: 1, unmatched: 1 },
+      Shortage { topic: "sql", wanted_by: 2, unserved: 1, unmatched: 1 },
+    ])
+
+    kill()
+    start([])
+    expect coordinator().get("/rounds/2027/matching").body == outcome.body
+    expect mo.client.get("/rounds/2027/matching").status() == 403
+    expect pairs_in(ann.client.get("/rounds/2027/matching/me")) == []
+    expect pairs_in(bo.client.get("/rounds/2027/matching/me")) == ["Bo with Mo"]
+    expect pairs_in(mo.client.get("/rounds/2027/matching/me")) == ["Bo with Mo", "Cy with Mo"]
+  })
+}
+
+test "each kind of unsuitable mentor is passed over, even if they were ranked" {
+  with_server(() => {
+    start_round()
+    (above, between) = (colleague("Above"), hire("Between"))
+    ann = colleague("Ann", between)
+    (below, shunned, shy) = (colleague("Below", ann.id), colleague("Shunned"), colleague("Shy"))
+    (gone, busy, fine) = (colleague("Gone"), colleague("Busy"), colleague("Fine"))
+    for mentor in [ann, above, below, shunned, shy, gone, fine] {
+      expect offer(mentor, ["Go"], 1).status() == 204
+    }
+
+    afternoons = `{"expertise":["Go"],"capacity":1,"free_hours":[{"day":"mon","from":12,"to":17}]}`
+    expect busy.client.put("/rounds/2027/mentors/me", afternoons).status() == 204
+    _ = seek(ann, ["Go"], ranking: [above.id, below.id, shunned.id, shy.id, gone.id, busy.id])
+
+    _ = set_manager(between, above.id)
+    for id in [between, gone.id] { _ = dismiss(id) }
+    _ = exclude(ann, shunned.id)
+    _ = exclude(shy, ann.id)
+    _ = with_new_token("Shy", shy.id)  // This seals the exclusion.
+    expect pairs_in(match_now()) == ["Ann with Fine"]
+  })
+}
+
+test "a tie goes to whoever entered first, even if they've changed their entry" {
+  with_server(() => {
+    start_round()
+    (ann, bo) = (colleague("Ann"), colleague("Bo"))
+    _ = offer(colleague("Mo"), ["Go"], 1)
+    for employee in [bo, ann, bo] { _ = seek(employee, ["Go"]) }
+    expect pairs_in(match_now()) == ["Bo with Mo"]
+  })
+}
+
+test "a matched round is final, and the next one only keeps the exclusions" {
+  with_server(() => {
+    expect match_now().status() == 404
+    start_round()
+    (ann, bo, mo) = (colleague("Ann"), colleague("Bo"), colleague("Mo"))
+    for employee in [ann, bo] { _ = seek(employee, ["Go"]) }
+    _ = offer(mo, ["Go"], 2)
+    _ = exclude(bo, mo.id)
+    outcome = match_now()
+    expect match_now().status() == 409
+    expect offer(mo, ["Go"], 1).status() == 409 and seek(mo, ["Go"]).status() == 409
+    expect ann.client.delete("/rounds/2027/employees/me").status() == 409
+
+    start_round(2028)
+    _ = seek(bo, ["Go"], year: 2028)
+    _ = offer(mo, ["Go"], 2, year: 2028)
+    expect pairs_in(match_now(2028)) == []
+    expect coordinator().get("/rounds/2027/matching").body == outcome.body
+  })
+}
+
+test "of matchings and entries at once, one matching wins, and has each accepted entry" {
+  with_server(() => {
+    start_round()
+    employees = [colleague("Ann"), colleague("Bo")]
+    _ = offer(colleague("Mo"), ["Go"], 2)
+    delay = each(0ms, 1ms, 5ms)
+    statuses = tasks.map_index(4, i => {
+      if i >= 2 { return match_now().status() }
+      _ = tasks.sleep(delay * i)
+      seek(employees[i], ["Go"]).status()
+    })
+
+    expect statuses[2..].sorted() == [201, 409]
+    pairs = pairs_in(coordinator().get("/rounds/2027/matching"))
+    for i, pair in ["Ann with Mo", "Bo with Mo"] {
+      expect statuses[i] == if pairs.has(pair) { 204 } else { 409 }
+    }
+  })
+}
+
+test "whatever fails, a matching is saved whole or can be run again" {
+  set_time_limit(5m)
+  with_server(() => {
+    start_round()
+    _ = seek(colleague("Ann"), ["Go", "Art"])
+    _ = offer(colleague("Mo"), ["Go"], 1)
+    first = simulate(() => match_now())
+    retry = match_now().status()
+    expect retry == 409 or (retry == 201 and first.end is not :status(201))
+
+    outcome = coordinator().get("/rounds/2027/matching")
+    expect pairs_in(outcome) == ["Ann with Mo"] and outcome.int_at("shortages.size") == 1
+  })
+}
