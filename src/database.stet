@@ -101,5 +101,14 @@ pub Migrations is db.Schema {
           primary key (year, topic))
         """,
     ),
+    db.step("add_pair_end", "alter table pair add ended_at timestamptz"),
+    db_rules.always(
+      "mentor_is_not_above",
+      "pair",
+      """
+        ended_at is not null or not exists (
+          select 1 from person where person.id = pair.employee_id and pair.mentor_id = any(managers))
+        """,
+    ),
   ]
 }

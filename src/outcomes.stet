@@ -18,7 +18,15 @@ pub fn add_routes(edit router: http.Router<Text>) {
   router.query("GET /rounds/:year/matching/me", show_own_pairs)
 }
 
-data Pair is Json, Row { employee_id: Int, employee: Text, mentor_id: Int, mentor: Text }
+// A pair ends if a move puts its two people in one reporting line.
+data Pair is Json, Row {
+  employee_id: Int,
+  employee: Text,
+  mentor_id: Int,
+  mentor: Text,
+  ended_at: Moment?,
+}
+
 data Unmatched is Json, Row { id: Int, name: Text }
 
 // It never says why someone is unmatched, since the reason may be an exclusion.
@@ -66,7 +74,8 @@ fn check_matched(edit tx: Tx, year: Year) {
 
 fn with_names(edit tx: Tx, pairs: sql.Rows<Pairs>, year: Year) -> List<Pair> {
   tx.all<Pair>("""
-    select pair.employee_id, employee.name as employee, pair.mentor_id, mentor.name as mentor
+    select pair.employee_id, employee.name as employee, pair.mentor_id, mentor.name as mentor,
+      pair.ended_at
     from {pairs}
       join {access.directory()} employee on employee.id = pair.employee_id
       join {access.directory()} mentor on mentor.id = pair.mentor_id

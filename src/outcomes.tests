@@ -1,9 +1,10 @@
 import keys
 import tasks
 import server/scenarios { kill, start }
+import server/test_db
 import ./scenes {
-  colleague, coordinator, dismiss, exclude, hire, match_now, offer, pairs_in, seek, set_manager,
-  start_round, test_keys, with_new_token, with_server,
+  Colleague, colleague, coordinator, dismiss, exclude, hire, match_now, offer, pairs_in, seek,
+  set_manager, start_round, test_keys, with_new_token, with_server,
 }
 
 with scenarios
@@ -125,5 +126,67 @@ test "whatever fails, a matching is saved whole or can be run again" {
 
     outcome = coordinator().get("/rounds/2027/matching")
     expect pairs_in(outcome) == ["Ann with Mo"] and outcome.int_at("shortages.size") == 1
+  })
+}
+
+// ## Moves after a matching
+
+fn enter_both(employee: Colleague, mentor: Colleague) {
+  start_round()
+  _ = seek(employee, ["Go"])
+  _ = offer(mentor, ["Go"], 2)
+}
+
+fn live_pairs() -> List<Text> {
+  outcome = json.decode<Outcome>(coordinator().get("/rounds/2027/matching").body)
+  outcome.pairs
+    .filter(pair => pair.ended_at is none)
+    .map(pair => "{pair.employee} with {pair.mentor}")
+}
+
+test "a move that puts a pair in one line ends it for good, and no other" {
+  with_server(() => {
+    (anns_boss, mos_boss) = (hire("Ann's boss"), hire("Mo's boss"))
+    (ann, mo) = (colleague("Ann", anns_boss), colleague("Mo", mos_boss))
+    enter_both(ann, mo)
+    _ = seek(colleague("Bo"), ["Go"])
+    _ = match_now()
+    expect live_pairs() == ["Ann with Mo", "Bo with Mo"]
+
+    (moved, manager) = each((anns_boss, mo.id), (mos_boss, ann.id))
+    expect set_manager(moved, manager).status() == 204 and live_pairs() == ["Bo with Mo"]
+    expect set_manager(moved, none).status() == 204 and live_pairs() == ["Bo with Mo"]
+    expect ann.client.get("/rounds/2027/matching/me").contains("ended_at")
+  })
+}
+
+test "a move during a matching leaves nobody mentored by their manager" {
+  with_server(() => {
+    (ann, mo) = (colleague("Ann"), colleague("Mo"))
+    enter_both(ann, mo)
+    first = each(0, 1)
+    statuses = tasks.map_index(2, i => {
+      if i == first { match_now().status() } else { set_manager(ann.id, mo.id).status() }
+    })
+
+    expect statuses.sorted() == [201, 204] and live_pairs() == []
+  })
+}
+
+test "the database refuses a wrong reporting line, and a mentor in one" {
+  with_server(() => {
+    enter_both(colleague("Ann"), colleague("Mo"))
+    _ = match_now()
+    _ = hire("Other")
+    with db.Pool = db.new_pool(), db.Db = test_db.of_scene() {
+      expect db.execute("update person set manager_id = 3 where id = 1") fails _
+      expect db.execute(
+        "update person set manager_id = 2, managers = array[2] where id = 1"
+      ) fails _
+      expect db.execute("update person set manager_id = 3, managers = array[3] where id = 1") == 1
+      expect db.execute(
+        "update person set manager_id = 2, managers = array[2] where id = 3"
+      ) fails _
+    }
   })
 }

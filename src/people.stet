@@ -80,6 +80,19 @@ fn move(coordinator: Coordinator, edit tx: Tx, id: Int, manager_id: Int?) {
     set managers = managers[1:array_position(managers, {id})] || {managers}::bigint[]
     where {id} = any(managers)
     """)
+  end_pairs_in_line(coordinator, edit tx, managers)
+}
+
+// Ends each pair in which one of these managers is now above the other person.
+fn end_pairs_in_line(coordinator: Coordinator, edit tx: Tx, managers: [Int]) {
+  tx.execute("""
+    update {access.all_pairs(coordinator)} set ended_at = now()
+    where ended_at is null and (mentor_id = any({managers}) or employee_id = any({managers}))
+      and exists (
+        select 1 from {access.all_people(coordinator)}
+        where (person.id = pair.employee_id and pair.mentor_id = any(person.managers))
+          or (person.id = pair.mentor_id and pair.employee_id = any(person.managers)))
+    """)
 }
 
 // Returns this manager and everyone above them, with the nearest first.
