@@ -41,7 +41,7 @@ fn some_of<T: Copy>(edit rng: random.Rng, items: [T], most: Size) -> List<T> {
 // Both sides are drawn from the same few ids, so that they often name each other.
 fn random_side(edit rng: random.Rng, most: Size) -> List<Person> {
   ids = List.filled_by(14, id => Int(id))
-  topics: List<Text> = ["go", "sql", "art", "law"]
+  topics: List<preferences.TopicId> = [0, 1, 2, 3]
   var people = List<Person>()
   for id in some_of(edit rng, ids, most) {
     days = some_of(edit rng, Day.all, 9)

@@ -6,7 +6,7 @@ import unicode
 import server/db { Tx }
 import ./access { Coordinator, Side }
 import ./matching { Mentor }
-import ./preferences { Profile }
+import ./preferences { Profile, TopicId }
 import ./rounds { Year }
 import ./shortages { Shortage }
 import ./week { Span, Week }
@@ -16,8 +16,9 @@ data NewShortage is Row { year: Int, shortage: Shortage }
 
 pub fn match_round(coordinator: Coordinator, edit tx: Tx, year: Year) {
   rounds.close(coordinator, edit tx, year)
-  employees = load(coordinator, edit tx, year, :employee).map(stated => stated.profile())
-  mentors = load(coordinator, edit tx, year, :mentor).map(stated => stated.mentor())
+  var topics = Map<Text, TopicId>()
+  employees = load(coordinator, edit tx, year, :employee).map(stated => stated.profile(edit topics))
+  mentors = load(coordinator, edit tx, year, :mentor).map(stated => stated.mentor(edit topics))
 
   given = matching.run(employees, mentors)
 
@@ -27,7 +28,8 @@ pub fn match_round(coordinator: Coordinator, edit tx: Tx, year: Year) {
     pairs.push(NewPair { year, employee_id: employee.id, mentor_id: mentors[mentor].profile.id })
   }
 
-  short = shortages.find(employees, mentors, given).map(shortage => NewShortage { year, shortage })
+  short = shortages.find(employees, mentors, given, topics.keys())
+    .map(shortage => NewShortage { year, shortage })
   _ = tx.insert_all(access.all_pairs(coordinator), pairs)
   _ = tx.insert_all(access.all_shortages(coordinator), short)
 }
@@ -57,18 +59,20 @@ fn load(coordinator: Coordinator, edit tx: Tx, year: Year, side: Side) -> List<S
     """)
 }
 
-fn Stated.profile(self) -> Profile {
+// `topics` numbers the topics in the order that they're first met.
+fn Stated.profile(self, edit topics: Map<Text, TopicId>) -> Profile {
+  ids = @topics.map(name => topics.get_or_insert(unicode.name_key(name), u32(topics.size)))
   Profile {
     id: @id,
     managers: @managers,
     excluded: @excluded,
-    topics: Set.of(@topics.map(topic => unicode.name_key(topic))).keys(),
+    topics: Set.of(ids).keys(),
     free_hours: Week.of(@free_hours.value),
     ranking: @ranking,
   }
 }
 
-fn Stated.mentor(self) -> Mentor {
+fn Stated.mentor(self, edit topics: Map<Text, TopicId>) -> Mentor {
   capacity = @capacity else panic("a constraint gives every mentor a capacity")
-  Mentor { profile: @profile(), capacity }
+  Mentor { profile: @profile(edit topics), capacity }
 }

@@ -2,12 +2,15 @@
 // code is proved to follow them.
 import ./week { Week }
 
+// A topic's number within one matching, which is far quicker to compare than its name.
+pub type TopicId = u32
+
 // What a matching knows about an employee or a mentor. People are known by their ids.
 pub data Profile {
   id: Int,
   managers: Set<Int>,  // Everyone above them in their reporting line.
   excluded: Set<Int>,
-  topics: List<Text>,  // An employee's goals or a mentor's expertise, with none twice.
+  topics: List<TopicId>,  // An employee's goals or a mentor's expertise, with none twice.
   free_hours: Week,
   ranking: List<Int>,  // Their favorites, with the best first.
 }
@@ -52,7 +55,16 @@ fn Profile.rules_out(self, other: Profile) -> Bool {
 // Completes a ranking, by giving everyone a number that's higher for those who are preferred.
 pub fn Profile.interest_in(self, other: Profile) -> Int {
   if @ranking.find(other.id) is some(rank) { return @topics.size + @ranking.size - rank }
-  @topics.count(topic => other.topics.has(topic))
+  @topics.count(topic => other.has_topic(topic))
+}
+
+// Unlike `has`, this never stops early, so it has no branch to mispredict.
+fn Profile.has_topic(self, topic: TopicId) -> Bool {
+  claim result == @topics.has(topic)
+
+  var found = u32(0)
+  for own in @topics { found |= u32(own == topic) }
+  found != 0
 }
 
 pub proof fn interest_follows_preference(chooser: Profile, one: Profile, other: Profile) {

@@ -7,7 +7,7 @@ fn after_matching(goals: [List<Text>], offers: [(List<Text>, Size)]) -> List<Sho
     capacity: offers[at].1,
   })
 
-  find(employees, mentors, matching.run(employees, mentors))
+  find(employees, mentors, matching.run(employees, mentors), profiles.topic_names)
 }
 
 test "nothing is short when there are just enough places" {
