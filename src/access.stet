@@ -71,7 +71,7 @@ pub fn directory() -> sql.Rows<Person> {
 
 // ## Rounds
 
-pub data Round is Json { year: Int, matched_at: Moment? }
+pub data Round is Json { year: Int, closed_at: Moment?, matched_at: Moment? }
 pub Round is Row { keyed_by = ["year"] }
 Round is tables.Shared { name = "round" }
 

@@ -110,5 +110,6 @@ pub Migrations is db.Schema {
           select 1 from person where person.id = pair.employee_id and pair.mentor_id = any(managers))
         """,
     ),
+    db.step("add_round_close", "alter table round add closed_at timestamptz"),
   ]
 }

@@ -4,7 +4,6 @@ import json { Json }
 import sql { Row }
 import server/db { Tx }
 import server/http { Created }
-import server/row_ids
 import server/verbs { Verbs }
 import ./access { Coordinator, Member, Pairs }
 import ./matchmaker
@@ -12,8 +11,10 @@ import ./rounds { Year }
 import ./shortages { Shortage }
 
 pub fn add_routes(edit router: http.Router<Text>) {
-  // A round can only be matched once, so this needs no idempotency key.
-  router.change("POST /rounds/:year/matching", run_matching, key: :ignored)
+  router.with(http.Options { cpu: 60s, time_limit: 3m, memory: 1 << 30 }, group => {
+    group.write("POST /rounds/:year/matching", run_matching)
+  })
+
   router.query("GET /rounds/:year/matching", show_outcome)
   router.query("GET /rounds/:year/matching/me", show_own_pairs)
 }
@@ -32,16 +33,9 @@ data Unmatched is Json, Row { id: Int, name: Text }
 // It never says why someone is unmatched, since the reason may be an exclusion.
 data Outcome is Json { pairs: List<Pair>, unmatched: List<Unmatched>, shortages: List<Shortage> }
 
-// This reply is never kept for a repeat, so it needn't be searched for deleted rows.
-Outcome is row_ids.Searchable {
-  skip pairs
-  skip unmatched
-  skip shortages
-}
-
-fn run_matching(coordinator: Coordinator, edit tx: Tx, year: Year) -> Created<Outcome> {
-  matchmaker.match_round(coordinator, edit tx, year)
-  Created(show_outcome(coordinator, edit tx, year))
+fn run_matching(coordinator: Coordinator, year: Year, request: http.Request) -> Created<Outcome> {
+  matchmaker.match_round(coordinator, request, year)
+  Created(db.snapshot(tx => show_outcome(coordinator, edit tx, year)))
 }
 
 fn show_outcome(coordinator: Coordinator, edit tx: Tx, year: Year) -> Outcome {

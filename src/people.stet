@@ -54,8 +54,8 @@ fn update_person(coordinator: Coordinator, edit tx: Tx, id: Int, patch: http.Pat
   if wanted.manager_id != current.manager_id { move(coordinator, edit tx, id, wanted.manager_id) }
 }
 
-// Someone who leaves loses their token and their entries in open rounds. They stay in the reporting
-// line of anyone below them, so that those people are still kept from the managers further up.
+// Someone who leaves loses their token and their entries in unmatched rounds. They stay in the
+// reporting line of anyone below them, who is then still kept from the managers further up.
 fn see_off(coordinator: Coordinator, edit tx: Tx, id: Int) {
   tx.execute("update {access.all_people(coordinator)} set token_hash = null where id = {id}")
   tx.execute("""

@@ -1,4 +1,4 @@
-// A round is one year's matching. It takes entries from when it's opened until it's matched.
+// A round is one year's matching. It takes entries from when it's opened until its matching begins.
 import error
 import json { Json }
 import server/db { Page, Tx }
@@ -29,21 +29,27 @@ fn open_round(coordinator: Coordinator, edit tx: Tx, new: NewRound) -> Created<R
 
 pub fn find(edit tx: Tx, year: Year) -> Round { error.found(tx.find<Round>(access.rounds(), year)) }
 
-// Fails unless the round is open. The lock has an entry wait for a matching that has begun, which
-// would otherwise have to start again.
+// Fails unless the round is open, and keeps it from closing until this transaction ends.
 pub fn keep_open(edit tx: Tx, year: Year) {
-  check_open(error.found(access.lock_round_shared(edit tx, year)))
+  if error.found(access.lock_round_shared(edit tx, year)).closed_at is not none {
+    fail error.conflict("That round has closed.", code: "round_closed")
+  }
 }
 
-// Fails unless the round was open.
+// A round that's closed can be closed again, so that a matching that failed can be retried.
 pub fn close(coordinator: Coordinator, edit tx: Tx, year: Year) {
+  check_unmatched(edit tx, year)
   all = access.all_rounds(coordinator)
-  check_open(error.found(tx.find_for_update<Round>(all, year)))
-  tx.execute("update {all} set matched_at = now() where year = {year}")
+  tx.execute("update {all} set closed_at = now() where year = {year} and closed_at is null")
 }
 
-fn check_open(round: Round) {
-  if round.matched_at is not none {
-    fail error.conflict("That round has been matched.", code: "round_closed")
+pub fn mark_matched(coordinator: Coordinator, edit tx: Tx, year: Year) {
+  check_unmatched(edit tx, year)
+  tx.execute("update {access.all_rounds(coordinator)} set matched_at = now() where year = {year}")
+}
+
+fn check_unmatched(edit tx: Tx, year: Year) {
+  if find(edit tx, year).matched_at is not none {
+    fail error.conflict("That round has been matched.", code: "already_matched")
   }
 }
