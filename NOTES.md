@@ -5,6 +5,7 @@
 - **May someone mentor their own manager?** The spec's rule only forbids a mentor who is above the employee, but its first line keeps people "out of their own reporting line". Here both directions are forbidden.
 - **What are free hours compared with,** since the spec has mentors state none? Here they're hours of the week. A mentor may state some too, and otherwise counts as always free.
 - **What if a reporting line changes after the matching?** Here a pair that now falls in one line ends at once. Nobody is matched again until the next round, so rule 1 is about the moment of matching.
+- **Is it enough that an exclusion is never shown?** It can still be guessed from its effect, as when the only mentor for a topic isn't given to the only employee who wants it. The coordinator sees all the pairs and can make a token for anyone, so is best placed to guess.
 
 ## Rules that must always hold
 1. No suitable employee and mentor would both prefer each other to what the matching gave them.
@@ -13,3 +14,16 @@
 4. Nobody is matched with someone whom they excluded, or who excluded them.
 5. An exclusion is never shown to the person who was excluded.
 6. A year is matched once, and nobody whose entry was accepted is overlooked.
+
+## Other rules
+- Ranked people come first, and the rest follow by how many topics they share. A tie goes to whoever entered first, and changing an entry keeps its place.
+- Topics are the same if they differ only in case or in spaces at their ends.
+- A topic ran short if someone who wants it has no mentor, or got one who doesn't know it while no mentor who does has a place left. Shortages with the most unmatched people come first.
+- A person may be both an employee and a mentor, and may rank people who haven't entered.
+- An entry's hours, ranking and capacity are shown only to its author. Nobody is told why someone is unmatched.
+- An exclusion applies on both sides, and in every later matching until it's lifted. It doesn't end a pair that already exists, since that would give it away.
+- Once a person's token is replaced, their earlier exclusions still apply and can be lifted, but are no longer listed, since the coordinator has seen the new token.
+- A round closes when its matching begins. If that fails, the round stays closed and the coordinator runs it again.
+- A pair that a move has ended is still listed, with its `ended_at`. That goes for any year's, since the service doesn't know when a mentorship is over.
+- Someone who leaves (`is_active: false`) loses their token and their entries in unmatched rounds. Their pairs stay, and so does their place in others' reporting lines.
+- Quotas: 10,000 employees and 2,000 mentors in a round. For each person, 50 people above them, 100 exclusions and a name of 200 characters. For each entry, 20 topics of 60 characters, 168 spans of hours, 100 ranked people and a capacity of 10,000.
