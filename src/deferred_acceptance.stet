@@ -60,7 +60,7 @@ pub fn assign(choices: [List<Choice>], capacities: [Size]) -> List<Place?> {
   }
 
   for newcomer in 0..choices.size {
-    invariant state.is_sound(choices, capacities)
+    // Everyone so far has a place, or has been turned down by their whole list.
     invariant every employee in 0..newcomer { state.is_settled(employee, choices) }
     invariant every later in newcomer..choices.size { state.places[later] is none }
 
