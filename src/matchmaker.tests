@@ -1,11 +1,35 @@
+import json
 import keys
+import random
 import tasks
 import server/scenarios
 import server/test_db
-import ./scenes { colleague, match_now, offer, pairs_in, seek, start_round, test_keys, with_server }
+import ./company { Company, Outcome }
+import ./scenes {
+  colleague, coordinator, match_now, offer, pairs_in, seek, start_round, test_keys, with_server,
+}
 
 with scenarios
 with Keys, keys.KeyChecks = test_keys()
+
+// Both rounds are open at once, so that either would show an entry or a pair of the other's.
+test "drawn rounds follow every rule, from people's entries to the saved outcome" (seed: Int) {
+  set_time_limit(5m)
+  with_server(() => {
+    var rng = random.new(seed), firm = Company.found(8, [2027, 2028])
+    for (year, steps) in [(2027, 50), (2028, 15)] {
+      for _ in 0..steps { firm.perform(firm.draw_step(edit rng)) }
+      firm.judge(year, json.decode<Outcome>(match_now(year).body))
+      firm.open_years.retain(open => open != year)
+    }
+
+    // People have moved since the first round.
+    first = json.decode<Outcome>(coordinator().get("/rounds/2027/matching").body)
+    for pair in first.pairs {
+      expect pair.ended_at is not none or not firm.share_a_line(pair.employee_id, pair.mentor_id)
+    }
+  })
+}
 
 // The lock holds a matching up just after it takes its snapshot, so its draft misses the change.
 fn commit_during_draft(change: sql.Statement) {
