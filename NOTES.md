@@ -24,6 +24,7 @@
 - An exclusion applies on both sides, and in every later matching until it's lifted. It doesn't end a pair that already exists, since that would give it away.
 - Once a person's token is replaced, their earlier exclusions still apply and can be lifted, but are no longer listed, since the coordinator has seen the new token.
 - A round closes when its matching begins. If that fails, the round stays closed and the coordinator runs it again.
+- A matching starts over if, while it runs, an entrant leaves, two entrants stop being kept apart by a reporting line or an exclusion, or two whom it paired start to be.
 - A pair that a move has ended is still listed, with its `ended_at`. That goes for any year's, since the service doesn't know when a mentorship is over.
 - Someone who leaves (`is_active: false`) loses their token and their entries in unmatched rounds. Their pairs stay, and so does their place in others' reporting lines.
 - Quotas: 10,000 employees and 2,000 mentors in a round. For each person, 50 people above them, 100 exclusions and a name of 200 characters. For each entry, 20 topics of 60 characters, 168 spans of hours, 100 ranked people and a capacity of 10,000.

@@ -1,0 +1,47 @@
+// A round's outcome before it's saved, and whether it still holds after people's standings change.
+import sql { Row }
+import ./matching
+import ./preferences { TopicId }
+import ./shortages { Shortage }
+import ./stated { Entry, Standing, Standings }
+
+pub data Pair is Row { employee_id: Int, mentor_id: Int }
+pub data Draft { pairs: List<Pair>, shortages: List<Shortage> }
+
+// Each side is in the order that they entered, which is what breaks ties.
+pub fn make(employee_entries: [Entry], mentor_entries: [Entry], standings: Standings) -> Draft {
+  var topics = Map<Text, TopicId>()
+  employees = employee_entries.map(entry => entry.profile(standings, edit topics))
+  mentors = mentor_entries.map(entry => entry.mentor(standings, edit topics))
+  given = matching.run(employees, mentors)
+
+  var pairs = List<Pair>()
+  for at, employee in employees {
+    mentor = given[at] else continue
+    pairs.push(Pair { employee_id: employee.id, mentor_id: mentors[mentor].profile.id })
+  }
+
+  Draft { pairs, shortages: shortages.find(employees, mentors, given, topics.keys()) }
+}
+
+// Whether a draft that was made from `before` can be saved now. It can't if anyone has left, if two
+// entrants are no longer kept apart, or if one of its pairs now is.
+pub fn Draft.still_holds(self, before: Standings, now: Standings) -> Bool {
+  now.size == before.size
+    and before.all((id, then) => now.get(id)?.sides == then.sides and is_still_apart(id, then, now))
+    and @pairs.all(pair => not keeps_apart(now, pair.employee_id, pair.mentor_id))
+}
+
+// Whether this person is still kept from each entrant whom they ruled out then.
+fn is_still_apart(id: Int, then: Standing, now: Standings) -> Bool {
+  then.managers.all(other => keeps_apart(now, id, other) or not now.has(other))
+    and then.excluded.all(other => keeps_apart(now, id, other) or not now.has(other))
+}
+
+fn keeps_apart(standings: Standings, one: Int, other: Int) -> Bool {
+  rules_out(standings, one, other) or rules_out(standings, other, one)
+}
+
+fn rules_out(standings: Standings, id: Int, other: Int) -> Bool {
+  standings.get(id) is some(own) and (own.managers.has(other) or own.excluded.has(other))
+}

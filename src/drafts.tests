@@ -1,0 +1,33 @@
+// Ann (1) and Bo (2) are employees, and Mo (3) and Ny (4) are mentors. 9 hasn't entered.
+fn standings(managers: [(Int, Int)] = [], exclusions: [(Int, Int)] = []) -> Standings {
+  Map.of(
+    [1, 2, 3, 4],
+    id => (
+      id,
+      Standing {
+        id,
+        sides: [if id <= 2 { :employee } else { :mentor }],
+        managers: Set.of(managers.filter(link => link.0 == id).map(link => link.1)),
+        excluded: Set.of(exclusions.filter(link => link.0 == id).map(link => link.1)),
+      },
+    ),
+  )
+}
+
+const ann_with_mo = Draft { pairs: [Pair { employee_id: 1, mentor_id: 3 }], shortages: [] }
+
+test "a draft outlasts a change that can't affect it" {
+  before = standings(managers: [(1, 9)], exclusions: [(1, 4), (2, 9)])
+  expect ann_with_mo.still_holds(before, before)
+  expect ann_with_mo.still_holds(before, standings(exclusions: [(1, 4)]))
+  expect ann_with_mo.still_holds(before, standings(exclusions: [(1, 4), (2, 3)]))
+  expect ann_with_mo.still_holds(before, standings(managers: [(4, 1)]))
+}
+
+test "a draft is spoiled if someone's entry on either side has gone" {
+  var both_sides = standings(), without_bo = standings()
+  both_sides[2].sides.push(:mentor)
+  _ = without_bo.swap_remove(2)
+  expect not ann_with_mo.still_holds(standings(), without_bo)
+  expect not ann_with_mo.still_holds(both_sides, standings())
+}
