@@ -111,5 +111,82 @@ pub Migrations is db.Schema {
         """,
     ),
     db.step("add_round_close", "alter table round add closed_at timestamptz"),
+    db_rules.always(
+      "mentor_is_not_below",
+      "pair",
+      """
+        ended_at is not null or not exists (
+          select 1 from person where person.id = pair.mentor_id and pair.employee_id = any(managers))
+        """,
+    ),
+    db_rules.always(
+      "mentor_is_within_capacity",
+      "entry",
+      """
+        side <> 'mentor' or capacity >= (
+          select count(*) from pair where pair.year = entry.year and pair.mentor_id = entry.person_id)
+        """,
+    ),
+
+    // Without an entry, a mentor would have no capacity to exceed. It's only for a new pair, since
+    // an earlier build could pair someone who had left and come back.
+    db_rules.on_insert(
+      "pair_is_of_two_entrants",
+      "pair",
+      """
+        new.employee_id <> new.mentor_id
+          and exists (
+            select 1 from entry
+            where year = new.year and side = 'employee' and person_id = new.employee_id)
+          and exists (
+            select 1 from entry
+            where year = new.year and side = 'mentor' and person_id = new.mentor_id)
+        """,
+    ),
+
+    // This is only for a new pair, since a later exclusion doesn't end one.
+    db_rules.on_insert(
+      "pair_crosses_no_exclusion",
+      "pair",
+      """
+        not exists (
+          select 1 from exclusion where person_id = new.employee_id and excluded_id = new.mentor_id)
+        and not exists (
+          select 1 from exclusion where person_id = new.mentor_id and excluded_id = new.employee_id)
+        """,
+    ),
+    db_rules.on_update(
+      "pair_keeps_its_people",
+      "pair",
+      "(new.year, new.employee_id, new.mentor_id) = (old.year, old.employee_id, old.mentor_id)",
+    ),
+
+    // A draft relies on these three, since it doesn't load the entries again when it's saved.
+    db_rules.on_insert(
+      "entry_is_added_while_open",
+      "entry",
+      "exists (select 1 from round where round.year = new.year and closed_at is null)",
+    ),
+    db_rules.on_update(
+      "entry_is_changed_while_open",
+      "entry",
+      """
+        new.year = old.year
+          and exists (select 1 from round where round.year = new.year and closed_at is null)
+        """,
+    ),
+    db_rules.on_update(
+      "round_never_goes_back",
+      "round",
+      """
+        (old.closed_at is null or new.closed_at = old.closed_at)
+          and (old.matched_at is null or new.matched_at = old.matched_at)
+        """,
+    ),
+    db_rules.on_delete(
+      "matched_entry_stays",
+      "entry",
+      "exists (select 1 from round where round.year = old.year and matched_at is null)",
+    ),
   ]
 }

@@ -32,8 +32,11 @@ insert into entry (year, side, person_id, capacity, topics, free_hours, ranking)
       from unnest('{{mon,tue,wed,thu,fri,sat,sun}}'::text[]) d, generate_series(0, 23) h),
     array(select (id + n * 97) % {EMPLOYEES + MENTORS} + 1 from generate_series(1, 100) n)
   from generate_series(1, {EMPLOYEES + MENTORS - VACANCIES}) id;
+-- The rule on exclusions is about pairs, and there are none yet. It would triple the seeding's time.
+alter table exclusion disable trigger user;
 insert into exclusion (person_id, excluded_id)
   select id, (id + n * 89) % {EMPLOYEES + MENTORS} + 1 from person, generate_series(1, 100) n;
+alter table exclusion enable trigger user;
 analyze person, entry, exclusion;
 """
 

@@ -1,0 +1,87 @@
+// No route should be able to break these rules, so the tests send plain statements.
+import keys
+import sql
+import server/scenarios
+import server/test_db
+import ./scenes {
+  colleague, exclude, match_now, offer, pairs_in, seek, start_round, test_keys, with_server,
+}
+
+with scenarios
+with Keys, keys.KeyChecks = test_keys()
+
+// Mo (1) and Ny (2) have one place each, and Ann (3) gets Mo. Bo (4), Cy (5), Di (6) and Ny want a
+// topic that nobody knows. Cy has excluded Ny, and Ny has excluded Di. Ed (7) hasn't entered.
+fn with_matched_round(scene: fn()) {
+  with_server(() => {
+    start_round()
+    people = ["Mo", "Ny", "Ann", "Bo", "Cy", "Di", "Ed"].map(name => colleague(name))
+    for id in [1, 2] { _ = offer(people[id - 1], ["Go"], 1) }
+    for id in [2, 3, 4, 5, 6] {
+      _ = seek(people[id - 1], [if id == 3 { "Go" } else { "Art" }])
+    }
+
+    _ = exclude(people[4], 2)
+    _ = exclude(people[1], 6)
+    expect pairs_in(match_now()) == ["Ann with Mo"]
+    scene()
+  })
+}
+
+// Returns the failure's text, or none if the statement was committed.
+fn refusal_of(statement: sql.Statement) -> Text? {
+  with db.Pool = db.new_pool(), db.Db = test_db.of_scene() {
+    changed = db.execute(statement) catch e { return "{e}" }
+    expect changed > 0
+    none
+  }
+}
+
+fn breaks(rule: Str, statement: sql.Statement) -> Bool {
+  refusal_of(statement) is some(text) and text.contains(rule)
+}
+
+test "the database refuses a pair that breaks a rule, and takes one that doesn't" {
+  with_matched_round(() => {
+    expect breaks("mentor_is_within_capacity", "insert into pair values (2027, 4, 1)")
+    expect breaks("pair_is_of_two_entrants", "insert into pair values (2027, 2, 2)")
+    expect breaks("pair_is_of_two_entrants", "insert into pair values (2027, 7, 2)")
+    expect breaks("pair_is_of_two_entrants", "insert into pair values (2027, 4, 3)")
+    expect breaks("pair_crosses_no_exclusion", "insert into pair values (2027, 5, 2)")
+    expect breaks("pair_crosses_no_exclusion", "insert into pair values (2027, 6, 2)")
+    expect breaks("pair_keeps_its_people", "update pair set mentor_id = 7")
+    expect refusal_of("insert into pair values (2027, 4, 2)") is none
+  })
+}
+
+test "the database refuses a mentor who is below their employee, until the pair has ended" {
+  with_matched_round(() => {
+    mo_under_ann: sql.Statement =
+      "update person set manager_id = 3, managers = array[3] where id = 1"
+    expect breaks("mentor_is_not_below", mo_under_ann)
+    expect refusal_of("update pair set ended_at = now()") is none
+    expect refusal_of(mo_under_ann) is none
+    expect breaks("mentor_is_not_below", "update pair set ended_at = null")
+  })
+}
+
+test "the database keeps a matched round and its entries as they were" {
+  with_matched_round(() => {
+    start_round(2028)
+    expect breaks(
+      "entry_is_added_while_open",
+      """
+        insert into entry (year, side, person_id, topics, free_hours, ranking)
+        select year, side, 7, topics, free_hours, ranking from entry where person_id = 3
+        """,
+    )
+    expect breaks(
+      "entry_is_changed_while_open",
+      "update entry set capacity = 2 where person_id = 1",
+    )
+    expect breaks("entry_is_changed_while_open", "update entry set year = 2028 where person_id = 1")
+    expect breaks("matched_entry_stays", "delete from entry where person_id = 1")
+    expect breaks("round_never_goes_back", "update round set closed_at = null")
+    expect breaks("round_never_goes_back", "update round set matched_at = null")
+  })
+}
