@@ -21,37 +21,58 @@ pub type Paging = owned.Wanted<500>
 // In order of rank, since the library knows a role by its number.
 pub type Role = member | coordinator
 
+// Who has signed in. A person also has the hash of the token that they used.
+pub type Identity { account: Text, token_hash: [u8; 32]? = none }
+
 // Whoever has COORDINATOR_TOKEN. It's an office, and has no row among the people.
-pub type Coordinator = http.Staff<Text>
+pub type Coordinator = http.Staff<Identity>
 
 // A person who has signed in with their own token.
-pub check Member { pub readonly id: Int, owner: auth.Owner }
+pub check Member { pub readonly id: Int, owner: auth.Owner, token_hash: [u8; 32] }
 
-pub Member is verbs.Caller<Text> {
+pub Member is verbs.Caller<Identity> {
   checks = ["member"]
 
-  fn admit(take by: http.SignedIn<Text>, _given: (), edit _tx: verbs.NoDatabase) -> Member {
+  fn admit(take by: http.SignedIn<Identity>, _given: (), edit _tx: verbs.NoDatabase) -> Member {
     if by.role != Int(Role.member) { fail error.forbidden("This needs a person's own token.") }
-    Member { id: by.id.to_int() else panic("sign_in gives a member's row id"), owner: by.owner() }
+    Member {
+      id: by.id.account.to_int() else panic("sign_in gives a member's row id"),
+      owner: by.owner(),
+      token_hash: by.id.token_hash else panic("sign_in gives a member's token"),
+    }
   }
+}
+
+// A token is looked up before the request's transaction, so it may have ended since.
+pub fn check_token_is_current(me: Member, edit tx: Tx) {
+  owner = tx.one<Int>("select id from {People.rows()} where token_hash = {me.token_hash}")
+  if owner is none { fail error.new(401) }
 }
 
 data TokenOwner is Row { id: Int }
 
 // The coordinator's token is a setting. Every other is stored, as its hash.
-pub fn sign_in(request: http.SignInRequest, coordinator_token: keys.Key) -> auth.SignIn<Text> {
+pub fn sign_in(request: http.SignInRequest, coordinator_token: keys.Key) -> auth.SignIn<Identity> {
   proof = auth.verify_key("COORDINATOR_TOKEN", request.bearer(), coordinator_token) catch e {
     return auth.key_unavailable(e)
   }
 
   if proof is not none {
-    return auth.by_proof_lookup(proof, _ => :found("coordinator", Int(Role.coordinator)))
+    return auth.by_proof_lookup_with_id(
+      proof,
+      _ => :found(Identity { account: "coordinator" }, Int(Role.coordinator)),
+      who => who.account,
+    )
   }
 
-  auth.by_hash(request.bearer(), hash => {
-    owner = People.whole().find_by_token<TokenOwner>("token_hash", hash) else return :unknown
-    :found("{owner.id}", Int(Role.member))
-  })
+  auth.by_hash_with_id(
+    request.bearer(),
+    hash => {
+      owner = People.whole().find_by_token<TokenOwner>("token_hash", hash) else return :unknown
+      :found(Identity { account: "{owner.id}", token_hash: hash }, Int(Role.member))
+    },
+    who => who.account,
+  )
 }
 
 // ## People

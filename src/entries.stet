@@ -7,12 +7,12 @@ import server/db { Page, Tx }
 import server/http { SignedIn }
 import server/row
 import server/verbs { Verbs }
-import ./access { Entrant, Member, Paging, Person, Side }
+import ./access { Entrant, Identity, Member, Paging, Person, Side }
 import ./matching { max_employees, max_mentors }
 import ./rounds { Year }
 import ./week { Span }
 
-pub fn add_routes(edit router: http.Router<Text>) {
+pub fn add_routes(edit router: http.Router<Identity>) {
   router.query("GET /rounds/:year/employees", list_employees)
   router.read("GET /rounds/:year/employees/me", show_employee)
   router.change("PUT /rounds/:year/employees/me", enter_employee)
@@ -44,7 +44,7 @@ data Entry is Row {
 
 data EmployeeForm is Json { goals: Topics, free_hours: FreeHours, ranking: Ranking = [] }
 
-fn list_employees(_: SignedIn<Text>, edit tx: Tx, year: Year, paging: Paging) -> Page<Entrant> {
+fn list_employees(_: SignedIn<Identity>, edit tx: Tx, year: Year, paging: Paging) -> Page<Entrant> {
   list(edit tx, year, :employee, paging)
 }
 
@@ -73,7 +73,7 @@ data MentorForm is Json {
   ranking: Ranking = [],
 }
 
-fn list_mentors(_: SignedIn<Text>, edit tx: Tx, year: Year, paging: Paging) -> Page<Entrant> {
+fn list_mentors(_: SignedIn<Identity>, edit tx: Tx, year: Year, paging: Paging) -> Page<Entrant> {
   list(edit tx, year, :mentor, paging)
 }
 

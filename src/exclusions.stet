@@ -5,12 +5,14 @@ import server/db { Page, Tx }
 import server/http
 import server/row
 import server/verbs { Verbs }
-import ./access { Member, Paging, Person }
+import ./access { Identity, Member, Paging, Person }
 
-pub fn add_routes(edit router: http.Router<Text>) {
+pub fn add_routes(edit router: http.Router<Identity>) {
   router.read("GET /me/exclusions", list_excluded)
-  router.change("PUT /me/exclusions/:id", add_exclusion)
-  router.change("DELETE /me/exclusions/:id", lift_exclusion)
+
+  // An idempotency key outlasts a token, so a new token could test which request had used one.
+  router.change("PUT /me/exclusions/:id", add_exclusion, key: :ignored)
+  router.change("DELETE /me/exclusions/:id", lift_exclusion, key: :ignored)
 }
 
 const max_exclusions = 100
@@ -24,6 +26,9 @@ fn list_excluded(me: Member, paging: Paging) -> Page<Person> {
 
 // Neither write's reply depends on a sealed exclusion, or a new token could probe for one.
 fn add_exclusion(me: Member, edit tx: Tx, id: Int) {
+  // If the token has just been replaced, this exclusion would miss the sealing.
+  access.check_token_is_current(me, edit tx)
+
   if id == me.id { fail error.bad_request("You can't exclude yourself.") }
   _ = error.found(tx.find<Person>(access.directory(), id))
 

@@ -1,4 +1,5 @@
 import keys
+import tasks
 import server/scenarios
 import server/test_db
 import ./scenes { colleague, exclude, hire, test_keys, with_new_token, with_server }
@@ -35,6 +36,30 @@ test "the coordinator can't read exclusions by making a new token for their auth
 
     expect renewed.put("/me/exclusions/{bo}", "").status() == 204
     expect renewed.get("/me/exclusions").int_at("items.0.id") == bo
+  })
+}
+
+test "a new token doesn't show an exclusion that was on its way when the old one ended" {
+  with_server(() => {
+    (ann, bo) = (colleague("Ann"), hire("Bo"))
+    (added, renewed) = simulate(only: [], () => {
+      tasks.all(() => exclude(ann, bo).status(), () => with_new_token("Ann", ann.id))
+    })
+
+    expect renewed.get("/me/exclusions").json_at("items") == "[]"
+    expect added == if test_db.rows("select * from exclusion").is_empty() { 401 } else { 204 }
+  })
+}
+
+// A client may well make its keys from what it asks for.
+test "a new token can't find an exclusion by guessing its idempotency key" {
+  with_server(() => {
+    (ann, bo) = (colleague("Ann"), hire("Bo"))
+    path = "/me/exclusions/{bo}"
+    expect ann.client.with_header("idempotency-key", "exclude-2").put(path, "").status() == 204
+    renewed = with_new_token("Ann", ann.id)
+    expect renewed.with_header("idempotency-key", "exclude-2").put(path, "").status() == 204
+    expect renewed.get("/me/exclusions").int_at("items.size") == 1
   })
 }
 

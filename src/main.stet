@@ -8,7 +8,7 @@ import system
 import server/config
 import server/db { Db }
 import server/http
-import ./access { Role }
+import ./access { Identity, Role }
 import ./database
 import ./entries
 import ./exclusions
@@ -16,7 +16,7 @@ import ./outcomes
 import ./people
 import ./rounds
 
-fn add_routes(edit router: http.Router<Text>) {
+fn add_routes(edit router: http.Router<Identity>) {
   people.add_routes(edit router)
   rounds.add_routes(edit router)
   entries.add_routes(edit router)

@@ -5,12 +5,12 @@ import sql { Row }
 import server/db { Tx }
 import server/http { Created }
 import server/verbs { Verbs }
-import ./access { Coordinator, Member, Pairs }
+import ./access { Coordinator, Identity, Member, Pairs }
 import ./matchmaker
 import ./rounds { Year }
 import ./shortages { Shortage }
 
-pub fn add_routes(edit router: http.Router<Text>) {
+pub fn add_routes(edit router: http.Router<Identity>) {
   router.with(http.Options { cpu: 60s, time_limit: 3m, memory: 1 << 30 }, group => {
     group.write("POST /rounds/:year/matching", run_matching)
   })

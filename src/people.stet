@@ -7,9 +7,9 @@ import server/db { Page, Tx }
 import server/http { Created, SignedIn }
 import server/row
 import server/verbs { Verbs }
-import ./access { Coordinator, Member, Paging, Person }
+import ./access { Coordinator, Identity, Member, Paging, Person }
 
-pub fn add_routes(edit router: http.Router<Text>) {
+pub fn add_routes(edit router: http.Router<Identity>) {
   router.read("GET /me", show_self)
   router.read("GET /people", list_people)
   router.change("POST /people", add_person)
@@ -21,7 +21,7 @@ pub fn add_routes(edit router: http.Router<Text>) {
 
 fn show_self(me: Member) -> Person { row.required(db.find<Person>(access.directory(), me.id)) }
 
-fn list_people(_: SignedIn<Text>, paging: Paging) -> Page<Person> {
+fn list_people(_: SignedIn<Identity>, paging: Paging) -> Page<Person> {
   db.page<Person>(access.directory(), "id", paging.page())
 }
 

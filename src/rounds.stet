@@ -4,16 +4,16 @@ import json { Json }
 import server/db { Page, Tx }
 import server/http { Created, SignedIn }
 import server/verbs { Verbs }
-import ./access { Coordinator, Paging, Round }
+import ./access { Coordinator, Identity, Paging, Round }
 
-pub fn add_routes(edit router: http.Router<Text>) {
+pub fn add_routes(edit router: http.Router<Identity>) {
   router.read("GET /rounds", list_rounds)
   router.change("POST /rounds", open_round)
 }
 
 pub type Year = Int where 1 <= it <= 9999
 
-fn list_rounds(_: SignedIn<Text>, paging: Paging) -> Page<Round> {
+fn list_rounds(_: SignedIn<Identity>, paging: Paging) -> Page<Round> {
   db.page<Round>(access.rounds(), "year desc", paging.page())
 }
 
