@@ -63,10 +63,11 @@ test "a new token can't find an exclusion by guessing its idempotency key" {
   })
 }
 
-test "an exclusion past the quota is refused" {
+test "an exclusion past the quota is refused, and sealed ones don't count" {
   with_server(() => {
     ann = colleague("Ann")
     for _ in 0..100 { expect exclude(ann, hire("Other")).status() == 204 }
     expect exclude(ann, 2).status() == 204 and exclude(ann, hire("Last")).status() == 409
+    expect with_new_token("Ann", ann.id).put("/me/exclusions/{hire("New")}", "").status() == 204
   })
 }

@@ -1,15 +1,26 @@
 // These tests find every route by themselves, so they cover any that are added later.
 import keys
 import server/access_test { Customer }
+import server/db
 import server/scenarios { anonymous }
+import server/test_db
 import server/two_worlds
 import ./scenes {
-  colleague, coordinator, exclude, hire, match_now, offer, seek, start_round, test_keys,
-  with_server,
+  Colleague, colleague, coordinator, exclude, hire, match_now, offer, pairs_in, seek, start_round,
+  test_keys, with_new_token, with_server, with_token,
 }
 
 with scenarios
 with Keys, keys.KeyChecks = test_keys()
+
+// two_worlds can't make up a withdrawal that succeeds, so each scene has to send its own.
+fn enter_and_withdraw(who: Colleague, ranking: [Int]) {
+  _ = seek(who, ["Go"], ranking)
+  _ = offer(who, ["Go"], 1, ranking)
+  for side in ["employees", "mentors"] {
+    expect who.client.delete("/rounds/2027/{side}/me").status() == 204
+  }
+}
 
 // Bo would get Mo either way, so the exclusion doesn't change the pairs.
 test "no reply tells the excluded person or the coordinator about an exclusion" {
@@ -24,13 +35,98 @@ test "no reply tells the excluded person or the coordinator about an exclusion" 
       () => exclude(ann, bo.id),
     )
 
-    _ = seek(bo, ["Go"], ranking: [ann.id])
-    _ = offer(bo, ["Go"], 1, ranking: [ann.id])
-    for side in ["employees", "mentors"] { _ = bo.client.delete("/rounds/2027/{side}/me") }
-
+    enter_and_withdraw(bo, ranking: [ann.id])
     for mentor in [ann, mo] { _ = offer(mentor, ["Go"], 1) }
     _ = seek(bo, ["Go"], ranking: [mo.id, ann.id])
     if is_matched { _ = match_now() }
+  })
+}
+
+test "someone can't tell whether those whom they exclude have excluded them" {
+  set_time_limit(5m)
+  two_worlds.run(with_server, worlds => {
+    (ann, bo, cy) = (colleague("Ann"), colleague("Bo"), hire("Cy"))
+    _ = worlds.secretly(owner: ann.client, outsiders: [bo.client], () => exclude(ann, bo.id))
+
+    for id in [ann.id, cy] { _ = exclude(bo, id) }
+    _ = bo.client.get("/me/exclusions")
+    _ = bo.client.delete("/me/exclusions/{ann.id}")
+    _ = exclude(bo, ann.id)
+
+    start_round()
+    enter_and_withdraw(bo, ranking: [ann.id])
+    _ = offer(ann, ["Go"], 1)
+    _ = seek(bo, ["Go"], ranking: [ann.id])
+    _ = match_now()
+  })
+}
+
+// The coordinator has seen the new token, so whoever has that is an outsider.
+test "no reply tells a new token, or anyone else, about a sealed exclusion" {
+  set_time_limit(5m)
+  excludes_again = each(false, true)
+  two_worlds.run(with_server, worlds => {
+    start_round()
+    (ann, bo) = (colleague("Ann"), colleague("Bo"))
+    renewed = Colleague { id: ann.id, client: with_token("Ann's new token", "known in advance") }
+    _ = worlds.secretly(
+      owner: ann.client,
+      outsiders: [renewed.client, bo.client, coordinator()],
+      () => exclude(ann, bo.id),
+    )
+
+    _ = ann.client.get("/me/exclusions")
+
+    // Outsiders are named before the token is made, so the test swaps it for the one above.
+    _ = with_new_token("Ann", ann.id)
+    with db.Pool = db.new_pool(), db.Db = test_db.of_scene() {
+      _ = db.execute("update person set token_hash = sha256('known in advance') where id = 1")
+    }
+
+    enter_and_withdraw(renewed, ranking: [bo.id])
+    _ = renewed.client.get("/me/exclusions")
+    if excludes_again { _ = exclude(renewed, bo.id) }
+  })
+}
+
+// The pair shows that Ann doesn't exclude Bo now. Nothing may show that she once did.
+test "a lifted exclusion leaves no trace, even in a matching" {
+  set_time_limit(5m)
+  two_worlds.run(with_server, worlds => {
+    start_round()
+    (ann, bo) = (colleague("Ann"), colleague("Bo"))
+    _ = worlds.secretly(
+      owner: ann.client,
+      outsiders: [bo.client, coordinator()],
+      () => exclude(ann, bo.id),
+    )
+
+    _ = ann.client.get("/me/exclusions")
+    enter_and_withdraw(bo, ranking: [ann.id])
+    _ = offer(ann, ["Go"], 1)
+    _ = seek(bo, ["Go"])
+    _ = ann.client.delete("/me/exclusions/{bo.id}")
+    expect pairs_in(match_now()) == ["Bo with Ann"]
+  })
+}
+
+test "someone who is unmatched can't tell an exclusion from hours that don't fit" {
+  set_time_limit(5m)
+  two_worlds.run(with_server, worlds => {
+    start_round()
+    (ann, bo) = (colleague("Ann"), colleague("Bo"))
+    _ = offer(ann, ["Go"], 1)
+    sundays = `{"expertise":["Go"],"capacity":1,"free_hours":[{"day":"sun","from":9,"to":12}]}`
+    _ = worlds.secretly_either(
+      owner: ann.client,
+      outsiders: [bo.client, coordinator()],
+      () => exclude(ann, bo.id),
+      () => ann.client.put("/rounds/2027/mentors/me", sundays),
+    )
+
+    enter_and_withdraw(bo, ranking: [ann.id])
+    _ = seek(bo, ["Go"], ranking: [ann.id])
+    expect pairs_in(match_now()) == []
   })
 }
 
