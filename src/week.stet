@@ -12,12 +12,29 @@ pub Span is Json
 pub type Week { days: [u32; 7] }
 
 pub fn Week.of(spans: [Span]) -> Week {
+  claim result.stands_for(spans)
+
   var days = [u32(0); 7]
-  for span in spans {
-    for hour in span.from..span.to { days[Int(span.day)] |= u32(1) << hour }
+  for at, span in spans {
+    invariant Week { days }.stands_for(spans[..at])
+
+    spec before = days
+    days[Int(span.day)] |= span.bits()
+    prove every hour in 0..32 {
+      has_bit(days[Int(span.day)], hour)
+        == (has_bit(before[Int(span.day)], hour) or has_bit(span.bits(), hour))
+    } by {
+      bit_of_or(before[Int(span.day)], span.bits(), hour)
+    }
   }
 
   Week { days }
+}
+
+fn Span.bits(self) -> u32 {
+  claim every hour in 0..32 { has_bit(result, hour) == (@from <= hour < @to) }
+
+  (u32(1) << @to) - (u32(1) << @from)
 }
 
 pub fn Week.overlaps(self, other: Week) -> Bool {
@@ -25,3 +42,55 @@ pub fn Week.overlaps(self, other: Week) -> Bool {
 }
 
 pub const any_time: List<Span> = Day.all.map(day => Span { day, from: 0, to: 24 })
+
+// ## The bits say what the spans do
+
+pub spec fn can_meet(ours: [Span], theirs: [Span]) -> Bool {
+  any one in ours {
+    any other in theirs {
+      one.day == other.day and one.from < other.to and other.from < one.to
+    }
+  }
+}
+
+pub spec fn Week.stands_for(self, spans: [Span]) -> Bool {
+  every day in 0..7 {
+    every hour in 0..32 { has_bit(@days[day], hour) == is_free(spans, day, hour) }
+  }
+}
+
+spec fn is_free(spans: [Span], day: Int, hour: Int) -> Bool {
+  any span in spans { Int(span.day) == day and span.from <= hour < span.to }
+}
+
+spec fn has_bit(bits: u32, hour: Int) -> Bool { 0 <= hour < 32 and ((bits >> hour) & 1) == 1 }
+
+proof fn bit_of_or(a: u32, b: u32, hour: Int) {
+  claim has_bit(a | b, hour) == (has_bit(a, hour) or has_bit(b, hour))
+}
+
+proof fn common_bit(a: u32, b: u32) {
+  claim ((a & b) != 0) == any hour in 0..32 { has_bit(a, hour) and has_bit(b, hour) }
+}
+
+pub proof fn overlap_is_meeting(one: Week, ours: [Span], other: Week, theirs: [Span]) {
+  require one.stands_for(ours), other.stands_for(theirs)
+
+  claim one.overlaps(other) == can_meet(ours, theirs)
+
+  prove every day in 0..7 {
+    ((one.days[day] & other.days[day]) != 0)
+      == any hour in 0..32 { is_free(ours, day, hour) and is_free(theirs, day, hour) }
+  } by {
+    common_bit(one.days[day], other.days[day])
+  }
+
+  prove every a in ours {
+    every b in theirs {
+      if a.day == b.day and a.from < b.to and b.from < a.to {
+        is_free(ours, Int(a.day), max(a.from, b.from))
+          and is_free(theirs, Int(a.day), max(a.from, b.from))
+      }
+    }
+  }
+}
