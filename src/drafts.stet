@@ -1,18 +1,16 @@
 // A round's outcome before it's saved, and whether it still holds after people's standings change.
 import sql { Row }
 import ./matching
-import ./preferences { TopicId }
 import ./shortages { Shortage }
-import ./stated { Entry, Standing, Standings }
+import ./stated { Entries, Standing, Standings, Topics }
 
 pub data Pair is Row { employee_id: Int, mentor_id: Int }
 pub data Draft { pairs: List<Pair>, shortages: List<Shortage> }
 
-// Each side is in the order that they entered, which is what breaks ties.
-pub fn make(employee_entries: [Entry], mentor_entries: [Entry], standings: Standings) -> Draft {
-  var topics = Map<Text, TopicId>()
-  employees = employee_entries.map(entry => entry.profile(standings, edit topics))
-  mentors = mentor_entries.map(entry => entry.mentor(standings, edit topics))
+pub fn make(entries: Entries, standings: Standings) -> Draft {
+  topics = Topics.of(entries)
+  employees = entries.employees.map(entry => entry.profile(standings, topics))
+  mentors = entries.mentors.map(entry => entry.mentor(standings, topics))
   given = matching.run(employees, mentors)
 
   var pairs = List<Pair>()
@@ -21,7 +19,7 @@ pub fn make(employee_entries: [Entry], mentor_entries: [Entry], standings: Stand
     pairs.push(Pair { employee_id: employee.id, mentor_id: mentors[mentor].profile.id })
   }
 
-  Draft { pairs, shortages: shortages.find(employees, mentors, given, topics.keys()) }
+  Draft { pairs, shortages: shortages.find(employees, mentors, given, topics.names) }
 }
 
 // Whether a draft that was made from `before` can be saved now. It can't if anyone has left, if two

@@ -7,7 +7,7 @@ import ./access { Coordinator, Side }
 import ./drafts { Draft, Pair }
 import ./rounds { Year }
 import ./shortages { Shortage }
-import ./stated { Entry, Standing, Standings }
+import ./stated { Entries, EntryRow, Standing, Standings }
 
 // A large round takes too long to match inside a transaction. So it's closed first, which stops its
 // entries from changing, and a draft is only saved if nothing else has spoiled it meanwhile.
@@ -24,7 +24,15 @@ pub fn match_round(coordinator: Coordinator, request: http.Request, year: Year) 
       )
     )
 
-    draft = request.compute(() => drafts.make(employees, mentors, standings))
+    draft = request.compute(() => {
+      entries = Entries {
+        employees: employees.map(row => row.parse()),
+        mentors: mentors.map(row => row.parse()),
+      }
+
+      drafts.make(entries, standings)
+    })
+
     if db.transaction(tx => try_save(coordinator, edit tx, year, draft, standings)) { return }
   }
 }
@@ -54,8 +62,8 @@ fn try_save(
 }
 
 // Returns one side in the order that they entered.
-fn load_entries(coordinator: Coordinator, edit tx: Tx, year: Year, side: Side) -> List<Entry> {
-  tx.all<Entry>("""
+fn load_entries(coordinator: Coordinator, edit tx: Tx, year: Year, side: Side) -> List<EntryRow> {
+  tx.all<EntryRow>("""
     select person_id as id, topics, free_hours, ranking, capacity
     from {access.all_entries(coordinator)} where year = {year} and side = {side} order by number
     """)

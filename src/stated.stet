@@ -7,13 +7,49 @@ import ./matching { Mentor }
 import ./preferences { Profile, TopicId }
 import ./week { Span, Week }
 
-// What someone stated for one side of a round. It can't change once the round has closed.
-pub data Entry is Row {
+pub data EntryRow is Row {
   id: Int,
   topics: List<Text>,
   free_hours: Text,  // It's JSON, which is left to `compute` since there can be a great deal.
   ranking: List<Int>,
   capacity: Size?,
+}
+
+// What someone stated for one side of a round. It can't change once the round has closed.
+pub type Entry {
+  pub readonly id: Int,
+  pub readonly topics: List<Text>,  // Each is in the one spelling that it's compared by.
+  pub readonly free_hours: List<Span>,
+  pub readonly ranking: List<Int>,
+  pub readonly capacity: Size?,
+}
+  claim are_distinct(@topics)
+
+pub fn EntryRow.parse(self) -> Entry {
+  claim result.id == @id and result.ranking == @ranking and result.capacity == @capacity
+  claim json.try_decode<List<Span>>(@free_hours) == result.free_hours
+  claim every name: Text {
+    result.topics.has(name) == @topics.map(typed => unicode.name_key(typed)).has(name)
+  }
+
+  Entry {
+    id: @id,
+    topics: Set.of(@topics.map(typed => unicode.name_key(typed))).keys(),
+    free_hours: json.try_decode<List<Span>>(@free_hours)
+      else panic("an entry saves its hours as spans"),
+    ranking: @ranking,
+    capacity: @capacity,
+  }
+}
+
+// Each side is in the order that they entered, which is what breaks ties.
+pub data Entries { employees: List<Entry>, mentors: List<Entry> }
+  where has_nobody_twice(employees) and has_nobody_twice(mentors)
+
+fn has_nobody_twice(side: [Entry]) -> Bool {
+  every j in 0..side.size {
+    every i in 0..j { side[i].id != side[j].id }
+  }
 }
 
 // What can still change about an entrant once the round has closed.
@@ -22,22 +58,68 @@ pub data Standing is Row { id: Int, sides: List<Side>, managers: Set<Int>, exclu
 // Each entrant's standing, by their id.
 pub type Standings = Map<Int, Standing>
 
-// `topics` numbers the topics in the order that they're first met.
-pub fn Entry.profile(self, standings: Standings, edit topics: Map<Text, TopicId>) -> Profile {
+// ## Profiles
+
+// A round's topics. A topic's number is its position in `names`.
+pub type Topics { pub readonly names: List<Text> = [], numbers: Map<Text, TopicId> = Map() }
+  claim every number, name in @names { @numbers.get(name) is some(found) and found == number }
+  claim every name, number in @numbers { @names.get(number) == name }
+
+pub fn Topics.of(entries: Entries) -> Topics {
+  var topics = Topics {}
+  for entry in entries.employees { topics.add_all(entry.topics) }
+  for entry in entries.mentors { topics.add_all(entry.topics) }
+  topics
+}
+
+fn Topics.add_all(edit self, names: [Text]) {
+  for name in names {
+    if @numbers.has(name) { continue }
+    @numbers[name] = u32(@names.size)
+    @names.push(name)
+  }
+}
+
+pub fn Entry.profile(self, standings: Standings, topics: Topics) -> Profile {
+  claim describes(result, self, standings, topics)
+
   standing = standings.get(@id) else panic("entries and standings come from one snapshot")
-  spans = json.try_decode<List<Span>>(@free_hours) else panic("an entry saves its hours as spans")
-  ids = @topics.map(name => topics.get_or_insert(unicode.name_key(name), u32(topics.size)))
   Profile {
     id: @id,
     managers: standing.managers,
     excluded: standing.excluded,
-    topics: Set.of(ids).keys(),
-    free_hours: Week.of(spans),
+    topics: @topics.map(name => topics.numbers.get(name) else panic("every topic has a number")),
+    free_hours: Week.of(@free_hours),
     ranking: @ranking,
   }
 }
 
-pub fn Entry.mentor(self, standings: Standings, edit topics: Map<Text, TopicId>) -> Mentor {
+pub fn Entry.mentor(self, standings: Standings, topics: Topics) -> Mentor {
+  claim describes(result.profile, self, standings, topics) and result.capacity == @capacity
+
   capacity = @capacity else panic("a constraint gives every mentor a capacity")
-  Mentor { profile: @profile(standings, edit topics), capacity }
+  Mentor { profile: @profile(standings, topics), capacity }
+}
+
+// The profile says just what the entry and its author's standing do.
+pub spec fn describes(
+  profile: Profile,
+  entry: Entry,
+  standings: Standings,
+  topics: Topics,
+) -> Bool {
+  profile.id == entry.id
+    and profile.ranking == entry.ranking
+    and profile.free_hours.stands_for(entry.free_hours)
+    and standings.get(entry.id) is some(standing)
+    and identical(profile.managers, standing.managers)
+    and identical(profile.excluded, standing.excluded)
+    and profile.topics.size == entry.topics.size
+    and every at, number in profile.topics { topics.names.get(number) == entry.topics[at] }
+}
+
+pub spec fn are_distinct(names: [Text]) -> Bool {
+  every j in 0..names.size {
+    every i in 0..j { names[i] != names[j] }
+  }
 }
