@@ -1,25 +1,48 @@
 // A round's outcome before it's saved, and whether it still holds after people's standings change.
+part drafts_proof
+
 import sql { Row }
-import ./matching
+import ./matching { Mentor, taken }
+import ./preferences { Profile }
+import ./rules
 import ./shortages { Shortage }
-import ./stated { Entries, Standing, Standings, Topics }
+import ./stated { Entries, Entry, Standing, Standings, Topics, describes }
+import ./week
 
 pub data Pair is Row { employee_id: Int, mentor_id: Int }
 pub data Draft { pairs: List<Pair>, shortages: List<Shortage> }
 
 pub fn make(entries: Entries, standings: Standings) -> Draft {
+  claim rules.are_followed(entries, standings, result.pairs)
+
   topics = Topics.of(entries)
   employees = entries.employees.map(entry => entry.profile(standings, topics))
   mentors = entries.mentors.map(entry => entry.mentor(standings, topics))
   given = matching.run(employees, mentors)
+  pairs = pairs_of(entries, given)
+
+  proof rules_carry_over(entries, standings, topics, employees, mentors, given, pairs)
+  Draft { pairs, shortages: shortages.find(employees, mentors, given, topics.names) }
+}
+
+// Turns positions back into people.
+fn pairs_of(entries: Entries, given: [Size?]) -> List<Pair> {
+  require given.size == entries.employees.size
+
+  claim lists_matching(result, entries, given)
 
   var pairs = List<Pair>()
-  for at, employee in employees {
-    mentor = given[at] else continue
-    pairs.push(Pair { employee_id: employee.id, mentor_id: mentors[mentor].profile.id })
+  for at, place in given {
+    invariant lists_matching(pairs, entries, given[..at])
+
+    mentor = place else continue
+    pairs.push(Pair {
+      employee_id: entries.employees[at].id,
+      mentor_id: entries.mentors[mentor].id,
+    })
   }
 
-  Draft { pairs, shortages: shortages.find(employees, mentors, given, topics.names) }
+  pairs
 }
 
 // Whether a draft that was made from `before` can be saved now. It can't if anyone has left, if two

@@ -1,0 +1,93 @@
+// The rules of an outcome, in terms of people's ids, topics' names and spans of hours. Nothing here
+// runs. A draft is proved to follow them.
+import ./drafts { Pair }
+import ./stated { Entries, Entry, Standings }
+import ./week { can_meet }
+
+pub spec fn are_followed(entries: Entries, standings: Standings, pairs: [Pair]) -> Bool {
+  pairs_are_suitable(entries, standings, pairs)
+    and nobody_has_two_mentors(pairs)
+    and (every mentor in entries.mentors { places_left(mentor, pairs) >= 0 })
+    and is_stable(entries, standings, pairs)
+}
+
+// ## Suitable pairs
+
+pub spec fn pairs_are_suitable(entries: Entries, standings: Standings, pairs: [Pair]) -> Bool {
+  every pair in pairs {
+    any employee in entries.employees {
+      employee.id == pair.employee_id and any mentor in entries.mentors {
+        mentor.id == pair.mentor_id and is_suitable(employee, mentor, standings)
+      }
+    }
+  }
+}
+
+pub spec fn is_suitable(employee: Entry, mentor: Entry, standings: Standings) -> Bool {
+  employee.id != mentor.id
+    and is_open_to(employee.id, mentor.id, standings)
+    and is_open_to(mentor.id, employee.id, standings)
+    and can_meet(employee.free_hours, mentor.free_hours)
+    and (shared_topics(employee, mentor) > 0 or employee.ranking.has(mentor.id))
+}
+
+// The other person isn't above them, and they haven't excluded the other person.
+pub spec fn is_open_to(id: Int, other: Int, standings: Standings) -> Bool {
+  standings.get(id) is some(own) and not own.managers.has(other) and not own.excluded.has(other)
+}
+
+pub spec fn shared_topics(one: Entry, other: Entry) -> Int {
+  one.topics.count(topic => other.topics.has(topic))
+}
+
+pub spec fn nobody_has_two_mentors(pairs: [Pair]) -> Bool {
+  every j in 0..pairs.size {
+    every i in 0..j { pairs[i].employee_id != pairs[j].employee_id }
+  }
+}
+
+pub spec fn places_left(mentor: Entry, pairs: [Pair]) -> Int {
+  (mentor.capacity else 0) - pairs.count(pair => pair.mentor_id == mentor.id)
+}
+
+// ## Stability
+
+pub spec fn is_stable(entries: Entries, standings: Standings, pairs: [Pair]) -> Bool {
+  every employee in entries.employees {
+    every mentor in entries.mentors {
+      not (is_suitable(employee, mentor, standings)
+        and would_move(employee, mentor, entries, pairs)
+        and would_take(mentor, employee, entries, pairs))
+    }
+  }
+}
+
+// The employee has no mentor, or one whom they like less.
+pub spec fn would_move(employee: Entry, mentor: Entry, entries: Entries, pairs: [Pair]) -> Bool {
+  every current in entries.mentors {
+    if are_paired(employee, current, pairs) { prefers(employee, mentor, current) }
+  }
+}
+
+// The mentor has a place left, or an employee whom they like less.
+pub spec fn would_take(mentor: Entry, employee: Entry, entries: Entries, pairs: [Pair]) -> Bool {
+  places_left(mentor, pairs) > 0 or any current in entries.employees {
+    are_paired(current, mentor, pairs) and prefers(mentor, employee, current)
+  }
+}
+
+pub spec fn are_paired(employee: Entry, mentor: Entry, pairs: [Pair]) -> Bool {
+  any pair in pairs {
+    pair.employee_id == employee.id and pair.mentor_id == mentor.id
+  }
+}
+
+// Those whom the chooser ranked come first, in that order. The rest follow by shared topics.
+pub spec fn prefers(chooser: Entry, one: Entry, other: Entry) -> Bool {
+  match (chooser.ranking.find(one.id), chooser.ranking.find(other.id)) {
+    (some(one_rank), some(other_rank)) => one_rank < other_rank
+    (some(_), none) => true
+    (none, some(_)) => false
+    (none, none) => shared_topics(chooser, one) > shared_topics(chooser, other)
+  }
+}
