@@ -13,7 +13,7 @@ pub data Pair is Row { employee_id: Int, mentor_id: Int }
 pub data Draft { pairs: List<Pair>, shortages: List<Shortage> }
 
 pub fn make(entries: Entries, standings: Standings) -> Draft {
-  claim rules.are_followed(entries, standings, result.pairs)
+  claim rules.are_followed(entries, standings, result.pairs, result.shortages)
 
   topics = Topics.of(entries)
   employees = entries.employees.map(entry => entry.profile(standings, topics))
@@ -21,7 +21,13 @@ pub fn make(entries: Entries, standings: Standings) -> Draft {
   given = matching.run(employees, mentors)
   pairs = pairs_of(entries, given)
 
-  proof rules_carry_over(entries, standings, topics, employees, mentors, given, pairs)
+  proof pairs_carry_over(entries, standings, topics, employees, mentors, given, pairs)
+  prove every number in 0..topics.names.size {
+    topic_agrees(number, entries, topics, employees, mentors, given, pairs)
+  } by {
+    topic_carries_over(number, entries, standings, topics, employees, mentors, given, pairs)
+  }
+
   Draft { pairs, shortages: shortages.find(employees, mentors, given, topics.names) }
 }
 

@@ -92,7 +92,7 @@ proof fn same_pairs(pairs: [Pair], entries: Entries, given: [Size?]) {
   }
 }
 
-proof fn rules_carry_over(
+proof fn pairs_carry_over(
   entries: Entries,
   standings: Standings,
   topics: Topics,
@@ -105,7 +105,9 @@ proof fn rules_carry_over(
   require describe_all(employees, mentors, entries, standings, topics)
   require given == matching.run(employees, mentors), lists_matching(pairs, entries, given)
 
-  claim rules.are_followed(entries, standings, pairs)
+  claim rules.pairs_are_suitable(entries, standings, pairs)
+  claim every mentor in entries.mentors { rules.places_left(mentor, pairs) >= 0 }
+  claim rules.is_stable(entries, standings, pairs)
 
   same_pairs(pairs, entries, given)
   prove every e in 0..employees.size {
@@ -135,7 +137,86 @@ proof fn rules_carry_over(
       topics,
     )
   }
+}
 
-  prove rules.pairs_are_suitable(entries, standings, pairs)
-  prove rules.is_stable(entries, standings, pairs)
+// What src/shortages says of this topic's number, src/rules says of its name.
+spec fn topic_agrees(
+  number: Int,
+  entries: Entries,
+  topics: Topics,
+  employees: [Profile],
+  mentors: [Mentor],
+  given: [Size?],
+  pairs: [Pair],
+) -> Bool {
+  name = topics.names.get(number) else return false
+  shortages.ran_short(number, employees, mentors, given) == rules.ran_short(name, entries, pairs)
+    and every shortage: Shortage {
+      if shortage.topic == name and shortage.tallies(number, employees, mentors, given) {
+        rules.has_right_numbers(shortage, entries, pairs)
+      }
+    }
+}
+
+proof fn topic_carries_over(
+  number: Int,
+  entries: Entries,
+  standings: Standings,
+  topics: Topics,
+  employees: [Profile],
+  mentors: [Mentor],
+  given: [Size?],
+  pairs: [Pair],
+) {
+  require 0 <= number < topics.names.size
+  require describe_all(employees, mentors, entries, standings, topics)
+  require given.size == employees.size, lists_matching(pairs, entries, given)
+
+  claim topic_agrees(number, entries, topics, employees, mentors, given, pairs)
+
+  name = topics.names[number]
+  same_pairs(pairs, entries, given)
+  prove every m, mentor in mentors {
+    mentor.profile.lists(number) == entries.mentors[m].topics.has(name)
+  } by {
+    same_topics(mentor.profile, entries.mentors[m], standings, topics)
+  }
+
+  prove every e, employee in entries.employees {
+    shortages.wants(e, number, employees) == employee.topics.has(name)
+  } by {
+    same_topics(employees[e], employee, standings, topics)
+  }
+
+  prove every e, employee in entries.employees {
+    shortages.is_served(e, number, mentors, given)
+      == rules.is_served(employee, name, entries, pairs)
+  }
+
+  prove every e, employee in entries.employees {
+    (given[e] is none) == rules.is_unmatched(employee, pairs)
+  }
+
+  prove shortages.has_place_left(number, mentors, given) == rules.is_on_offer(name, entries, pairs)
+
+  everyone = range_list(0, employees.size)
+  counts_agree(
+    everyone,
+    entries.employees,
+    e => shortages.wants(e, number, employees),
+    employee => employee.topics.has(name),
+  )
+  counts_agree(
+    everyone,
+    entries.employees,
+    e => shortages.wants(e, number, employees)
+      and not shortages.is_served(e, number, mentors, given),
+    employee => employee.topics.has(name) and not rules.is_served(employee, name, entries, pairs),
+  )
+  counts_agree(
+    everyone,
+    entries.employees,
+    e => shortages.wants(e, number, employees) and given.get(e) == some(none),
+    employee => employee.topics.has(name) and rules.is_unmatched(employee, pairs),
+  )
 }

@@ -1,14 +1,21 @@
 // The rules of an outcome, in terms of people's ids, topics' names and spans of hours. Nothing here
 // runs. A draft is proved to follow them.
 import ./drafts { Pair }
+import ./shortages { Shortage }
 import ./stated { Entries, Entry, Standings }
 import ./week { can_meet }
 
-pub spec fn are_followed(entries: Entries, standings: Standings, pairs: [Pair]) -> Bool {
+pub spec fn are_followed(
+  entries: Entries,
+  standings: Standings,
+  pairs: [Pair],
+  shortages: [Shortage],
+) -> Bool {
   pairs_are_suitable(entries, standings, pairs)
     and nobody_has_two_mentors(pairs)
     and (every mentor in entries.mentors { places_left(mentor, pairs) >= 0 })
     and is_stable(entries, standings, pairs)
+    and shortages_are_right(entries, pairs, shortages)
 }
 
 // ## Suitable pairs
@@ -90,4 +97,53 @@ pub spec fn prefers(chooser: Entry, one: Entry, other: Entry) -> Bool {
     (none, some(_)) => false
     (none, none) => shared_topics(chooser, one) > shared_topics(chooser, other)
   }
+}
+
+// ## Shortages
+// These take no standings, so a shortage says nothing of an exclusion that the pairs don't.
+
+pub spec fn shortages_are_right(entries: Entries, pairs: [Pair], shortages: [Shortage]) -> Bool {
+  (every shortage in shortages {
+    ran_short(shortage.topic, entries, pairs) and has_right_numbers(shortage, entries, pairs)
+  })
+    and every employee in entries.employees {
+      every topic in employee.topics {
+        if ran_short(topic, entries, pairs) {
+          any shortage in shortages { shortage.topic == topic }
+        }
+      }
+    }
+}
+
+pub spec fn ran_short(topic: Text, entries: Entries, pairs: [Pair]) -> Bool {
+  any employee in entries.employees {
+    employee.topics.has(topic)
+      and (is_unmatched(employee, pairs)
+        or not (is_served(employee, topic, entries, pairs) or is_on_offer(topic, entries, pairs)))
+  }
+}
+
+pub spec fn has_right_numbers(shortage: Shortage, entries: Entries, pairs: [Pair]) -> Bool {
+  topic = shortage.topic
+  shortage.wanted_by == entries.employees.count(employee => employee.topics.has(topic))
+    and shortage.unserved == entries.employees.count(
+      employee => employee.topics.has(topic) and not is_served(employee, topic, entries, pairs)
+    )
+    and shortage.unmatched == entries.employees.count(
+      employee => employee.topics.has(topic) and is_unmatched(employee, pairs)
+    )
+}
+
+pub spec fn is_unmatched(employee: Entry, pairs: [Pair]) -> Bool {
+  every pair in pairs { pair.employee_id != employee.id }
+}
+
+pub spec fn is_served(employee: Entry, topic: Text, entries: Entries, pairs: [Pair]) -> Bool {
+  any mentor in entries.mentors {
+    are_paired(employee, mentor, pairs) and mentor.topics.has(topic)
+  }
+}
+
+pub spec fn is_on_offer(topic: Text, entries: Entries, pairs: [Pair]) -> Bool {
+  any mentor in entries.mentors { mentor.topics.has(topic) and places_left(mentor, pairs) > 0 }
 }
