@@ -10,9 +10,21 @@ import ./stated { Entries, Entry, Standing, Standings, Topics, describes }
 import ./week
 
 pub data Pair is Row { employee_id: Int, mentor_id: Int }
-pub data Draft { pairs: List<Pair>, shortages: List<Shortage> }
 
-pub fn make(entries: Entries, standings: Standings) -> Draft {
+// An outcome, with what it was made from.
+pub type Draft {
+  pub readonly pairs: List<Pair>,
+  pub readonly shortages: List<Shortage>,
+  standings: Frozen<Standings>,
+  entries: ProofOnly<Entries>,
+}
+  claim rules.are_followed(@entries, @standings, @pairs, @shortages)
+
+pub spec fn Draft.is_right_for(self, standings: Standings) -> Bool {
+  rules.are_followed(@entries, standings, @pairs, @shortages)
+}
+
+pub fn make(entries: Entries, standings: Frozen<Standings>) -> Draft {
   claim rules.are_followed(entries, standings, result.pairs, result.shortages)
 
   topics = Topics.of(entries)
@@ -28,7 +40,12 @@ pub fn make(entries: Entries, standings: Standings) -> Draft {
     topic_carries_over(number, entries, standings, topics, employees, mentors, given, pairs)
   }
 
-  Draft { pairs, shortages: shortages.find(employees, mentors, given, topics.names) }
+  Draft {
+    pairs,
+    shortages: shortages.find(employees, mentors, given, topics.names),
+    standings,
+    entries: proof_only(entries),
+  }
 }
 
 // Turns positions back into people.
@@ -51,12 +68,35 @@ fn pairs_of(entries: Entries, given: [Size?]) -> List<Pair> {
   pairs
 }
 
-// Whether a draft that was made from `before` can be saved now. It can't if anyone has left, if two
-// entrants are no longer kept apart, or if one of its pairs now is.
-pub fn Draft.still_holds(self, before: Standings, now: Standings) -> Bool {
-  now.size == before.size
-    and before.all((id, then) => now.get(id)?.sides == then.sides and is_still_apart(id, then, now))
+// Whether the draft can be saved now. It can't if anyone has left, if two entrants are no longer
+// kept apart, or if one of its pairs now is.
+pub fn Draft.still_holds(self, now: Standings) -> Bool {
+  claim if result { @is_right_for(now) }
+
+  // The same people are still entered, on the same sides.
+  claim every id: Int {
+    if result { now.get(id)?.sides == @standings.get(id)?.sides }
+  }
+
+  // If nothing has changed, the first draft is saved.
+  claim if identical(now, @standings) { result }
+
+  holds = now.all((id, _) => @standings.has(id))
+    and @standings.all(
+      (id, then) => now.get(id)?.sides == then.sides and is_still_apart(id, then, now)
+    )
     and @pairs.all(pair => not keeps_apart(now, pair.employee_id, pair.mentor_id))
+
+  // No pair has become suitable, so none can upset the draft.
+  prove every employee in @entries.employees {
+    every mentor in @entries.mentors {
+      if holds and rules.is_suitable(employee, mentor, now) {
+        rules.is_suitable(employee, mentor, @standings)
+      }
+    }
+  }
+
+  holds
 }
 
 // Whether this person is still kept from each entrant whom they ruled out then.

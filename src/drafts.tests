@@ -1,3 +1,5 @@
+import ./stated { EntryRow }
+
 // Ann (1) and Bo (2) are employees, and Mo (3) and Ny (4) are mentors. 9 hasn't entered.
 fn standings(managers: [(Int, Int)] = [], exclusions: [(Int, Int)] = []) -> Standings {
   Map.of(
@@ -14,20 +16,35 @@ fn standings(managers: [(Int, Int)] = [], exclusions: [(Int, Int)] = []) -> Stan
   )
 }
 
-const ann_with_mo = Draft { pairs: [Pair { employee_id: 1, mentor_id: 3 }], shortages: [] }
+fn entry(id: Int, topic: Str) -> Entry {
+  hours = `[{"day":"mon","from":9,"to":12}]`
+  EntryRow { id, topics: [topic], free_hours: hours, ranking: [], capacity: 1 }.parse()
+}
+
+fn ann_with_mo(before: Standings) -> Draft {
+  entries = Entries {
+    employees: [entry(1, "Go"), entry(2, "Art")],
+    mentors: [entry(3, "Go"), entry(4, "Go")],
+  }
+
+  draft = make(entries, Frozen.of(before))
+  expect draft.pairs == [Pair { employee_id: 1, mentor_id: 3 }]
+  draft
+}
 
 test "a draft outlasts a change that can't affect it" {
   before = standings(managers: [(1, 9)], exclusions: [(1, 4), (2, 9)])
-  expect ann_with_mo.still_holds(before, before)
-  expect ann_with_mo.still_holds(before, standings(exclusions: [(1, 4)]))
-  expect ann_with_mo.still_holds(before, standings(exclusions: [(1, 4), (2, 3)]))
-  expect ann_with_mo.still_holds(before, standings(managers: [(4, 1)]))
+  draft = ann_with_mo(before)
+  expect draft.still_holds(before)
+  expect draft.still_holds(standings(exclusions: [(1, 4)]))
+  expect draft.still_holds(standings(exclusions: [(1, 4), (2, 3)]))
+  expect draft.still_holds(standings(managers: [(4, 1)]))
 }
 
 test "a draft is spoiled if someone's entry on either side has gone" {
   var both_sides = standings(), without_bo = standings()
   both_sides[2].sides.push(:mentor)
   _ = without_bo.swap_remove(2)
-  expect not ann_with_mo.still_holds(standings(), without_bo)
-  expect not ann_with_mo.still_holds(both_sides, standings())
+  expect not ann_with_mo(standings()).still_holds(without_bo)
+  expect not ann_with_mo(both_sides).still_holds(standings())
 }

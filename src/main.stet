@@ -12,9 +12,14 @@ import ./access { Identity, Role }
 import ./database
 import ./entries
 import ./exclusions
+import ./matchmaker
 import ./outcomes
 import ./people
 import ./rounds
+
+// An outcome is only saved after the check that its draft still holds.
+claim never uses matchmaker.save except [matchmaker.try_save]
+claim never uses rounds.mark_matched except [matchmaker.save]
 
 fn add_routes(edit router: http.Router<Identity>) {
   people.add_routes(edit router)

@@ -20,7 +20,7 @@ pub fn match_round(coordinator: Coordinator, request: http.Request, year: Year) 
       tx => (
         load_entries(coordinator, edit tx, year, :employee),
         load_entries(coordinator, edit tx, year, :mentor),
-        load_standings(coordinator, edit tx, year),
+        Frozen.of(load_standings(coordinator, edit tx, year)),
       )
     )
 
@@ -33,7 +33,7 @@ pub fn match_round(coordinator: Coordinator, request: http.Request, year: Year) 
       drafts.make(entries, standings)
     })
 
-    if db.transaction(tx => try_save(coordinator, edit tx, year, draft, standings)) { return }
+    if db.transaction(tx => try_save(coordinator, edit tx, year, draft)) { return }
   }
 }
 
@@ -41,24 +41,38 @@ data NewPair is Row { year: Int, pair: Pair }
 data NewShortage is Row { year: Int, shortage: Shortage }
 
 // Returns false, and saves nothing, if the draft is spoiled.
-fn try_save(
-  coordinator: Coordinator,
-  edit tx: Tx,
-  year: Year,
-  draft: Draft,
-  drafted_from: Standings,
-) -> Bool {
-  if not draft.still_holds(drafted_from, load_standings(coordinator, edit tx, year)) {
-    return false
+fn try_save(coordinator: Coordinator, edit tx: Tx, year: Year, draft: Draft) -> Bool {
+  // What's saved follows every rule, for people as this transaction finds them.
+  claim before save(_, _, saved_year, saved) {
+    last load_standings(_, _, loaded_year) returned now
+      and loaded_year == saved_year
+      and saved.is_right_for(now)
   }
 
+  // Whatever the rules call suitable, nobody gets a mentor who is now above them, or anyone across
+  // an exclusion.
+  claim before save(_, _, _, saved) {
+    last load_standings returned now and every pair in saved.pairs {
+      now.get(pair.employee_id) is some(employee)
+        and now.get(pair.mentor_id) is some(mentor)
+        and not employee.managers.has(pair.mentor_id)
+        and not employee.excluded.has(pair.mentor_id)
+        and not mentor.excluded.has(pair.employee_id)
+    }
+  }
+
+  if not draft.still_holds(load_standings(coordinator, edit tx, year)) { return false }
+  save(coordinator, edit tx, year, draft)
+  true
+}
+
+fn save(coordinator: Coordinator, edit tx: Tx, year: Year, draft: Draft) {
   rounds.mark_matched(coordinator, edit tx, year)
   _ = tx.insert_all(access.all_pairs(coordinator), draft.pairs.map(pair => NewPair { year, pair }))
   _ = tx.insert_all(
     access.all_shortages(coordinator),
     draft.shortages.map(shortage => NewShortage { year, shortage }),
   )
-  true
 }
 
 // Returns one side in the order that they entered.
