@@ -67,6 +67,7 @@ pub fn assign(choices: [List<Choice>], capacities: [Size]) -> List<Place?> {
     // Each application leaves at most one employee without a mentor, who applies next.
     var next: Size? = newcomer
     while next is some(applicant) and state.refusals[applicant] < choices[applicant].size {
+      // This is why the result is stable: whoever turned someone down still has no room for them.
       invariant state.is_sound(choices, capacities)
       invariant if next is some(free) { free <= newcomer and state.places[free] is none }
       invariant every later in newcomer + 1..choices.size { state.places[later] is none }

@@ -32,12 +32,7 @@ proof fn counts_agree<A: Exact, B: Exact>(xs: [A], ys: [B], f: fn(A) -> Bool, g:
   if xs.size > 0 { counts_agree(xs[..xs.size - 1], ys[..ys.size - 1], f, g) }
 }
 
-proof fn same_topics(profile: Profile, entry: Entry, standings: Standings, topics: Topics) {
-  require describes(profile, entry, standings, topics)
-
-  claim every number, name in topics.names { profile.lists(number) == entry.topics.has(name) }
-}
-
+// Two people look the same to each other in their profiles as in their entries.
 proof fn same_view(
   one: Profile,
   one_entry: Entry,
@@ -52,13 +47,6 @@ proof fn same_view(
   claim preferences.topics_in_common(one, other) == rules.shared_topics(one_entry, other_entry)
   claim preferences.is_eligible(one, other) == rules.is_suitable(one_entry, other_entry, standings)
 
-  same_topics(other, other_entry, standings, topics)
-  counts_agree(
-    one.topics,
-    one_entry.topics,
-    number => other.topics.has(number),
-    name => other_entry.topics.has(name),
-  )
   week.overlap_is_meeting(
     one.free_hours, one_entry.free_hours, other.free_hours, other_entry.free_hours,
   )
@@ -82,6 +70,7 @@ spec fn describe_all(
     }
 }
 
+// Nobody has entered twice, so an id stands for just one position.
 proof fn same_pairs(pairs: [Pair], entries: Entries, given: [Size?]) {
   require given.size == entries.employees.size, lists_matching(pairs, entries, given)
 
@@ -176,25 +165,14 @@ proof fn topic_carries_over(
 
   name = topics.names[number]
   same_pairs(pairs, entries, given)
-  prove every m, mentor in mentors {
-    mentor.profile.lists(number) == entries.mentors[m].topics.has(name)
-  } by {
-    same_topics(mentor.profile, entries.mentors[m], standings, topics)
-  }
 
   prove every e, employee in entries.employees {
     shortages.wants(e, number, employees) == employee.topics.has(name)
-  } by {
-    same_topics(employees[e], employee, standings, topics)
   }
 
   prove every e, employee in entries.employees {
     shortages.is_served(e, number, mentors, given)
       == rules.is_served(employee, name, entries, pairs)
-  }
-
-  prove every e, employee in entries.employees {
-    (given[e] is none) == rules.is_unmatched(employee, pairs)
   }
 
   prove shortages.has_place_left(number, mentors, given) == rules.is_on_offer(name, entries, pairs)

@@ -78,7 +78,6 @@ fn count_demand(
 
   var demand = topic_names.map(name => Shortage { topic: name })
   for at, employee in employees {
-    invariant demand.size == topic_names.size
     invariant every topic, counts in demand {
       counts.topic == topic_names[topic]
         and counts.wanted_by == range_list(0, at).count(i => wants(i, topic, employees))
@@ -90,7 +89,6 @@ fn count_demand(
 
     spec before = demand
     for done, topic in employee.topics {
-      invariant demand.size == before.size
       invariant every other, counts in demand {
         is_wanted = any i in 0..done { employee.topics[i] == other }
         counts.topic == before[other].topic

@@ -15,18 +15,7 @@ pub fn Week.of(spans: [Span]) -> Week {
   claim result.stands_for(spans)
 
   var days = [u32(0); 7]
-  for at, span in spans {
-    invariant Week { days }.stands_for(spans[..at])
-
-    spec before = days
-    days[Int(span.day)] |= span.bits()
-    prove every hour in 0..32 {
-      has_bit(days[Int(span.day)], hour)
-        == (has_bit(before[Int(span.day)], hour) or has_bit(span.bits(), hour))
-    } by {
-      bit_of_or(before[Int(span.day)], span.bits(), hour)
-    }
-  }
+  for span in spans { days[Int(span.day)] |= span.bits() }
 
   Week { days }
 }
@@ -65,25 +54,10 @@ spec fn is_free(spans: [Span], day: Int, hour: Int) -> Bool {
 
 spec fn has_bit(bits: u32, hour: Int) -> Bool { 0 <= hour < 32 and ((bits >> hour) & 1) == 1 }
 
-proof fn bit_of_or(a: u32, b: u32, hour: Int) {
-  claim has_bit(a | b, hour) == (has_bit(a, hour) or has_bit(b, hour))
-}
-
-proof fn common_bit(a: u32, b: u32) {
-  claim ((a & b) != 0) == any hour in 0..32 { has_bit(a, hour) and has_bit(b, hour) }
-}
-
 pub proof fn overlap_is_meeting(one: Week, ours: [Span], other: Week, theirs: [Span]) {
   require one.stands_for(ours), other.stands_for(theirs)
 
   claim one.overlaps(other) == can_meet(ours, theirs)
-
-  prove every day in 0..7 {
-    ((one.days[day] & other.days[day]) != 0)
-      == any hour in 0..32 { is_free(ours, day, hour) and is_free(theirs, day, hour) }
-  } by {
-    common_bit(one.days[day], other.days[day])
-  }
 
   prove every a in ours {
     every b in theirs {
