@@ -8,6 +8,7 @@ rows are added by psql, since that would take over a million requests.
 import json
 import os
 import subprocess
+import threading
 import time
 import urllib.error
 import urllib.request
@@ -90,10 +91,29 @@ def rush_for_the_vacancies():
         replies = pool.map(lambda token: call(token, "PUT", "/rounds/2027/employees/me", form), tokens)
         statuses = Counter(status for status, _ in replies)
     assert statuses == {204: VACANCIES, 409: 10}, statuses
+    return tokens
 
 
-def match():
-    outcome = as_coordinator("POST", "/rounds/2027/matching")
+def keep_excluding(tokens, is_done):
+    """Nobody knows these people's topic, so their exclusions can't spoil a draft."""
+    for mentor in range(51, 151):
+        for token in tokens:
+            if is_done.wait(0.05):
+                return
+            status, reply = call(token, "PUT", f"/me/exclusions/{mentor}")
+            assert status == 204, (status, reply)
+
+
+def match(latecomers):
+    is_done = threading.Event()
+    with ThreadPoolExecutor(1) as pool:
+        traffic = pool.submit(keep_excluding, latecomers, is_done)
+        try:
+            outcome = as_coordinator("POST", "/rounds/2027/matching")
+        finally:
+            is_done.set()
+        traffic.result()
+
     pairs = [(pair["employee_id"], pair["mentor_id"]) for pair in outcome["pairs"]]
 
     # The first 50 mentors are above every employee. Each of the others has one place.
@@ -110,8 +130,8 @@ def main():
         wait_for_server()
         as_coordinator("POST", "/rounds", {"year": 2027})
         timed("seeding", seed)
-        timed("entering", rush_for_the_vacancies)
-        timed("matching", match)
+        latecomers = timed("entering", rush_for_the_vacancies)
+        timed("matching", lambda: match(latecomers))
         page = timed("listing", lambda: as_coordinator("GET", "/rounds/2027/employees"))
         assert len(page["items"]) == 500
         timed("moving everyone", lambda: as_coordinator("PATCH", "/people/3", {"manager_id": 1}))
