@@ -6,6 +6,7 @@
 - **What are free hours compared with,** since the spec has mentors state none? Here they're hours of the week. A mentor may state some too, and otherwise counts as always free.
 - **What if a reporting line changes after the matching?** Here a pair that now falls in one line ends at once. Nobody is matched again until the next round, so rule 1 is about the moment of matching.
 - **Is it enough that an exclusion is never shown?** It can still be guessed from its effect, as when the only mentor for a topic isn't given to the only employee who wants it. The coordinator sees all the pairs and can make a token for anyone, so is best placed to guess.
+- **Should exclusions be frozen while a matching runs?** Here they aren't, and one that could change the outcome makes the matching start over. So an entrant who kept adding and lifting them could make a large round's matching fail at its time limit, for as long as they kept it up.
 
 ## Rules that must always hold
 1. No suitable employee and mentor would both prefer each other to what the matching gave them.
@@ -14,6 +15,7 @@
 4. Nobody is matched with someone whom they excluded, or who excluded them.
 5. An exclusion is never shown to the person who was excluded.
 6. A year is matched once, and nobody whose entry was accepted is overlooked.
+7. The shortages agree with the pairs and with the list of the unmatched.
 
 ## Other rules
 - Ranked people come first, and the rest follow by how many topics they share. A tie goes to whoever entered first, and changing an entry keeps its place.

@@ -47,14 +47,30 @@ Of the employees who wanted a topic, `unserved` got no mentor who knows it, and 
 A list has up to 500 `items`. If it has a `next`, pass that as `?after=` for more.
 
 ## How sure it is
-**Proved,** of the matching function, for any profiles that it's given (src/matching.stet):
+**Proved,** of every outcome that's handed over to be saved. It's about the entries that were loaded, and the reporting lines and exclusions that the saving transaction reads. src/rules.stet states the rules.
 - No suitable employee and mentor both strictly prefer each other to what they were given, counting having no mentor and having a place left.
-- Only suitable people are paired. Nobody gets a mentor from the list of those above them, and no pair crosses an exclusion.
-- No mentor exceeds their capacity.
-- It doesn't loop forever.
+- Only suitable entrants are paired, which takes a free hour in common. Nobody gets a mentor from the list of those above them, and no pair crosses an exclusion.
+- No mentor exceeds their capacity, and nobody has two mentors.
+- The shortages are just the topics that ran short, and their numbers agree with the pairs. So exclusions affect them only through the pairs.
+- The same people are entered on each side as when the draft was made. If nothing has changed since then, the check before saving passes.
 
-**Checked by the database at each commit:** each person's list of those above them follows the reporting line exactly, and no pair that hasn't ended has its mentor in the employee's list.
+Deferred acceptance is also proved not to loop forever.
 
-**Only tested:** whether free hours overlap, loading profiles and saving pairs, how ties are broken, the shortages, who may see what (including that exclusions stay hidden), and races and crashes.
+**Where the proofs stop.** They don't see SQL, so reading the rows, passing them all to the draft, writing the outcome and showing it are only tested. Which spellings are one topic, and how stored hours are read, is left to the standard library. They don't rule out a panic, or a matching that starts over until its time runs out. Neither saves an outcome.
 
-The largest round, of 10,000 employees and 2,000 mentors with every list full, takes about 13 seconds (test/largest_round.py).
+**Checked on every matching:** nobody is loaded twice on one side.
+
+**Checked by the database at each commit** (src/database.stet):
+- Each person's list of those above them follows the reporting line exactly.
+- In a pair that hasn't ended, neither person is above the other.
+- No mentor has more pairs in a year than their capacity.
+- A new pair is of two different people who entered on those sides, and crosses no exclusion. A pair's people never change.
+- A closed round's entries aren't added to or changed, and a matched round's aren't deleted. No round is opened or matched again.
+
+**Only tested:**
+- The whole way from people's requests to the coordinator's reply, on drawn rounds that a plain model judges (src/company.tests). Some of them change while the matching runs.
+- How ties are broken, that the employees get the stable matching that they like best, and the order of the shortages.
+- That exclusions stay hidden. Scenes are played with and without one that's plain, mutual, sealed, lifted or the reason why someone is unmatched, and outsiders' replies have to be the same (src/main.tests). How long a reply takes isn't compared.
+- Who may see and do everything else, and races and crashes.
+
+The largest round, of 10,000 employees and 2,000 mentors with every list full, takes about 12 seconds and 560 MB in the program that `stet build` makes (test/largest_round.py).
