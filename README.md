@@ -56,7 +56,7 @@ A list has up to 500 `items`. If it has a `next`, pass that as `?after=` for mor
 
 Deferred acceptance is also proved not to loop forever.
 
-**Where the proofs stop.** They don't see SQL, so reading the rows, passing them all to the draft, writing the outcome and showing it are only tested. Which spellings are one topic, and how stored hours are read, is left to the standard library. They don't rule out a panic, or a matching that starts over until its time runs out. Neither saves an outcome.
+**Where the proofs stop.** They don't see SQL, so reading the rows, passing them all to the draft, writing the outcome and showing it are only tested. Which spellings are one topic, and how stored hours are read, is left to the standard library. They don't rule out a panic while drafting, or a matching that starts over until its time runs out. The round then stays closed, and can be matched again.
 
 **Checked on every matching:** nobody is loaded twice on one side.
 
