@@ -119,7 +119,7 @@ const spellings: Map<Text, Text> = Map.of_pairs([
   ("NULL", "null"),
 ])
 
-pub fn pick<T: Copy>(edit rng: random.Rng, items: [T]) -> T { items[rng.below(items.size)] }
+fn pick<T: Copy>(edit rng: random.Rng, items: [T]) -> T { items[rng.below(items.size)] }
 
 fn draw_span(edit rng: random.Rng) -> Span {
   (from, to) = pick(edit rng, [(0, 24), (0, 12), (12, 24), (11, 13)])

@@ -4,7 +4,7 @@ import random
 import tasks
 import server/scenarios { Reply }
 import server/test_db
-import ./company { Company, Outcome, Step, pick }
+import ./company { Company, Outcome, Step }
 import ./scenes {
   dismiss, exclude, set_manager, colleague, coordinator, match_now, offer, pairs_in, seek,
   start_round, test_keys, with_server,
@@ -71,29 +71,31 @@ test "a draft is made again if someone in it leaves, moves or excludes the other
   })
 }
 
-// A draft reads both of these tables, so a lock on either one holds it up.
-type Locked = entries | exclusions
-
-fn Locked.statement(self) -> sql.Statement {
-  match self {
-    :entries => "lock table entry"
-    :exclusions => "lock table exclusion"
+fn hold_lock(lock: sql.Statement, from: Duration, until: Duration) {
+  _ = tasks.sleep(from)
+  with db.Pool = db.new_pool(), db.Db = test_db.of_scene() {
+    db.transaction_no_retry(tx => {
+      _ = tx.execute_and_count(lock)
+      _ = tasks.sleep(until - from)
+    })
   }
 }
 
-// Like `commit_during_draft`, for requests. They can't use the table that's locked.
-// Returns the matching's reply, and what `requests` returned.
-fn match_during<T: Copy + Owned>(locked: Locked, requests: concurrent fn() -> T) -> (Reply, T) {
-  (_, result, outcome) = tasks.all(
-    () => with db.Pool = db.new_pool(), db.Db = test_db.of_scene() {
-      db.transaction_no_retry(tx => {
-        _ = tx.execute_and_count(locked.statement())
-        _ = tasks.sleep(2s)
-      })
-    },
+// Like `commit_during_draft`, for requests. Returns the matching's reply, and what they returned.
+//
+// The draft waits first for the entries and then for the exclusions, all in one snapshot. A move or
+// a departure needs the entries, so it waits for the second lock, and after that no request can
+// reach an exclusion.
+fn match_during<T: Copy + Owned>(requests: concurrent fn() -> T) -> (Reply, T) {
+  began = Clock.now()
+  (_, _, result, outcome) = tasks.all(
+    () => hold_lock("lock table entry", 0s, 2s),
+    () => hold_lock("lock table exclusion", 1500ms, 4s),
     () => {
       _ = tasks.sleep(1s)
-      requests()
+      done = requests()
+      expect Clock.now() < began + 4s  // Otherwise they weren't all made during the draft.
+      done
     },
     () => {
       _ = tasks.sleep(500ms)
@@ -114,10 +116,10 @@ test "a pair that becomes suitable while a draft is made isn't overlooked" {
     (one, other) = each((ann, mo), (mo, ann))
     (outcome, change) = if each(false, true) {
       _ = exclude(one, other.id)
-      match_during(:entries, () => one.client.delete("/me/exclusions/{other.id}"))
+      match_during(() => one.client.delete("/me/exclusions/{other.id}"))
     } else {
       _ = set_manager(one.id, other.id)
-      match_during(:entries, () => set_manager(one.id, none))
+      match_during(() => set_manager(one.id, none))
     }
 
     expect change.status() == 204 and pairs_in(outcome) == ["Ann with Mo"]
@@ -129,7 +131,7 @@ test "an unmatched employee who leaves while a draft is made causes no shortage"
     start_round()
     ann = colleague("Ann")
     _ = seek(ann, ["Go"])
-    (outcome, _) = match_during(:exclusions, () => dismiss(ann.id))
+    (outcome, _) = match_during(() => dismiss(ann.id))
     expect outcome.body == `{"pairs":[],"unmatched":[],"shortages":[]}`
   })
 }
@@ -141,7 +143,7 @@ test "a spare mentor who leaves while a draft is made hides no shortage" {
     _ = seek(ann, ["Go", "Art"])
     _ = offer(mo, ["Go"], 1)
     _ = offer(ny, ["Art"], 1)
-    (outcome, _) = match_during(:exclusions, () => dismiss(ny.id))
+    (outcome, _) = match_during(() => dismiss(ny.id))
     expect outcome.json_at("shortages")
       == `[{"topic":"art","wanted_by":1,"unserved":1,"unmatched":0}]`
   })
@@ -154,7 +156,7 @@ test "someone who leaves and comes back while a draft is made has no entry to be
     _ = seek(ann, ["Go"])
     _ = offer(mo, ["Go"], 1)
     id = each(ann.id, mo.id)
-    (outcome, comeback) = match_during(:exclusions, () => {
+    (outcome, comeback) = match_during(() => {
       _ = dismiss(id)
       coordinator().patch("/people/{id}", `{"is_active":true}`)
     })
@@ -163,12 +165,12 @@ test "someone who leaves and comes back while a draft is made has no entry to be
   })
 }
 
-fn can_pass_lock(step: Step, locked: Locked) -> Bool {
+// A step's turn in `match_during`, or none if a closed round refuses it.
+fn turn_of(step: Step) -> Int? {
   match step {
-    :enter(_) | :withdraw(_) => false  // The round has closed.
-    :move(_, _) => true
-    :exclude(_, _) | :lift(_, _) | :renew_token(_) | :come_back(_) => locked is :entries
-    :leave(_) => locked is :exclusions
+    :enter(_) | :withdraw(_) => none
+    :exclude(_, _) | :lift(_, _) | :renew_token(_) | :come_back(_) => 1
+    :move(_, _) | :leave(_) => 2
   }
 }
 
@@ -178,12 +180,13 @@ test "whatever changes while a draft is made, the saved outcome follows every ru
     var rng = random.new(seed), firm = Company.found(6, [2027])
     for _ in 0..30 { firm.perform(firm.draw_step(edit rng)) }
 
-    locked = pick(edit rng, [Locked.entries, :entries, :exclusions])
-    (outcome, changed) = match_during(locked, () => {
+    (outcome, changed) = match_during(() => {
       var changing = firm, draws = copy rng
-      for _ in 0..12 {
-        step = changing.draw_step(edit draws)
-        if can_pass_lock(step, locked) { changing.perform(step) }
+      for turn in [1, 2] {
+        for _ in 0..10 {
+          step = changing.draw_step(edit draws)
+          if turn_of(step) == turn { changing.perform(step) }
+        }
       }
 
       changing
