@@ -51,6 +51,23 @@ test "a new token doesn't show an exclusion that was on its way when the old one
   })
 }
 
+// Whoever has stolen a token can begin a request, and hold back the end of its body.
+test "a token that has been replaced can't see or lift an exclusion by a request that it held open" {
+  with_server(() => {
+    (ann, bo) = (colleague("Ann"), hire("Bo"))
+    (method, path) = each(("GET", "/me/exclusions"), ("DELETE", "/me/exclusions/2"))
+    (held, _) = tasks.all(
+      () => ann.client.with_slow_body(2s).call(method, path, `{}`),
+      () => {
+        _ = tasks.sleep(1s)
+        expect with_new_token("Ann", ann.id).put("/me/exclusions/{bo}", "").status() == 204
+      },
+    )
+
+    expect held.status() == 401 and test_db.rows("select * from exclusion").size == 1
+  })
+}
+
 // A client may well make its keys from what it asks for.
 test "a new token can't find an exclusion by guessing its idempotency key" {
   with_server(() => {
