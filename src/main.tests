@@ -1,13 +1,14 @@
 // These tests find every route by themselves, so they cover any that are added later.
 import keys
+import tasks
 import server/access_test { Customer }
 import server/db
-import server/scenarios { anonymous }
+import server/scenarios { anonymous, served_routes }
 import server/test_db
 import server/two_worlds
 import ./scenes {
-  Colleague, colleague, coordinator, exclude, hire, match_now, offer, pairs_in, seek, start_round,
-  test_keys, with_new_token, with_server, with_token,
+  Colleague, colleague, coordinator, dismiss, exclude, hire, match_now, offer, pairs_in, seek,
+  start_round, test_keys, with_new_token, with_server, with_token,
 }
 
 with scenarios
@@ -171,4 +172,33 @@ test "each route keeps members apart" {
     // Anyone may be ranked. The items of a ranking are the inputs that have no name.
     :shared_input("PUT /rounds/:year/*", ""),
   ])
+}
+
+// Returns the method of each route, with a path for the round of 2027 or the second person.
+fn each_route() -> List<(Text, Text)> {
+  served_routes()
+    .map(((method, pattern)) => (method, pattern.replace(":year", "2027").replace(":id", "2")))
+}
+
+test "on every route, a token that ends while its request is on its way counts as no token" {
+  with_open_round(() => {
+    ann = colleague("Ann")
+    _ = hire("Bo")
+    allowed =
+      each_route().filter(((method, path)) => ann.client.call(method, path, `{}`).status() != 403)
+    has_left = each(false, true)
+    (statuses, _) = tasks.all(
+      () => tasks.map(allowed, ((method, path)) => {
+        ann.client.with_slow_body(2s).call(method, path, `{}`).status()
+      }),
+      () => {
+        _ = tasks.sleep(1s)
+        if has_left { _ = dismiss(ann.id) } else { _ = with_new_token("Ann", ann.id) }
+      },
+    )
+
+    expect statuses.has(401)
+    expect statuses
+      == allowed.map(((method, path)) => anonymous().call(method, path, `{}`).status())
+  })
 }
