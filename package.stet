@@ -11,3 +11,6 @@ limits src/main.stet
   only src/people may use src/access.seal_exclusions
   only src/matchmaker may use src/access.exclusions_for_matching
   nobody may use db.unchecked
+
+  // A route takes one of that file's callers, which refuse a token that has ended.
+  only src/access may use http.SignedIn.admit

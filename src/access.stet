@@ -28,24 +28,38 @@ pub type Identity { account: Text, token_hash: [u8; 32]? = none }
 pub type Coordinator = http.Staff<Identity>
 
 // A person who has signed in with their own token.
-pub check Member { pub readonly id: Int, owner: auth.Owner, token_hash: [u8; 32] }
+pub check Member { pub readonly id: Int, owner: auth.Owner }
 
 pub Member is verbs.Caller<Identity> {
-  checks = ["member"]
+  checks = ["member", "current token"]
 
-  fn admit(take by: http.SignedIn<Identity>, _given: (), edit _tx: verbs.NoDatabase) -> Member {
+  fn admit(take by: http.SignedIn<Identity>, _given: (), edit tx: Tx) -> Member {
     if by.role != Int(Role.member) { fail error.forbidden("This needs a person's own token.") }
+    check_token_is_current(by.id, edit tx)
     Member {
       id: by.id.account.to_int() else panic("sign_in gives a member's row id"),
       owner: by.owner(),
-      token_hash: by.id.token_hash else panic("sign_in gives a member's token"),
     }
   }
 }
 
-// A token is looked up before the request's transaction, so it may have ended since.
-pub fn check_token_is_current(me: Member, edit tx: Tx) {
-  owner = tx.one<Int>("select id from {People.rows()} where token_hash = {me.token_hash}")
+// The coordinator or a member.
+pub check Insider {}
+
+pub Insider is verbs.Caller<Identity> {
+  checks = ["current token"]
+
+  fn admit(take by: http.SignedIn<Identity>, _given: (), edit tx: Tx) -> Insider {
+    check_token_is_current(by.id, edit tx)
+    Insider {}
+  }
+}
+
+// A person's token is looked up when the headers arrive, so it may have ended by the time of the
+// request's transaction. The coordinator's can't end while the server runs.
+fn check_token_is_current(caller: Identity, edit tx: Tx) {
+  hash = caller.token_hash else return
+  owner = tx.one<Int>("select id from {People.rows()} where token_hash = {hash}")
   if owner is none { fail error.new(401) }
 }
 

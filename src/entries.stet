@@ -4,22 +4,22 @@ import json { Json }
 import sql { Row }
 import unicode
 import server/db { Page, Tx }
-import server/http { SignedIn }
+import server/http
 import server/row
 import server/verbs { Verbs }
-import ./access { Entrant, Identity, Member, Paging, Person, Side }
+import ./access { Entrant, Identity, Insider, Member, Paging, Side }
 import ./matching { max_employees, max_mentors }
 import ./rounds { Year }
 import ./week { Span }
 
 pub fn add_routes(edit router: http.Router<Identity>) {
   router.query("GET /rounds/:year/employees", list_employees)
-  router.read("GET /rounds/:year/employees/me", show_employee)
+  router.query("GET /rounds/:year/employees/me", show_employee)
   router.change("PUT /rounds/:year/employees/me", enter_employee)
   router.change("DELETE /rounds/:year/employees/me", withdraw_employee)
 
   router.query("GET /rounds/:year/mentors", list_mentors)
-  router.read("GET /rounds/:year/mentors/me", show_mentor)
+  router.query("GET /rounds/:year/mentors/me", show_mentor)
   router.change("PUT /rounds/:year/mentors/me", enter_mentor)
   router.change("DELETE /rounds/:year/mentors/me", withdraw_mentor)
 }
@@ -44,12 +44,12 @@ data Entry is Row {
 
 data EmployeeForm is Json { goals: Topics, free_hours: FreeHours, ranking: Ranking = [] }
 
-fn list_employees(_: SignedIn<Identity>, edit tx: Tx, year: Year, paging: Paging) -> Page<Entrant> {
+fn list_employees(_: Insider, edit tx: Tx, year: Year, paging: Paging) -> Page<Entrant> {
   list(edit tx, year, :employee, paging)
 }
 
-fn show_employee(me: Member, year: Year) -> EmployeeForm {
-  entry = load(me, year, :employee)
+fn show_employee(me: Member, edit tx: Tx, year: Year) -> EmployeeForm {
+  entry = load(me, edit tx, year, :employee)
   EmployeeForm { goals: entry.topics, free_hours: entry.free_hours.value, ranking: entry.ranking }
 }
 
@@ -73,12 +73,12 @@ data MentorForm is Json {
   ranking: Ranking = [],
 }
 
-fn list_mentors(_: SignedIn<Identity>, edit tx: Tx, year: Year, paging: Paging) -> Page<Entrant> {
+fn list_mentors(_: Insider, edit tx: Tx, year: Year, paging: Paging) -> Page<Entrant> {
   list(edit tx, year, :mentor, paging)
 }
 
-fn show_mentor(me: Member, year: Year) -> MentorForm {
-  entry = load(me, year, :mentor)
+fn show_mentor(me: Member, edit tx: Tx, year: Year) -> MentorForm {
+  entry = load(me, edit tx, year, :mentor)
   MentorForm {
     expertise: entry.topics,
     capacity: entry.capacity else panic("a constraint gives every mentor a capacity"),
@@ -105,8 +105,8 @@ fn list(edit tx: Tx, year: Year, side: Side, paging: Paging) -> Page<Entrant> {
   tx.page<Entrant>(access.entrants(year, side), "id", paging.page())
 }
 
-fn load(me: Member, year: Year, side: Side) -> Entry {
-  error.found(db.one<Entry>("""
+fn load(me: Member, edit tx: Tx, year: Year, side: Side) -> Entry {
+  error.found(tx.one<Entry>("""
     select topics, free_hours, ranking, capacity from {access.own_entries(me)}
     where year = {year} and side = {side}
     """))
@@ -125,7 +125,7 @@ fn save(me: Member, edit tx: Tx, year: Year, side: Side, entry: Entry) {
     """)
   if changed > 0 { return }
 
-  check_may_enter(me, edit tx, year, side)
+  check_has_room(edit tx, year, side)
   tx.execute("""
     insert into {access.own_entries(me)} (year, side, topics, free_hours, ranking, capacity)
     values ({year}, {side}, {entry.topics}::text[], {entry.free_hours},
@@ -146,12 +146,7 @@ fn check_ranking(me: Member, edit tx: Tx, ranking: [Int]) {
   }
 }
 
-fn check_may_enter(me: Member, edit tx: Tx, year: Year, side: Side) {
-  // Their token was checked before this transaction, so they may have left since.
-  if not row.required(tx.find<Person>(access.directory(), me.id)).is_active {
-    fail error.forbidden()
-  }
-
+fn check_has_room(edit tx: Tx, year: Year, side: Side) {
   quota = match side {
     :employee => max_employees
     :mentor => max_mentors

@@ -8,7 +8,7 @@ import server/verbs { Verbs }
 import ./access { Identity, Member, Paging, Person }
 
 pub fn add_routes(edit router: http.Router<Identity>) {
-  router.read("GET /me/exclusions", list_excluded)
+  router.query("GET /me/exclusions", list_excluded)
 
   // An idempotency key outlasts a token, so a new token could test which request had used one.
   router.change("PUT /me/exclusions/:id", add_exclusion, key: :ignored)
@@ -17,18 +17,15 @@ pub fn add_routes(edit router: http.Router<Identity>) {
 
 const max_exclusions = 100
 
-fn list_excluded(me: Member, paging: Paging) -> Page<Person> {
+fn list_excluded(me: Member, edit tx: Tx, paging: Paging) -> Page<Person> {
   excluded = access.directory().where("""
     id in (select own.excluded_id from {access.own_exclusions(me)} own where not own.is_sealed)
     """)
-  db.page<Person>(excluded, "id", paging.page())
+  tx.page<Person>(excluded, "id", paging.page())
 }
 
 // Neither write's reply depends on a sealed exclusion, or a new token could probe for one.
 fn add_exclusion(me: Member, edit tx: Tx, id: Int) {
-  // If the token has just been replaced, this exclusion would miss the sealing.
-  access.check_token_is_current(me, edit tx)
-
   if id == me.id { fail error.bad_request("You can't exclude yourself.") }
   _ = error.found(tx.find<Person>(access.directory(), id))
 

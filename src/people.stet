@@ -4,14 +4,14 @@ import json { Json }
 import sql { Row }
 import server/auth
 import server/db { Page, Tx }
-import server/http { Created, SignedIn }
+import server/http { Created }
 import server/row
 import server/verbs { Verbs }
-import ./access { Coordinator, Identity, Member, Paging, Person }
+import ./access { Coordinator, Identity, Insider, Member, Paging, Person }
 
 pub fn add_routes(edit router: http.Router<Identity>) {
-  router.read("GET /me", show_self)
-  router.read("GET /people", list_people)
+  router.query("GET /me", show_self)
+  router.query("GET /people", list_people)
   router.change("POST /people", add_person)
   router.change("PATCH /people/:id", update_person)
 
@@ -19,10 +19,12 @@ pub fn add_routes(edit router: http.Router<Identity>) {
   router.change("POST /people/:id/token", replace_token, key: :ignored)
 }
 
-fn show_self(me: Member) -> Person { row.required(db.find<Person>(access.directory(), me.id)) }
+fn show_self(me: Member, edit tx: Tx) -> Person {
+  row.required(tx.find<Person>(access.directory(), me.id))
+}
 
-fn list_people(_: SignedIn<Identity>, paging: Paging) -> Page<Person> {
-  db.page<Person>(access.directory(), "id", paging.page())
+fn list_people(_: Insider, edit tx: Tx, paging: Paging) -> Page<Person> {
+  tx.page<Person>(access.directory(), "id", paging.page())
 }
 
 type Name = Text where not it.is_blank() and it.char_count() <= 200, "must have 1 to 200 characters"

@@ -2,19 +2,19 @@
 import error
 import json { Json }
 import server/db { Page, Tx }
-import server/http { Created, SignedIn }
+import server/http { Created }
 import server/verbs { Verbs }
-import ./access { Coordinator, Identity, Paging, Round }
+import ./access { Coordinator, Identity, Insider, Paging, Round }
 
 pub fn add_routes(edit router: http.Router<Identity>) {
-  router.read("GET /rounds", list_rounds)
+  router.query("GET /rounds", list_rounds)
   router.change("POST /rounds", open_round)
 }
 
 pub type Year = Int where 1 <= it <= 9999
 
-fn list_rounds(_: SignedIn<Identity>, paging: Paging) -> Page<Round> {
-  db.page<Round>(access.rounds(), "year desc", paging.page())
+fn list_rounds(_: Insider, edit tx: Tx, paging: Paging) -> Page<Round> {
+  tx.page<Round>(access.rounds(), "year desc", paging.page())
 }
 
 data NewRound is Json { year: Year }
