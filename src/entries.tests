@@ -1,5 +1,6 @@
 import keys
 import server/scenarios
+import server/test_db
 import ./scenes {
   colleague, start_round, seek, offer, test_keys, with_server, coordinator, dismiss,
 }
@@ -59,5 +60,19 @@ test "an entry that makes no sense is refused" {
     ] {
       expect ann.client.put("/rounds/2027/employees/me", body).status() == 400
     }
+  })
+}
+
+test "an entry that's sent again under new idempotency keys stores none of them" {
+  with_server(() => {
+    start_round()
+    ann = colleague("Ann")
+    for key in ["one", "two", "three"] {
+      client = ann.client.with_header("idempotency-key", key)
+      expect client.put("/rounds/2027/mentors/me", `{"expertise":["Go"],"capacity":1}`).status()
+        == 204
+    }
+
+    expect test_db.rows("select 1 from acted_once").size == 0
   })
 }
