@@ -202,3 +202,39 @@ test "on every route, a token that ends while its request is on its way counts a
       == allowed.map(((method, path)) => anonymous().call(method, path, `{}`).status())
   })
 }
+
+// This includes the library's tables.
+fn count_all_rows() -> Text? {
+  test_db.rows("""
+    select sum(substring(
+      query_to_xml(format('select count(*) from %I', tablename), false, true, '')::text,
+      '<count>([0-9]+)')::int)
+    from pg_tables where schemaname = 'public'
+    """)[0][0]
+}
+
+// Has a member make each write that they may, under new idempotency keys. A route that needs
+// another kind of body fails this until that's added here.
+fn make_every_write(who: Colleague, turn: Int) {
+  bodies = [
+    `{"goals":["Go"],"free_hours":[{"day":"mon","from":9,"to":12}]}`,
+    `{"expertise":["Go"],"capacity":1}`,
+  ]
+
+  for at, (method, path) in each_route() {
+    if method == "GET" { continue }
+    client = who.client.with_header("idempotency-key", "{turn}-{at}")
+    expect bodies.any(body => client.call(method, path, body).status() is 200..=299 | 403)
+  }
+}
+
+test "on every route, a member who repeats a write stores nothing more" {
+  with_open_round(() => {
+    ann = colleague("Ann")
+    _ = hire("Bo")
+    make_every_write(ann, 1)
+    before = count_all_rows()
+    make_every_write(ann, 2)
+    expect count_all_rows() == before
+  })
+}
