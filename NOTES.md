@@ -24,7 +24,9 @@
 - A person may be both an employee and a mentor, and may rank people who haven't entered.
 - An entry's hours, ranking and capacity are shown only to its author. Nobody is told why someone is unmatched.
 - An exclusion applies on both sides, and in every later matching until it's lifted. It doesn't end a pair that already exists, since that would give it away.
-- Once a person's token is replaced, their earlier exclusions still apply and can be lifted, but are no longer listed, since the coordinator has seen the new token. For the same reason, one that's still on its way under the old token gets 401, and the routes for exclusions ignore an `idempotency-key`.
+- Once a person's token is replaced, their earlier exclusions still apply and can be lifted, but are no longer listed, since the coordinator has seen the new token.
+- A request gets 401 if its token ends while it's on its way.
+- The routes for entries and exclusions ignore an `idempotency-key`, and run each time. So a withdrawal that's repeated gets 404.
 - A round closes when its matching begins. If that fails, the round stays closed and the coordinator runs it again.
 - A matching starts over if, while it runs, an entrant leaves, two entrants stop being kept apart by a reporting line or an exclusion, or two whom it paired start to be.
 - A pair that a move has ended is still listed, with its `ended_at`. That goes for any year's, since the service doesn't know when a mentorship is over.

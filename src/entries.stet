@@ -12,16 +12,17 @@ import ./matching { max_employees, max_mentors }
 import ./rounds { Year }
 import ./week { Span }
 
+// Each write is safe to repeat, and storing its idempotency key would let anyone fill the database.
 pub fn add_routes(edit router: http.Router<Identity>) {
   router.query("GET /rounds/:year/employees", list_employees)
   router.query("GET /rounds/:year/employees/me", show_employee)
-  router.change("PUT /rounds/:year/employees/me", enter_employee)
-  router.change("DELETE /rounds/:year/employees/me", withdraw_employee)
+  router.change("PUT /rounds/:year/employees/me", enter_employee, key: :ignored)
+  router.change("DELETE /rounds/:year/employees/me", withdraw_employee, key: :ignored)
 
   router.query("GET /rounds/:year/mentors", list_mentors)
   router.query("GET /rounds/:year/mentors/me", show_mentor)
-  router.change("PUT /rounds/:year/mentors/me", enter_mentor)
-  router.change("DELETE /rounds/:year/mentors/me", withdraw_mentor)
+  router.change("PUT /rounds/:year/mentors/me", enter_mentor, key: :ignored)
+  router.change("DELETE /rounds/:year/mentors/me", withdraw_mentor, key: :ignored)
 }
 
 type Topic = Text
