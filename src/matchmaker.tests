@@ -195,3 +195,62 @@ test "whatever changes while a draft is made, the saved outcome follows every ru
     changed.judge(2027, json.decode<Outcome>(outcome.body))
   })
 }
+
+// ## Holding a matching up
+
+shared port Progress = Flag { end, is_running }
+
+type Flag { is_over: Bool = false }
+
+fn Flag.end(edit self) { @is_over = true }
+
+fn Flag.is_running(self) -> Bool { not @is_over }
+
+// Two tasks pass a lock between them, so each draft and each save takes a second or two, as in a
+// large round. `meanwhile` is called every second with the number of its turn, starting in the
+// first draft.
+fn match_slowly(year: Int, meanwhile: concurrent fn(Int)) -> Reply {
+  with Progress = Flag {} {
+    (outcome, _, _) = tasks.all(
+      () => {
+        _ = tasks.sleep(100ms)
+        reply = coordinator().with_timeout(5m).post("/rounds/{year}/matching", "")
+        Progress.end()
+        reply
+      },
+      () => tasks.map_index(2, _ => {
+        while Progress.is_running() { hold_lock("lock table entry", 0s, 1s) }
+      }),
+      () => {
+        _ = tasks.sleep(500ms)
+        var turn = 0
+        while Progress.is_running() {
+          meanwhile(turn)
+          turn += 1
+          _ = tasks.sleep(1s)
+        }
+      },
+    )
+
+    outcome
+  }
+}
+
+test "an entrant who keeps changing their exclusions can't stop a matching" {
+  set_time_limit(5m)
+  with_server(() => {
+    start_round()
+    ann = colleague("Ann")
+    _ = seek(ann, ["Go"])
+    mentors = ["Mo", "Ny", "Oz"].map(name => colleague(name))
+    for mentor in mentors { _ = offer(mentor, ["Go"], 1) }
+    _ = exclude(ann, mentors[0].id)
+
+    outcome = match_slowly(2027, turn => {
+      _ = ann.client.delete("/me/exclusions/{mentors[turn % 3].id}")
+      _ = exclude(ann, mentors[(turn + 1) % 3].id)
+    })
+
+    expect outcome.status() == 201
+  })
+}
