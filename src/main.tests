@@ -3,12 +3,12 @@ import keys
 import tasks
 import server/access_test { Customer }
 import server/db
-import server/scenarios { anonymous, served_routes }
+import server/scenarios { anonymous }
 import server/test_db
 import server/two_worlds
 import ./scenes {
-  Colleague, colleague, coordinator, dismiss, exclude, hire, match_now, offer, pairs_in, seek,
-  start_round, test_keys, with_new_token, with_server, with_token,
+  Colleague, colleague, coordinator, dismiss, each_route, exclude, hire, match_now, member_bodies,
+  offer, pairs_in, seek, start_round, test_keys, with_new_token, with_server, with_token,
 }
 
 with scenarios
@@ -174,12 +174,6 @@ test "each route keeps members apart" {
   ])
 }
 
-// Returns the method of each route, with a path for the round of 2027 or the second person.
-fn each_route() -> List<(Text, Text)> {
-  served_routes()
-    .map(((method, pattern)) => (method, pattern.replace(":year", "2027").replace(":id", "2")))
-}
-
 test "on every route, a token that ends while its request is on its way counts as no token" {
   with_open_round(() => {
     ann = colleague("Ann")
@@ -214,17 +208,12 @@ fn count_all_rows() -> Text? {
 }
 
 // Has a member make each write that they may, under new idempotency keys. A route that needs
-// another kind of body fails this until that's added here.
+// another kind of body fails this until that's in `member_bodies`.
 fn make_every_write(who: Colleague, turn: Int) {
-  bodies = [
-    `{"goals":["Go"],"free_hours":[{"day":"mon","from":9,"to":12}]}`,
-    `{"expertise":["Go"],"capacity":1}`,
-  ]
-
   for at, (method, path) in each_route() {
     if method == "GET" { continue }
     client = who.client.with_header("idempotency-key", "{turn}-{at}")
-    expect bodies.any(body => client.call(method, path, body).status() is 200..=299 | 403)
+    expect member_bodies.any(body => client.call(method, path, body).status() is 200..=299 | 403)
   }
 }
 

@@ -6,8 +6,8 @@ import server/scenarios { Reply }
 import server/test_db
 import ./company { Company, Outcome, Step }
 import ./scenes {
-  dismiss, exclude, set_manager, colleague, coordinator, match_now, offer, pairs_in, seek,
-  start_round, test_keys, with_server,
+  dismiss, each_route, member_bodies, exclude, set_manager, colleague, coordinator, match_now,
+  offer, pairs_in, seek, start_round, test_keys, with_server,
 }
 
 with scenarios
@@ -252,5 +252,35 @@ test "an entrant who keeps changing their exclusions can't stop a matching" {
     })
 
     expect outcome.status() == 201
+  })
+}
+
+// Each whole second is a wait for the lock, so a second draft adds several.
+fn seconds_to_match(year: Int, meanwhile: concurrent fn(Int)) -> Int {
+  began = Clock.now()
+  expect match_slowly(year, meanwhile).status() == 201
+  (Clock.now() - began).seconds()
+}
+
+test "on every route, nothing that a member sends makes a matching start over" {
+  set_time_limit(5m)
+  with_server(() => {
+    (ann, mo) = (colleague("Ann"), colleague("Mo"))
+    for year in [2026, 2027] {
+      start_round(year)
+      for who in [ann, mo] {
+        _ = seek(who, ["Go"], year: year)
+        _ = offer(who, ["Go"], 1, year: year)
+      }
+    }
+
+    if each(false, true) { _ = exclude(ann, mo.id) }
+    (method, path) = each(each_route().filter(route => route.0 != "GET"))
+    undisturbed = seconds_to_match(2026, _ => {})
+    disturbed = seconds_to_match(2027, _ => {
+      for body in member_bodies { _ = ann.client.call(method, path, body) }
+    })
+
+    expect disturbed == undisturbed
   })
 }

@@ -2,7 +2,7 @@
 import json
 import keys { FakeKeys }
 import server/db { Schema }
-import server/scenarios { Reply, TestClient, as_user }
+import server/scenarios { Reply, TestClient, as_user, served_routes }
 import server/test_db
 import ./database
 import ./main
@@ -77,3 +77,15 @@ pub fn pairs_in(reply: Reply) -> List<Text> {
     "{reply.text_at("pairs.{at}.employee")} with {reply.text_at("pairs.{at}.mentor")}"
   })
 }
+
+// Returns the method of each route, with a path for the round of 2027 or the second person.
+pub fn each_route() -> List<(Text, Text)> {
+  served_routes()
+    .map(((method, pattern)) => (method, pattern.replace(":year", "2027").replace(":id", "2")))
+}
+
+// Each of a member's routes accepts one of these.
+pub const member_bodies: List<Text> = [
+  `{"goals":["Go"],"free_hours":[{"day":"mon","from":9,"to":12}]}`,
+  `{"expertise":["Go"],"capacity":1}`,
+]
