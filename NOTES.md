@@ -6,7 +6,7 @@
 - **What are free hours compared with,** since the spec has mentors state none? Here they're hours of the week. A mentor may state some too, and otherwise counts as always free.
 - **What if a reporting line changes after the matching?** Here a pair that now falls in one line ends at once. Nobody is matched again until the next round, so rule 1 is about the moment of matching.
 - **Is it enough that an exclusion is never shown?** It can still be guessed from its effect, as when the only mentor for a topic isn't given to the only employee who wants it. The coordinator sees all the pairs and can make a token for anyone, so is best placed to guess.
-- **Should exclusions be frozen while a matching runs?** Here they aren't, and one that could change the outcome makes the matching start over. So an entrant who kept adding and lifting them could make a large round's matching fail at its time limit, for as long as they kept it up.
+- **Should exclusions be frozen while a matching runs?** Here they are, since one entrant could otherwise keep it from ever ending. So someone who tries to exclude in those seconds is refused, and may be paired with that person. The alternative is to accept the change, and apply it from the next round.
 
 ## Rules that must always hold
 1. No suitable employee and mentor would both prefer each other to what the matching gave them.
@@ -16,6 +16,8 @@
 5. An exclusion is never shown to the person who was excluded.
 6. A year is matched once, and nobody whose entry was accepted is overlooked.
 7. The shortages agree with the pairs and with the list of the unmatched.
+8. A token that has ended can neither read nor change anything.
+9. Only the coordinator's changes can make a matching start over again and again.
 
 ## Other rules
 - Ranked people come first, and the rest follow by how many topics they share. A tie goes to whoever entered first, and changing an entry keeps its place.
@@ -28,6 +30,7 @@
 - A request gets 401 if its token ends while it's on its way.
 - The routes for entries and exclusions ignore an `idempotency-key`, and run each time. So a withdrawal that's repeated gets 404.
 - A round closes when its matching begins. If that fails, the round stays closed and the coordinator runs it again.
+- While any matching runs, adding or lifting an exclusion gets 409. If the matching fails, that lasts until three minutes after it began.
 - A matching starts over if, while it runs, an entrant leaves, two entrants stop being kept apart by a reporting line or an exclusion, or two whom it paired start to be.
 - A pair that a move has ended is still listed, with its `ended_at`. That goes for any year's, since the service doesn't know when a mentorship is over.
 - Someone who leaves (`is_active: false`) loses their token and their entries in unmatched rounds. Their pairs stay, and so does their place in others' reporting lines.

@@ -188,5 +188,8 @@ pub Migrations is db.Schema {
       "entry",
       "exists (select 1 from round where round.year = old.year and matched_at is null)",
     ),
+
+    // When the round's latest matching runs out of time.
+    db.step("add_matching_deadline", "alter table round add matching_deadline timestamptz"),
   ]
 }

@@ -9,10 +9,10 @@ import ./rounds { Year }
 import ./shortages { Shortage }
 import ./stated { Entries, EntryRow, Standing, Standings }
 
-// A large round takes too long to match inside a transaction. So it's closed first, which stops its
-// entries from changing, and a draft is only saved if nothing else has spoiled it meanwhile.
+// A large round takes too long to match inside a transaction. So entries and exclusions are first
+// stopped from changing, and a draft is only saved if nothing else has spoiled it meanwhile.
 pub fn match_round(coordinator: Coordinator, request: http.Request, year: Year) {
-  db.transaction(tx => rounds.close(coordinator, edit tx, year))
+  db.transaction(tx => rounds.begin_matching(coordinator, edit tx, year))
 
   // This ends at the request's time limit, if every draft is spoiled until then.
   loop {

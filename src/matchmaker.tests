@@ -2,7 +2,7 @@ import json
 import keys
 import random
 import tasks
-import server/scenarios { Reply }
+import server/scenarios { Reply, kill, start, wait }
 import server/test_db
 import ./company { Company, Outcome, Step }
 import ./scenes {
@@ -86,6 +86,9 @@ fn hold_lock(lock: sql.Statement, from: Duration, until: Duration) {
 // The draft waits first for the entries and then for the exclusions, all in one snapshot. A move or
 // a departure needs the entries, so it waits for the second lock, and after that no request can
 // reach an exclusion.
+//
+// An exclusion that was let in just before a matching began can commit during its draft. Clearing
+// the deadline lets these requests do the same.
 fn match_during<T: Copy + Owned>(requests: concurrent fn() -> T) -> (Reply, T) {
   began = Clock.now()
   (_, _, result, outcome) = tasks.all(
@@ -93,6 +96,10 @@ fn match_during<T: Copy + Owned>(requests: concurrent fn() -> T) -> (Reply, T) {
     () => hold_lock("lock table exclusion", 1500ms, 4s),
     () => {
       _ = tasks.sleep(1s)
+      with db.Pool = db.new_pool(), db.Db = test_db.of_scene() {
+        _ = db.execute("update round set matching_deadline = null")
+      }
+
       done = requests()
       expect Clock.now() < began + 4s  // Otherwise they weren't all made during the draft.
       done
@@ -282,5 +289,29 @@ test "on every route, nothing that a member sends makes a matching start over" {
     })
 
     expect disturbed == undisturbed
+  })
+}
+
+test "exclusions can change again once a matching is saved, or one that crashed is out of time" {
+  with_server(() => {
+    start_round()
+    (ann, mo) = (colleague("Ann"), colleague("Mo"))
+    _ = tasks.all(
+      () => hold_lock("lock table entry", 0s, 2s),
+      () => match_now(),
+      () => {
+        _ = tasks.sleep(1s)
+        kill()
+      },
+    )
+
+    start([])
+    wait(170s)
+    expect exclude(ann, mo.id).text_at("code") == "matching_runs"
+    expect ann.client.delete("/me/exclusions/{mo.id}").status() == 409
+
+    if each(false, true) { wait(10s) } else { expect match_now().status() == 201 }
+    expect exclude(ann, mo.id).status() == 204
+    expect ann.client.delete("/me/exclusions/{mo.id}").status() == 204
   })
 }

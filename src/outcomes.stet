@@ -11,9 +11,10 @@ import ./rounds { Year }
 import ./shortages { Shortage }
 
 pub fn add_routes(edit router: http.Router<Identity>) {
-  router.with(http.Options { cpu: 60s, time_limit: 3m, memory: 1 << 30 }, group => {
-    group.write("POST /rounds/:year/matching", run_matching)
-  })
+  router.with(
+    http.Options { cpu: 60s, time_limit: rounds.matching_time_limit, memory: 1 << 30 },
+    group => { group.write("POST /rounds/:year/matching", run_matching) },
+  )
 
   router.query("GET /rounds/:year/matching", show_outcome)
   router.query("GET /rounds/:year/matching/me", show_own_pairs)

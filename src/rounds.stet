@@ -36,11 +36,25 @@ pub fn keep_open(edit tx: Tx, year: Year) {
   }
 }
 
-// A round that's closed can be closed again, so that a matching that failed can be retried.
-pub fn close(coordinator: Coordinator, edit tx: Tx, year: Year) {
+pub const matching_time_limit = 3m
+
+// Closes the round. It may be closed already, so that a matching that failed can be retried.
+pub fn begin_matching(coordinator: Coordinator, edit tx: Tx, year: Year) {
   check_unmatched(edit tx, year)
-  all = access.all_rounds(coordinator)
-  tx.execute("update {all} set closed_at = now() where year = {year} and closed_at is null")
+  tx.execute("""
+    update {access.all_rounds(coordinator)}
+    set closed_at = coalesce(closed_at, now()), matching_deadline = now() + {matching_time_limit}
+    where year = {year}
+    """)
+}
+
+// A matching that failed may have had no chance to say so, and so counts until its time is up.
+pub fn is_any_being_matched(edit tx: Tx) -> Bool {
+  tx.one<Int>("""
+    select year from {access.rounds()}
+    where matched_at is null and matching_deadline > now() limit 1
+    """)
+    is not none
 }
 
 pub fn mark_matched(coordinator: Coordinator, edit tx: Tx, year: Year) {

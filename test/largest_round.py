@@ -14,6 +14,7 @@ import urllib.error
 import urllib.request
 from collections import Counter
 from concurrent.futures import ThreadPoolExecutor
+from itertools import cycle, groupby, product
 
 COORDINATOR = "the coordinator's token for tests"
 EMPLOYEES, MENTORS = 10_000, 2_000
@@ -95,13 +96,12 @@ def rush_for_the_vacancies():
 
 
 def keep_excluding(tokens, is_done):
-    """Nobody knows these people's topic, so their exclusions can't spoil a draft."""
-    for mentor in range(51, 151):
-        for token in tokens:
-            if is_done.wait(0.05):
-                return
-            status, reply = call(token, "PUT", f"/me/exclusions/{mentor}")
-            assert status == 204, (status, reply)
+    """Adds and lifts exclusions by turns, and returns the statuses."""
+    statuses = []
+    for method, token in cycle(product(["PUT", "DELETE"], tokens)):
+        if is_done.wait(0.05):
+            return statuses
+        statuses.append(call(token, method, "/me/exclusions/51")[0])
 
 
 def match(latecomers):
@@ -112,7 +112,10 @@ def match(latecomers):
             outcome = as_coordinator("POST", "/rounds/2027/matching")
         finally:
             is_done.set()
-        traffic.result()
+
+    # They're refused for one stretch, and accepted before and after it.
+    stretches = [status for status, _ in groupby(traffic.result())]
+    assert [status for status in stretches if status != 204] == [409], stretches
 
     pairs = [(pair["employee_id"], pair["mentor_id"]) for pair in outcome["pairs"]]
 
