@@ -4,10 +4,14 @@
 Everyone has the most topics, hours, ranked people and exclusions, and the longest reporting line.
 Nearly every pair is suitable and places are scarce, so most employees apply to every mentor. Most
 rows are added by psql, since that would take over a million requests.
+
+With --own-topics, all but one of each person's topics are theirs alone, which makes the largest
+outcome. slow/largest_outcome.sh runs that.
 """
 import json
 import os
 import subprocess
+import sys
 import threading
 import time
 import urllib.error
@@ -20,6 +24,15 @@ COORDINATOR = "the coordinator's token for tests"
 EMPLOYEES, MENTORS = 10_000, 2_000
 VACANCIES = 30  # The last employees enter over HTTP.
 
+# TOPIC is SQL for a person's nth topic. The latecomers' topic is a shortage too.
+if "--own-topics" in sys.argv:
+    # No character takes more bytes in the spelling that topics are compared by (src/stated.tests).
+    TOPIC = "lpad((case when n = 1 then 0 else id * 20 + n end)::text, 60, '\U0001D160')"
+    SHORTAGES = (EMPLOYEES - VACANCIES) * 19 + 2
+else:
+    TOPIC = "lpad(((id + n * (id % 60 + 1)) % 61)::text, 60, 't')"
+    SHORTAGES = 62
+
 SEED = f"""
 insert into person (id, name, manager_id, managers)
   select id, repeat('n', 200), nullif(least(id - 1, 50), 0),
@@ -29,7 +42,7 @@ select setval('person_id_seq', {EMPLOYEES + MENTORS});
 insert into entry (year, side, person_id, capacity, topics, free_hours, ranking)
   select 2027, case when id <= {MENTORS} then 'mentor' else 'employee' end, id,
     case when id <= {MENTORS} then 1 end,
-    array(select lpad(((id + n * (id % 60 + 1)) % 61)::text, 60, 't') from generate_series(1, 20) n),
+    array(select {TOPIC} from generate_series(1, 20) n),
     (select jsonb_agg(jsonb_build_object('day', d, 'from', h, 'to', h + 1))
       from unnest('{{mon,tue,wed,thu,fri,sat,sun}}'::text[]) d, generate_series(0, 23) h),
     array(select (id + n * 97) % {EMPLOYEES + MENTORS} + 1 from generate_series(1, 100) n)
@@ -122,7 +135,8 @@ def match(latecomers):
     # The first 50 mentors are above every employee. Each of the others has one place.
     assert sorted(mentor for _, mentor in pairs) == list(range(51, MENTORS + 1))
     assert len(outcome["unmatched"]) == EMPLOYEES - len(pairs)
-    assert len(outcome["shortages"]) == 62
+    assert len(outcome["shortages"]) == SHORTAGES
+    return outcome
 
 
 def main():
@@ -134,7 +148,8 @@ def main():
         as_coordinator("POST", "/rounds", {"year": 2027})
         timed("seeding", seed)
         latecomers = timed("entering", rush_for_the_vacancies)
-        timed("matching", lambda: match(latecomers))
+        outcome = timed("matching", lambda: match(latecomers))
+        assert timed("reading", lambda: as_coordinator("GET", "/rounds/2027/matching")) == outcome
         page = timed("listing", lambda: as_coordinator("GET", "/rounds/2027/employees"))
         assert len(page["items"]) == 500
         timed("moving everyone", lambda: as_coordinator("PATCH", "/people/3", {"manager_id": 1}))
