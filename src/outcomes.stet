@@ -11,12 +11,13 @@ import ./rounds { Year }
 import ./shortages { Shortage }
 
 pub fn add_routes(edit router: http.Router<Identity>) {
-  router.with(
-    http.Options { cpu: 60s, time_limit: rounds.matching_time_limit, memory: 1 << 30 },
-    group => { group.write("POST /rounds/:year/matching", run_matching) },
-  )
+  // An outcome can have 200,000 shortages, which is 150 MB of JSON.
+  limits = http.Options { cpu: 60s, time_limit: rounds.matching_time_limit, memory: 2 << 30 }
+  router.with(limits, group => {
+    group.write("POST /rounds/:year/matching", run_matching)
+    group.query("GET /rounds/:year/matching", show_outcome)
+  })
 
-  router.query("GET /rounds/:year/matching", show_outcome)
   router.query("GET /rounds/:year/matching/me", show_own_pairs)
 }
 
