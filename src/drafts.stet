@@ -27,6 +27,9 @@ pub spec fn Draft.is_right_for(self, standings: Standings) -> Bool {
 pub fn make(entries: Entries, standings: Frozen<Standings>) -> Draft {
   claim rules.are_followed(entries, standings, result.pairs, result.shortages)
 
+  // So `is_right_for` is about all of these entries, and no others.
+  claim identical(result.entries, proof_only(entries))
+
   topics = Topics.of(entries)
   employees = entries.employees.map(entry => entry.profile(standings, topics))
   mentors = entries.mentors.map(entry => entry.mentor(standings, topics))

@@ -12,6 +12,14 @@ import ./stated { Entries, EntryRow, Standing, Standings }
 // A large round takes too long to match inside a transaction. So entries and exclusions are first
 // stopped from changing, and a draft is only saved if nothing else has spoiled it meanwhile.
 pub fn match_round(coordinator: Coordinator, request: http.Request, year: Year) {
+  // It only succeeds once an outcome has been handed over to be saved, under this year.
+  claim if succeeds { save(year: year) returned _ }
+
+  // Only this year's entries are loaded, and not until its round has been told to close.
+  claim before load_entries(_, _, loaded_year, _) {
+    loaded_year == year and rounds.begin_matching(year: year) returned _
+  }
+
   db.transaction(tx => rounds.begin_matching(coordinator, edit tx, year))
 
   // This ends at the request's time limit, if every draft is spoiled until then.
