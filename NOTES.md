@@ -1,11 +1,12 @@
 # Notes
 
 ## Open questions
-- **What makes a pair unsuitable?** The spec names only the reporting line and exclusions. Here a pair also needs a free hour in common, and a shared topic unless the employee ranked that mentor.
+- **Must exclusions be hidden from a coordinator who is the excluded person?** Here the coordinator is trusted not to act as someone else, and rules 4 and 5 rest on that. They see every token as it's made. One who keeps it can list the exclusions made with it. With a new one they can read that person's entry, lift their earlier exclusions, or find one for certain by entering just two people in a spare year's round. The alternative is that people sign in through the company's own login, and the coordinator makes no tokens.
+- **What makes a pair unsuitable?** The spec names only the reporting line and exclusions. Here a pair also needs a free hour in common, and a shared topic unless the employee ranked that mentor. A mentor's ranking doesn't make up for a missing topic.
 - **May someone mentor their own manager?** The spec's rule only forbids a mentor who is above the employee, but its first line keeps people "out of their own reporting line". Here both directions are forbidden.
 - **What are free hours compared with,** since the spec has mentors state none? Here they're hours of the week. A mentor may state some too, and otherwise counts as always free.
 - **What if a reporting line changes after the matching?** Here a pair that now falls in one line ends at once. Nobody is matched again until the next round, so rule 1 is about the moment of matching.
-- **Is it enough that an exclusion is never shown?** It can still be guessed from its effect, as when the only mentor for a topic isn't given to the only employee who wants it. The coordinator sees all the pairs and can make a token for anyone, so is best placed to guess.
+- **Is it enough that an exclusion is never shown?** It can still be guessed from its effect, as when the only mentor for a topic isn't given to the only employee who wants it. The coordinator sees all the pairs, so is best placed to guess.
 - **Should exclusions be frozen while a matching runs?** Here they are, since one entrant could otherwise keep it from ever ending. So someone who tries to exclude in those seconds is refused, and may be paired with that person. The alternative is to accept the change, and apply it from the next round.
 
 ## Rules that must always hold
@@ -34,4 +35,4 @@
 - A matching starts over if, while it runs, an entrant leaves, two entrants stop being kept apart by a reporting line or an exclusion, or two whom it paired start to be.
 - A pair that a move has ended is still listed, with its `ended_at`. That goes for any year's, since the service doesn't know when a mentorship is over.
 - Someone who leaves (`is_active: false`) loses their token and their entries in unmatched rounds. Their pairs stay, and so does their place in others' reporting lines.
-- Quotas: 10,000 employees and 2,000 mentors in a round. For each person, 50 people above them, 100 exclusions and a name of 200 characters. For each entry, 20 topics of 60 characters, 168 spans of hours, 100 ranked people and a capacity of 10,000.
+- Quotas: 10,000 employees and 2,000 mentors in a round. For each person, 50 people above them, 100 listed exclusions and a name of 200 characters. For each entry, 20 topics of 60 characters, 168 spans of hours, 100 ranked people and a capacity of 10,000.

@@ -40,7 +40,7 @@ Of the employees who wanted a topic, `unserved` got no mentor who knows it, and 
 | `GET /me` | Person | Shows the caller |
 | `PUT`, `GET`, `DELETE /rounds/:year/employees/me` | Person | Their entry: `goals`, `free_hours`, and optionally a `ranking` of ids, best first |
 | `PUT`, `GET`, `DELETE /rounds/:year/mentors/me` | Person | Their entry: `expertise`, `capacity`, and optionally `free_hours` and a `ranking` |
-| `GET /me/exclusions`; `PUT`, `DELETE /me/exclusions/:id` | Person | The people whom they exclude |
+| `GET /me/exclusions`; `PUT`, `DELETE /me/exclusions/:id` | Person | The people whom they exclude. A change gets 409 while a matching runs |
 | `GET /rounds/:year/matching/me` | Person | Shows their own pairs |
 | `GET /healthz` | Anyone | Says that the server is up |
 
@@ -54,7 +54,7 @@ A list has up to 500 `items`. If it has a `next`, pass that as `?after=` for mor
 - The shortages are just the topics that ran short, and their numbers agree with the pairs. So exclusions affect them only through the pairs.
 - The same people are entered on each side as when the draft was made. If nothing has changed since then, the check before saving passes.
 
-Deferred acceptance is also proved not to loop forever.
+A matching only succeeds once it has handed an outcome over under the year that was asked for, and it only asks for that year's entries. Deferred acceptance is also proved not to loop forever.
 
 **Where the proofs stop.** They don't see SQL, so reading the rows, passing them all to the draft, writing the outcome and showing it are only tested. Which spellings are one topic, and how stored hours are read, is left to the standard library. They don't rule out a panic while drafting, or a matching that starts over until its time runs out. The round then stays closed, and can be matched again.
 
@@ -70,7 +70,8 @@ Deferred acceptance is also proved not to loop forever.
 **Only tested:**
 - The whole way from people's requests to the coordinator's reply, on drawn rounds that a plain model judges (src/company.tests). Some of them change while the matching runs.
 - How ties are broken, that the employees get the stable matching that they like best, and the order of the shortages.
-- That exclusions stay hidden. Scenes are played with and without one that's plain, mutual, sealed, lifted or the reason why someone is unmatched, and outsiders' replies have to be the same (src/main.tests). How long a reply takes isn't compared.
+- That exclusions stay hidden. Scenes are played with and without one that's plain, mutual, sealed, lifted or the reason why someone is unmatched, and outsiders' replies have to be the same (src/main.tests). How long a reply takes isn't compared. **They aren't hidden from a coordinator who uses people's tokens** (see the first question in NOTES.md).
+- On every route, that a token which has just ended is refused, that a person's repeated write stores nothing more, and that nothing which they send during a matching makes it start over.
 - Who may see and do everything else, and races and crashes.
 
-The largest round, of 10,000 employees and 2,000 mentors with every list full, takes about 12 seconds and 560 MB in the program that `stet build` makes (test/largest_round.py).
+The largest round, of 10,000 employees and 2,000 mentors with every list full, takes 12 to 20 seconds and about 560 MB in the program that `stet build` makes (test/largest_round.py). If nearly all of their topics are different and as long as can be, it takes about 30 seconds and 1.5 GB (slow/largest_outcome.sh).
