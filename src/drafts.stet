@@ -1,15 +1,12 @@
 // A round's outcome before it's saved, and whether it still holds after people's standings change.
 part drafts_proof
 
-import sql { Row }
 import ./matching { Mentor, taken }
 import ./preferences { Profile }
 import ./rules
 import ./shortages { Shortage }
-import ./stated { Entries, Entry, Standing, Standings, Topics, describes }
+import ./stated { Entries, Entry, Pair, Standing, Standings, Topics, describes }
 import ./week
-
-pub data Pair is Row { employee_id: Int, mentor_id: Int }
 
 // An outcome, with what it was made from.
 pub type Draft {
@@ -37,15 +34,10 @@ pub fn make(entries: Entries, standings: Frozen<Standings>) -> Draft {
   pairs = pairs_of(entries, given)
 
   proof pairs_carry_over(entries, standings, topics, employees, mentors, given, pairs)
-  prove every number in 0..topics.names.size {
-    topic_agrees(number, entries, topics, employees, mentors, given, pairs)
-  } by {
-    topic_carries_over(number, entries, standings, topics, employees, mentors, given, pairs)
-  }
 
   Draft {
     pairs,
-    shortages: shortages.find(employees, mentors, given, topics.names),
+    shortages: shortages.find(entries, pairs),
     standings,
     entries: proof_only(entries),
   }

@@ -1,4 +1,4 @@
-import ./stated { EntryRow }
+import ./profiles { entry }
 
 // Ann (1) and Bo (2) are employees, and Mo (3) and Ny (4) are mentors. 9 hasn't entered.
 fn standings(managers: [(Int, Int)] = [], exclusions: [(Int, Int)] = []) -> Standings {
@@ -16,15 +16,10 @@ fn standings(managers: [(Int, Int)] = [], exclusions: [(Int, Int)] = []) -> Stan
   )
 }
 
-fn entry(id: Int, topic: Str) -> Entry {
-  hours = `[{"day":"mon","from":9,"to":12}]`
-  EntryRow { id, topics: [topic], free_hours: hours, ranking: [], capacity: 1 }.parse()
-}
-
 fn ann_with_mo(before: Standings) -> Draft {
   entries = Entries {
-    employees: [entry(1, "Go"), entry(2, "Art")],
-    mentors: [entry(3, "Go"), entry(4, "Go")],
+    employees: [entry(1, ["Go"]), entry(2, ["Art"])],
+    mentors: [entry(3, ["Go"], 1), entry(4, ["Go"], 1)],
   }
 
   draft = make(entries, Frozen.of(before))

@@ -24,14 +24,6 @@ spec fn lists_matching(pairs: [Pair], entries: Entries, given: [Size?]) -> Bool 
     }
 }
 
-proof fn counts_agree<A: Exact, B: Exact>(xs: [A], ys: [B], f: fn(A) -> Bool, g: fn(B) -> Bool) {
-  require xs.size == ys.size, every at, x in xs { f(x) == g(ys[at]) }
-
-  claim xs.count(f) == ys.count(g)
-
-  if xs.size > 0 { counts_agree(xs[..xs.size - 1], ys[..ys.size - 1], f, g) }
-}
-
 // Two people look the same to each other in their profiles as in their entries.
 proof fn same_view(
   one: Profile,
@@ -126,75 +118,4 @@ proof fn pairs_carry_over(
       topics,
     )
   }
-}
-
-// What src/shortages says of this topic's number, src/rules says of its name.
-spec fn topic_agrees(
-  number: Int,
-  entries: Entries,
-  topics: Topics,
-  employees: [Profile],
-  mentors: [Mentor],
-  given: [Size?],
-  pairs: [Pair],
-) -> Bool {
-  name = topics.names.get(number) else return false
-  shortages.ran_short(number, employees, mentors, given) == rules.ran_short(name, entries, pairs)
-    and every shortage: Shortage {
-      if shortage.topic == name and shortage.tallies(number, employees, mentors, given) {
-        rules.has_right_numbers(shortage, entries, pairs)
-      }
-    }
-}
-
-proof fn topic_carries_over(
-  number: Int,
-  entries: Entries,
-  standings: Standings,
-  topics: Topics,
-  employees: [Profile],
-  mentors: [Mentor],
-  given: [Size?],
-  pairs: [Pair],
-) {
-  require 0 <= number < topics.names.size
-  require describe_all(employees, mentors, entries, standings, topics)
-  require given.size == employees.size, lists_matching(pairs, entries, given)
-
-  claim topic_agrees(number, entries, topics, employees, mentors, given, pairs)
-
-  name = topics.names[number]
-  same_pairs(pairs, entries, given)
-
-  prove every e, employee in entries.employees {
-    shortages.wants(e, number, employees) == employee.topics.has(name)
-  }
-
-  prove every e, employee in entries.employees {
-    shortages.is_served(e, number, mentors, given)
-      == rules.is_served(employee, name, entries, pairs)
-  }
-
-  prove shortages.has_place_left(number, mentors, given) == rules.is_on_offer(name, entries, pairs)
-
-  everyone = range_list(0, employees.size)
-  counts_agree(
-    everyone,
-    entries.employees,
-    e => shortages.wants(e, number, employees),
-    employee => employee.topics.has(name),
-  )
-  counts_agree(
-    everyone,
-    entries.employees,
-    e => shortages.wants(e, number, employees)
-      and not shortages.is_served(e, number, mentors, given),
-    employee => employee.topics.has(name) and not rules.is_served(employee, name, entries, pairs),
-  )
-  counts_agree(
-    everyone,
-    entries.employees,
-    e => shortages.wants(e, number, employees) and given.get(e) == some(none),
-    employee => employee.topics.has(name) and rules.is_unmatched(employee, pairs),
-  )
 }

@@ -4,10 +4,10 @@ import sql { Row }
 import server/db { Tx }
 import server/http
 import ./access { Coordinator, Side }
-import ./drafts { Draft, Pair }
+import ./drafts { Draft }
 import ./rounds { Year }
 import ./shortages { Shortage }
-import ./stated { Entries, EntryRow, Standing, Standings }
+import ./stated { Entries, EntryRow, Pair, Standing, Standings }
 
 // A large round takes too long to match inside a transaction. So entries and exclusions are first
 // stopped from changing, and a draft is only saved if nothing else has spoiled it meanwhile.

@@ -15,16 +15,6 @@ pub data Profile {
   ranking: List<Int>,  // Their favorites, with the best first.
 }
 
-pub spec fn Profile.lists(self, topic: Int) -> Bool {
-  any own in @topics { own == topic }
-}
-
-pub spec fn Profile.has_no_topic_twice(self) -> Bool {
-  every j in 0..@topics.size {
-    every i in 0..j { @topics[i] != @topics[j] }
-  }
-}
-
 pub spec fn topics_in_common(chooser: Profile, other: Profile) -> Int {
   chooser.topics.count(topic => other.topics.has(topic))
 }

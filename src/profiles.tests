@@ -1,8 +1,14 @@
-// Profiles for the tests that need no server.
+// Entries and profiles for the tests that need no server.
 import ./preferences { Profile }
+import ./stated { Entry, EntryRow }
 import ./week { Week }
 
-pub const topic_names: List<Text> = ["go", "sql", "art"]
+pub fn entry(id: Int, topics: [Text], capacity: Size? = none) -> Entry {
+  hours = `[{"day":"mon","from":9,"to":12}]`
+  EntryRow { id, topics: copy topics, free_hours: hours, ranking: [], capacity }.parse()
+}
+
+const topic_names: List<Text> = ["go", "sql", "art"]
 
 pub fn profile(id: Int, topics: [Text], ranking: [Int] = []) -> Profile {
   Profile {

@@ -1,8 +1,7 @@
 // The rules of an outcome, in terms of people's ids, topics' names and spans of hours. Nothing here
 // runs. A draft is proved to follow them.
-import ./drafts { Pair }
 import ./shortages { Shortage }
-import ./stated { Entries, Entry, Standings }
+import ./stated { Entries, Entry, Pair, Standings }
 import ./week { can_meet }
 
 pub spec fn are_followed(

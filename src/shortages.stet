@@ -1,165 +1,114 @@
-// The topics for which mentors ran short in a matching.
+// The topics for which mentors have run short in a round.
 import json { Json }
 import sql { Row }
-import ./matching { Mentor, taken }
-import ./preferences { Profile, TopicId }
+import ./rules
+import ./stated { Entries, Entry, Pair }
 
 pub data Shortage is Json, Row {
   topic: Text,
   wanted_by: Int = 0,  // The employees who have it as a goal.
-  unserved: Int = 0,   // Those of them who didn't get a mentor who knows it.
-  unmatched: Int = 0,  // Those of them who didn't get any mentor.
+  unserved: Int = 0,   // Those of them who don't have a mentor who knows it.
+  unmatched: Int = 0,  // Those of them who don't have any mentor.
 }
 
 // A topic ran short if someone who wants it has no mentor. It also did if they had to settle for a
-// mentor who doesn't know it, and none who does has a place left. The result is in order of topic.
-pub fn find(
-  employees: [Profile],
-  mentors: [Mentor],
-  given: [Size?],
-  topic_names: [Text],
-) -> List<Shortage> {
-  require given.size == employees.size
-  proved require every employee in employees { employee.has_no_topic_twice() }
+// mentor who doesn't know it, and none who does has a place left. The worst shortage comes first.
+pub fn find(entries: Entries, running: [Pair]) -> List<Shortage> {
+  claim rules.shortages_are_right(entries, running, result)
 
-  // Each shortage is of a topic that ran short, and its numbers are right.
-  claim every shortage in result {
-    any topic in 0..topic_names.size {
-      shortage.topic == topic_names[topic]
-        and shortage.tallies(topic, employees, mentors, given)
-        and ran_short(topic, employees, mentors, given)
-    }
+  on_offer = topics_with_places_left(entries, running)
+  demand = count_demand(entries, running)
+  prove every topic, counts in demand {
+    counts.topic == topic
+      and rules.has_right_numbers(counts, entries, running)
+      and counts.is_short(on_offer) == rules.ran_short(topic, entries, running)
   }
 
-  // None is left out.
-  claim every topic, name in topic_names {
-    if ran_short(topic, employees, mentors, given) {
-      any shortage in result { shortage.topic == name }
-    }
+  prove every employee in entries.employees {
+    every topic in employee.topics { counts_of(topic, demand).wanted_by > 0 and demand.has(topic) }
   }
 
-  demand = count_demand(employees, mentors, given, topic_names)
-  on_offer = topics_with_places_left(mentors, given)
-
-  var short = List<Shortage>()
-  for topic, counts in demand {
-    invariant every shortage in short {
-      any done in 0..topic {
-        shortage == demand[done] and ran_short(done, employees, mentors, given)
-      }
-    }
-
-    invariant every done in 0..topic {
-      if ran_short(done, employees, mentors, given) { short.has(demand[done]) }
-    }
-
-    if counts.unmatched > 0 or (counts.unserved > 0 and not on_offer.has(u32(topic))) {
-      short.push(counts)
-    }
-  }
-
-  short.sorted_by(counts => counts.topic[..])
+  var short = demand.values().filter(counts => counts.is_short(on_offer))
+  short.sort_by(counts => (-counts.unmatched, -counts.unserved, counts.topic[..]))
+  short
 }
 
-// Returns the numbers for every topic, whether or not it ran short.
-fn count_demand(
-  employees: [Profile],
-  mentors: [Mentor],
-  given: [Size?],
-  topic_names: [Text],
-) -> List<Shortage> {
-  require given.size == employees.size
-  proved require every employee in employees { employee.has_no_topic_twice() }
+fn Shortage.is_short(self, on_offer: Set<Text>) -> Bool {
+  @unmatched > 0 or (@unserved > 0 and not on_offer.has(@topic))
+}
 
-  claim result.size == topic_names.size
-  claim every topic, counts in result {
-    counts.topic == topic_names[topic] and counts.tallies(topic, employees, mentors, given)
-  }
+// Returns the numbers for every topic that's wanted, whether or not it ran short.
+fn count_demand(entries: Entries, running: [Pair]) -> Map<Text, Shortage> {
+  claim tallies(result, entries.employees, entries, running)
 
-  var demand = topic_names.map(name => Shortage { topic: name })
-  for at, employee in employees {
-    invariant every topic, counts in demand {
-      counts.topic == topic_names[topic]
-        and counts.wanted_by == range_list(0, at).count(i => wants(i, topic, employees))
-        and counts.unserved == range_list(0, at)
-          .count(i => wants(i, topic, employees) and not is_served(i, topic, mentors, given))
-        and counts.unmatched
-          == range_list(0, at).count(i => wants(i, topic, employees) and given.get(i) == some(none))
-    }
+  pairs_by_employee = running.group_by(pair => pair.employee_id)
+  expertise = Map.of(entries.mentors, mentor => (mentor.id, mentor.topics))
 
+  var demand = Map<Text, Shortage>()
+  for at, employee in entries.employees {
+    invariant tallies(demand, entries.employees[..at], entries, running)
+
+    own = pairs_by_employee.get(employee.id) else []
     spec before = demand
     for done, topic in employee.topics {
-      invariant every other, counts in demand {
-        is_wanted = any i in 0..done { employee.topics[i] == other }
-        counts.topic == before[other].topic
-          and counts.wanted_by == before[other].wanted_by + Int(is_wanted)
-          and counts.unserved
-            == before[other].unserved + Int(is_wanted and not is_served(at, other, mentors, given))
-          and counts.unmatched == before[other].unmatched + Int(is_wanted and given[at] is none)
+      invariant every name: Text {
+        is_wanted = employee.topics[..done].has(name)
+        (then, now) = (counts_of(name, before), counts_of(name, demand))
+        demand.has(name) == (before.has(name) or is_wanted)
+          and now.topic == then.topic
+          and now.wanted_by == then.wanted_by + Int(is_wanted)
+          and now.unserved
+            == then.unserved
+              + Int(is_wanted and not rules.is_served(employee, name, entries, running))
+          and now.unmatched
+            == then.unmatched + Int(is_wanted and rules.is_unmatched(employee, running))
       }
 
-      edit counts = demand[topic]
+      is_served = own.any(pair => expertise.get(pair.mentor_id) is some(known) and known.has(topic))
+      edit counts = demand.get_or_insert(topic, Shortage { topic })
       counts.wanted_by += 1
-      if given[at] is some(mentor) and mentors[mentor].profile.topics.has(topic) { continue }
-      counts.unserved += 1
-      if given[at] is none { counts.unmatched += 1 }
+      if not is_served { counts.unserved += 1 }
+      if own.is_empty() { counts.unmatched += 1 }
     }
   }
 
   demand
 }
 
-fn topics_with_places_left(mentors: [Mentor], given: [Size?]) -> Set<TopicId> {
-  claim every topic: TopicId { result.has(topic) == has_place_left(topic, mentors, given) }
+fn topics_with_places_left(entries: Entries, running: [Pair]) -> Set<Text> {
+  claim every topic: Text {
+    result.has(topic) == rules.is_on_offer(topic, entries, running)
+  }
 
-  var topics = Set<TopicId>()
-  for at, mentor in mentors {
-    invariant every topic: TopicId {
-      topics.has(topic) == has_place_left(topic, mentors[..at], given)
-    }
-
-    if given.count(each => each == at) < mentor.capacity { topics.extend(mentor.profile.topics) }
+  var topics = Set<Text>()
+  for mentor in entries.mentors {
+    if mentor.free_places(running) > 0 { topics.extend(mentor.topics) }
   }
 
   topics
 }
 
-// ## The rule, with employees known by their positions
-
-pub spec fn wants(at: Int, topic: Int, employees: [Profile]) -> Bool {
-  employees.get(at) is some(employee) and employee.lists(topic)
-}
-
-pub spec fn is_served(at: Int, topic: Int, mentors: [Mentor], given: [Size?]) -> Bool {
-  given.get(at) is some(some(place))
-    and mentors.get(place) is some(mentor)
-    and mentor.profile.lists(topic)
-}
-
-pub spec fn has_place_left(topic: Int, mentors: [Mentor], given: [Size?]) -> Bool {
-  any at, mentor in mentors {
-    mentor.profile.lists(topic) and taken(given, at) < mentor.capacity
-  }
-}
-
-pub spec fn ran_short(topic: Int, employees: [Profile], mentors: [Mentor], given: [Size?]) -> Bool {
-  any at, place in given {
-    wants(at, topic, employees)
-      and (place is none
-        or not (is_served(at, topic, mentors, given) or has_place_left(topic, mentors, given)))
-  }
-}
-
-pub spec fn Shortage.tallies(
-  self,
-  topic: Int,
-  employees: [Profile],
-  mentors: [Mentor],
-  given: [Size?],
+// `demand` has the numbers for these employees.
+spec fn tallies(
+  demand: Map<Text, Shortage>,
+  employees: [Entry],
+  entries: Entries,
+  running: [Pair],
 ) -> Bool {
-  everyone = range_list(0, employees.size)
-  @wanted_by == everyone.count(i => wants(i, topic, employees))
-    and @unserved
-      == everyone.count(i => wants(i, topic, employees) and not is_served(i, topic, mentors, given))
-    and @unmatched == everyone.count(i => wants(i, topic, employees) and given.get(i) == some(none))
+  every topic: Text {
+    counts = counts_of(topic, demand)
+    counts.topic == topic
+      and counts.wanted_by == employees.count(employee => employee.topics.has(topic))
+      and counts.unserved == employees.count(
+        employee => employee.topics.has(topic)
+          and not rules.is_served(employee, topic, entries, running)
+      )
+      and counts.unmatched == employees.count(
+        employee => employee.topics.has(topic) and rules.is_unmatched(employee, running)
+      )
+  }
+}
+
+spec fn counts_of(topic: Text, demand: Map<Text, Shortage>) -> Shortage {
+  demand.get(topic) else Shortage { topic }
 }

@@ -42,6 +42,11 @@ pub fn EntryRow.parse(self) -> Entry {
   }
 }
 
+pub fn Entry.free_places(self, running: [Pair]) -> Int {
+  capacity = @capacity else panic("a constraint gives every mentor a capacity")
+  capacity - running.count(pair => pair.mentor_id == @id)
+}
+
 // Each side is in the order that they entered, which is what breaks ties.
 pub data Entries { employees: List<Entry>, mentors: List<Entry> }
   where has_nobody_twice(employees) and has_nobody_twice(mentors)
@@ -57,6 +62,8 @@ pub data Standing is Row { id: Int, sides: List<Side>, managers: Set<Int>, exclu
 
 // Each entrant's standing, by their id.
 pub type Standings = Map<Int, Standing>
+
+pub data Pair is Row { employee_id: Int, mentor_id: Int }
 
 // ## Profiles
 
