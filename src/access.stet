@@ -178,7 +178,7 @@ pub fn exclusions_for_matching(coordinator: Coordinator) -> sql.Rows<Exclusions>
   Exclusions.whole().for_staff(coordinator).read_only()
 }
 
-// ## Outcomes
+// ## Pairs
 
 pub type Pairs {}
 
@@ -192,8 +192,3 @@ pub fn all_pairs(_: Coordinator) -> sql.Writable<Pairs, sql.Everyone> { Pairs.ro
 pub fn own_pairs(me: Member) -> sql.Rows<Pairs> {
   Pairs.rows().where_any(["employee_id = {me.id}", "mentor_id = {me.id}"]).read_only()
 }
-
-pub type Shortages {}
-Shortages is tables.Shared { name = "shortage" }
-
-pub fn all_shortages(_: Coordinator) -> sql.Writable<Shortages, sql.Everyone> { Shortages.rows() }

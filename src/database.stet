@@ -82,6 +82,8 @@ pub Migrations is db.Schema {
           primary key (person_id, excluded_id))
         """,
     ),
+
+    // Shortages are now worked out when they're read, so their table is no longer used.
     db.step(
       "create_outcome",
       """

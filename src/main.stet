@@ -26,6 +26,7 @@ fn add_routes(edit router: http.Router<Identity>) {
   rounds.add_routes(edit router)
   entries.add_routes(edit router)
   exclusions.add_routes(edit router)
+  matchmaker.add_routes(edit router)
   outcomes.add_routes(edit router)
   router.health("/healthz", () => true)
 }

@@ -1,17 +1,22 @@
 // Matches a round: loads what people stated, has a draft made and saves that. This is the only
-// module that reads everyone's exclusions, and it returns nothing.
+// module that reads everyone's exclusions, and it only returns outcomes.
 import sql { Row }
 import server/db { Tx }
-import server/http
-import ./access { Coordinator, Side }
+import server/http { Created }
+import server/verbs { Verbs }
+import ./access { Coordinator, Identity, Side }
 import ./drafts { Draft }
+import ./outcomes { Outcome }
 import ./rounds { Year }
-import ./shortages { Shortage }
 import ./stated { Entries, EntryRow, Pair, Standing, Standings }
+
+pub fn add_routes(edit router: http.Router<Identity>) {
+  router.with(outcomes.limits, group => group.write("POST /rounds/:year/matching", match_round))
+}
 
 // A large round takes too long to match inside a transaction. So entries and exclusions are first
 // stopped from changing, and a draft is only saved if nothing else has spoiled it meanwhile.
-pub fn match_round(coordinator: Coordinator, request: http.Request, year: Year) {
+fn match_round(coordinator: Coordinator, year: Year, request: http.Request) -> Created<Outcome> {
   // It only succeeds once an outcome has been handed over to be saved, under this year.
   claim if succeeds { save(year: year) returned _ }
 
@@ -32,21 +37,19 @@ pub fn match_round(coordinator: Coordinator, request: http.Request, year: Year) 
       )
     )
 
-    draft = request.compute(() => {
-      entries = Entries {
-        employees: employees.map(row => row.parse()),
-        mentors: mentors.map(row => row.parse()),
-      }
+    draft = request.compute(() => drafts.make(Entries.parse(employees, mentors), standings))
 
-      drafts.make(entries, standings)
-    })
+    // The reply is read before the commit, so that no pairs are made if reading it fails.
+    (listed, unmatched) = db.transaction(tx => {
+      if not try_save(coordinator, edit tx, year, draft) { return none }
+      some(outcomes.load_lists(coordinator, edit tx, year))
+    }) else continue
 
-    if db.transaction(tx => try_save(coordinator, edit tx, year, draft)) { return }
+    return Created(Outcome { pairs: listed, unmatched, shortages: draft.shortages })
   }
 }
 
 data NewPair is Row { year: Int, pair: Pair }
-data NewShortage is Row { year: Int, shortage: Shortage }
 
 // Returns false, and saves nothing, if the draft is spoiled.
 fn try_save(coordinator: Coordinator, edit tx: Tx, year: Year, draft: Draft) -> Bool {
@@ -77,10 +80,6 @@ fn try_save(coordinator: Coordinator, edit tx: Tx, year: Year, draft: Draft) -> 
 fn save(coordinator: Coordinator, edit tx: Tx, year: Year, draft: Draft) {
   rounds.mark_matched(coordinator, edit tx, year)
   _ = tx.insert_all(access.all_pairs(coordinator), draft.pairs.map(pair => NewPair { year, pair }))
-  _ = tx.insert_all(
-    access.all_shortages(coordinator),
-    draft.shortages.map(shortage => NewShortage { year, shortage }),
-  )
 }
 
 // Returns one side in the order that they entered.

@@ -4,7 +4,7 @@ import random
 import tasks
 import server/scenarios { Reply, kill, start, wait }
 import server/test_db
-import ./company { Company, Outcome, Step }
+import ./company { Company, Step }
 import ./scenes {
   dismiss, each_route, member_bodies, exclude, set_manager, colleague, coordinator, match_now,
   offer, pairs_in, seek, start_round, test_keys, with_server,
@@ -20,12 +20,12 @@ test "drawn rounds follow every rule, from people's entries to the saved outcome
     var rng = random.new(seed), firm = Company.found(8, [2027, 2028])
     for (year, steps) in [(2027, 50), (2028, 15)] {
       for _ in 0..steps { firm.perform(firm.draw_step(edit rng)) }
-      firm.judge(year, json.decode<Outcome>(match_now(year).body))
+      firm.judge(year, json.decode<company.Outcome>(match_now(year).body))
       firm.open_years.retain(open => open != year)
     }
 
     // People have moved since the first round.
-    first = json.decode<Outcome>(coordinator().get("/rounds/2027/matching").body)
+    first = json.decode<company.Outcome>(coordinator().get("/rounds/2027/matching").body)
     for pair in first.pairs {
       expect pair.ended_at is not none or not firm.share_a_line(pair.employee_id, pair.mentor_id)
     }
@@ -199,7 +199,7 @@ test "whatever changes while a draft is made, the saved outcome follows every ru
       changing
     })
 
-    changed.judge(2027, json.decode<Outcome>(outcome.body))
+    changed.judge(2027, json.decode<company.Outcome>(outcome.body))
   })
 }
 

@@ -1,28 +1,30 @@
-// The routes that match a round, and show what came of it.
+// The routes that show a matched round, as it stands when it's read.
 import error
 import json { Json }
 import sql { Row }
 import server/db { Tx }
-import server/http { Created }
+import server/http
 import server/verbs { Verbs }
-import ./access { Coordinator, Identity, Member, Pairs }
-import ./matchmaker
+import ./access { Coordinator, Identity, Member, Pairs, Side }
+import ./pairs
 import ./rounds { Year }
 import ./shortages { Shortage }
+import ./stated { Entries, EntryRow }
+
+// An outcome can have 200,000 shortages, which is 150 MB of JSON.
+pub const limits = http.Options {
+  cpu: 60s,
+  time_limit: rounds.matching_time_limit,
+  memory: 2 << 30,
+}
 
 pub fn add_routes(edit router: http.Router<Identity>) {
-  // An outcome can have 200,000 shortages, which is 150 MB of JSON.
-  limits = http.Options { cpu: 60s, time_limit: rounds.matching_time_limit, memory: 2 << 30 }
-  router.with(limits, group => {
-    group.write("POST /rounds/:year/matching", run_matching)
-    group.query("GET /rounds/:year/matching", show_outcome)
-  })
-
+  router.with(limits, group => group.read("GET /rounds/:year/matching", show_outcome))
   router.query("GET /rounds/:year/matching/me", show_own_pairs)
 }
 
 // A pair ends if a move puts its two people in one reporting line.
-data Pair is Json, Row {
+pub data NamedPair is Json, Row {
   employee_id: Int,
   employee: Text,
   mentor_id: Int,
@@ -30,32 +32,55 @@ data Pair is Json, Row {
   ended_at: Moment?,
 }
 
-data Unmatched is Json, Row { id: Int, name: Text }
+pub data Unmatched is Json, Row { id: Int, name: Text }
 
 // It never says why someone is unmatched, since the reason may be an exclusion.
-data Outcome is Json { pairs: List<Pair>, unmatched: List<Unmatched>, shortages: List<Shortage> }
-
-fn run_matching(coordinator: Coordinator, year: Year, request: http.Request) -> Created<Outcome> {
-  matchmaker.match_round(coordinator, request, year)
-  Created(db.snapshot(tx => show_outcome(coordinator, edit tx, year)))
+pub data Outcome is Json {
+  pairs: List<NamedPair>,
+  unmatched: List<Unmatched>,
+  shortages: List<Shortage>,
 }
 
-fn show_outcome(coordinator: Coordinator, edit tx: Tx, year: Year) -> Outcome {
-  check_matched(edit tx, year)
-  pairs = access.all_pairs(coordinator).read_only()
+fn show_outcome(coordinator: Coordinator, year: Year, request: http.Request) -> Outcome {
+  ((listed, unmatched), employees, mentors, running) = db.snapshot(tx => {
+    check_matched(edit tx, year)
+    (
+      load_lists(coordinator, edit tx, year),
+      load_topics(coordinator, edit tx, year, :employee),
+      load_topics(coordinator, edit tx, year, :mentor),
+      pairs.load_running(coordinator, edit tx, year),
+    )
+  })
+
+  short = request.compute(() => shortages.find(Entries.parse(employees, mentors), running))
+  Outcome { pairs: listed, unmatched, shortages: short }
+}
+
+// Returns all of the round's pairs, and the employees who are waiting.
+pub fn load_lists(
+  coordinator: Coordinator,
+  edit tx: Tx,
+  year: Year,
+) -> (List<NamedPair>, List<Unmatched>) {
+  all = access.all_pairs(coordinator).read_only()
   unmatched = tx.all<Unmatched>("""
     select id, name from {access.entrants(year, :employee)} entrant
-    where id not in (select pair.employee_id from {pairs} where pair.year = {year})
+    where id not in (
+      select pair.employee_id from {all} where pair.year = {year} and pair.ended_at is null)
     order by id
     """)
-  short = tx.all<Shortage>("""
-    select topic, wanted_by, unserved, unmatched from {access.all_shortages(coordinator)}
-    where year = {year} order by unmatched desc, unserved desc, topic
-    """)
-  Outcome { pairs: with_names(edit tx, pairs, year), unmatched, shortages: short }
+  (with_names(edit tx, all, year), unmatched)
 }
 
-data OwnPairs is Json { pairs: List<Pair> }
+// Shortages don't depend on hours or rankings, so those are left empty. They're most of an entry.
+fn load_topics(coordinator: Coordinator, edit tx: Tx, year: Year, side: Side) -> List<EntryRow> {
+  tx.all<EntryRow>("""
+    select person_id as id, topics, '[]' as free_hours, array[]::bigint[] as ranking, capacity
+    from {access.all_entries(coordinator)} where year = {year} and side = {side}
+    """)
+}
+
+data OwnPairs is Json { pairs: List<NamedPair> }
 
 fn show_own_pairs(me: Member, edit tx: Tx, year: Year) -> OwnPairs {
   check_matched(edit tx, year)
@@ -68,11 +93,11 @@ fn check_matched(edit tx: Tx, year: Year) {
   }
 }
 
-fn with_names(edit tx: Tx, pairs: sql.Rows<Pairs>, year: Year) -> List<Pair> {
-  tx.all<Pair>("""
+fn with_names(edit tx: Tx, rows: sql.Rows<Pairs>, year: Year) -> List<NamedPair> {
+  tx.all<NamedPair>("""
     select pair.employee_id, employee.name as employee, pair.mentor_id, mentor.name as mentor,
       pair.ended_at
-    from {pairs}
+    from {rows}
       join {access.directory()} employee on employee.id = pair.employee_id
       join {access.directory()} mentor on mentor.id = pair.mentor_id
     where pair.year = {year} order by pair.employee_id

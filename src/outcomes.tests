@@ -4,7 +4,8 @@ import server/scenarios { kill, start }
 import server/test_db
 import ./scenes {
   Colleague, colleague, coordinator, dismiss, exclude, hire, match_now, offer, pairs_in, seek,
-  set_manager, start_round, test_keys, with_new_token, with_server,
+  read_outcome, shortages_in, unmatched_in, set_manager, start_round, test_keys, with_new_token,
+  with_server,
 }
 
 with scenarios
@@ -157,6 +158,22 @@ test "a move that puts a pair in one line ends it for good, and no other" {
     expect set_manager(moved, manager).status() == 204 and live_pairs() == ["Bo with Mo"]
     expect set_manager(moved, none).status() == 204 and live_pairs() == ["Bo with Mo"]
     expect ann.client.get("/rounds/2027/matching/me").contains("ended_at")
+  })
+}
+
+test "once a move has ended a pair, its employee is unmatched and its place is free" {
+  with_server(() => {
+    start_round()
+    (ann, bo, mo, ny) = (colleague("Ann"), colleague("Bo"), colleague("Mo"), colleague("Ny"))
+    _ = seek(ann, ["Go"])
+    _ = seek(bo, ["Art", "Go"], ranking: [ny.id])
+    _ = offer(mo, ["Go"], 1, ranking: [ann.id])
+    _ = offer(ny, ["Art"], 1)
+    expect shortages_in(match_now()) == ["go 2, 1, 0"]
+
+    _ = set_manager(ann.id, mo.id)
+    expect unmatched_in(read_outcome()) == ["Ann"]
+      and shortages_in(read_outcome()) == ["go 2, 2, 1"]
   })
 }
 

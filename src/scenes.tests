@@ -6,6 +6,7 @@ import server/scenarios { Reply, TestClient, as_user, served_routes }
 import server/test_db
 import ./database
 import ./main
+import ./shortages { Shortage }
 import ./week { Span }
 
 const coordinator_token: Str = "the coordinator's token for tests"
@@ -76,6 +77,18 @@ pub fn pairs_in(reply: Reply) -> List<Text> {
   List.filled_by(reply.int_at("pairs.size"), at => {
     "{reply.text_at("pairs.{at}.employee")} with {reply.text_at("pairs.{at}.mentor")}"
   })
+}
+
+pub fn read_outcome(year: Int = 2027) -> Reply { coordinator().get("/rounds/{year}/matching") }
+
+pub fn unmatched_in(reply: Reply) -> List<Text> {
+  List.filled_by(reply.int_at("unmatched.size"), at => reply.text_at("unmatched.{at}.name"))
+}
+
+// Each is written as its topic, `wanted_by`, `unserved` and `unmatched`.
+pub fn shortages_in(reply: Reply) -> List<Text> {
+  json.decode<List<Shortage>>(reply.json_at("shortages"))
+    .map(short => "{short.topic} {short.wanted_by}, {short.unserved}, {short.unmatched}")
 }
 
 // Returns the method of each route, with a path for the round of 2027 or the second person.

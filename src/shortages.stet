@@ -1,10 +1,9 @@
 // The topics for which mentors have run short in a round.
 import json { Json }
-import sql { Row }
 import ./rules
 import ./stated { Entries, Entry, Pair }
 
-pub data Shortage is Json, Row {
+pub data Shortage is Json {
   topic: Text,
   wanted_by: Int = 0,  // The employees who have it as a goal.
   unserved: Int = 0,   // Those of them who don't have a mentor who knows it.

@@ -51,6 +51,10 @@ pub fn Entry.free_places(self, running: [Pair]) -> Int {
 pub data Entries { employees: List<Entry>, mentors: List<Entry> }
   where has_nobody_twice(employees) and has_nobody_twice(mentors)
 
+pub fn Entries.parse(employees: [EntryRow], mentors: [EntryRow]) -> Entries {
+  Entries { employees: employees.map(row => row.parse()), mentors: mentors.map(row => row.parse()) }
+}
+
 fn has_nobody_twice(side: [Entry]) -> Bool {
   every j in 0..side.size {
     every i in 0..j { side[i].id != side[j].id }
