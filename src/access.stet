@@ -24,6 +24,10 @@ pub type Role = member | coordinator
 // Who has signed in. A person also has the hash of the token that they used.
 pub type Identity { account: Text, token_hash: [u8; 32]? = none }
 
+fn Identity.row_id(self) -> Int {
+  @account.to_int() else panic("sign_in gives a member's row id")
+}
+
 // Whoever has COORDINATOR_TOKEN. It's an office, and has no row among the people.
 pub type Coordinator = http.Staff<Identity>
 
@@ -36,22 +40,19 @@ pub Member is verbs.Caller<Identity> {
   fn admit(take by: http.SignedIn<Identity>, _given: (), edit tx: Tx) -> Member {
     if by.role != Int(Role.member) { fail error.forbidden("This needs a person's own token.") }
     check_token_is_current(by.id, edit tx)
-    Member {
-      id: by.id.account.to_int() else panic("sign_in gives a member's row id"),
-      owner: by.owner(),
-    }
+    Member { id: by.id.row_id(), owner: by.owner() }
   }
 }
 
-// The coordinator or a member.
-pub check Insider {}
+// A member, or the coordinator, who has no id.
+pub check Insider { pub readonly member_id: Int? }
 
 pub Insider is verbs.Caller<Identity> {
   checks = ["current token"]
 
   fn admit(take by: http.SignedIn<Identity>, _given: (), edit tx: Tx) -> Insider {
     check_token_is_current(by.id, edit tx)
-    Insider {}
+    Insider { member_id: if by.role == Int(Role.coordinator) { none } else { by.id.row_id() } }
   }
 }
 
@@ -189,6 +190,13 @@ Pairs is tables.Shared {
 
 pub fn all_pairs(_: Coordinator) -> sql.Writable<Pairs, sql.Everyone> { Pairs.rows() }
 
-pub fn own_pairs(me: Member) -> sql.Rows<Pairs> {
-  Pairs.rows().where_any(["employee_id = {me.id}", "mentor_id = {me.id}"]).read_only()
+pub fn own_pairs(me: Member) -> sql.Rows<Pairs> { pairs_of(me.id).read_only() }
+
+// A person may end their own pairs, and the coordinator anyone's.
+pub fn pairs_to_end(caller: Insider) -> sql.Writable<Pairs, sql.Everyone> {
+  if caller.member_id is some(id) { pairs_of(id) } else { Pairs.rows() }
+}
+
+fn pairs_of(id: Int) -> sql.Writable<Pairs, sql.Everyone> {
+  Pairs.rows().where_any(["employee_id = {id}", "mentor_id = {id}"])
 }

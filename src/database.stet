@@ -193,5 +193,17 @@ pub Migrations is db.Schema {
 
     // When the round's latest matching runs out of time.
     db.step("add_matching_deadline", "alter table round add matching_deadline timestamptz"),
+
+    // Each pair so far was made by its round's yearly matching.
+    db.step("add_pair_start", "alter table pair add started_at timestamptz not null default now()"),
+    db.step(
+      "fill_pair_start",
+      "update pair set started_at = (select matched_at from round where round.year = pair.year)",
+    ),
+    db_rules.on_update(
+      "pair_keeps_its_times",
+      "pair",
+      "new.started_at = old.started_at and (old.ended_at is null or new.ended_at = old.ended_at)",
+    ),
   ]
 }

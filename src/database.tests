@@ -65,6 +65,15 @@ test "the database refuses a mentor who is below their employee, until the pair 
   })
 }
 
+test "the database keeps when a pair started and ended" {
+  with_matched_round(() => {
+    expect breaks("pair_keeps_its_times", "update pair set started_at = now() + interval '1 day'")
+    expect refusal_of("update pair set ended_at = now()") is none
+    expect breaks("pair_keeps_its_times", "update pair set ended_at = now() + interval '1 day'")
+    expect breaks("pair_keeps_its_times", "update pair set ended_at = null")
+  })
+}
+
 test "the database keeps a matched round and its entries as they were" {
   with_matched_round(() => {
     start_round(2028)

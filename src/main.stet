@@ -14,6 +14,7 @@ import ./entries
 import ./exclusions
 import ./matchmaker
 import ./outcomes
+import ./pairs
 import ./people
 import ./rounds
 
@@ -28,6 +29,7 @@ fn add_routes(edit router: http.Router<Identity>) {
   exclusions.add_routes(edit router)
   matchmaker.add_routes(edit router)
   outcomes.add_routes(edit router)
+  pairs.add_routes(edit router)
   router.health("/healthz", () => true)
 }
 

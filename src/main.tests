@@ -7,8 +7,9 @@ import server/scenarios { anonymous }
 import server/test_db
 import server/two_worlds
 import ./scenes {
-  Colleague, colleague, coordinator, dismiss, each_route, exclude, hire, match_now, member_bodies,
-  offer, pairs_in, seek, start_round, test_keys, with_new_token, with_server, with_token,
+  Colleague, colleague, coordinator, dismiss, each_route, end_pair, exclude, hire, match_now,
+  member_bodies, offer, pairs_in, seek, start_round, test_keys, with_new_token, with_server,
+  with_token,
 }
 
 with scenarios
@@ -150,6 +151,7 @@ fn set_up_member(name: Str) -> Customer {
   _ = seek(member, ["Go", "{name}'s goal"], year: year)
   _ = offer(partner, ["Go"], 1, year: year)
   _ = match_now(year)
+  _ = end_pair(member.client, member, partner, year)
 
   Customer {
     people: [member.client],
@@ -210,8 +212,9 @@ fn count_all_rows() -> Text? {
 // Has a member make each write that they may, under new idempotency keys. A route that needs
 // another kind of body fails this until that's in `member_bodies`.
 fn make_every_write(who: Colleague, turn: Int) {
-  for at, (method, path) in each_route() {
+  for at, (method, this_year) in each_route() {
     if method == "GET" { continue }
+    path = this_year.replace("2027/pairs", "2026/pairs")  // An open round has no pairs.
     client = who.client.with_header("idempotency-key", "{turn}-{at}")
     expect member_bodies.any(body => client.call(method, path, body).status() is 200..=299 | 403)
   }
@@ -220,7 +223,10 @@ fn make_every_write(who: Colleague, turn: Int) {
 test "on every route, a member who repeats a write stores nothing more" {
   with_open_round(() => {
     ann = colleague("Ann")
-    _ = hire("Bo")
+    start_round(2026)
+    _ = seek(ann, ["Go"], year: 2026)
+    _ = offer(colleague("Bo"), ["Go"], 1, year: 2026)
+    _ = match_now(2026)
     make_every_write(ann, 1)
     before = count_all_rows()
     make_every_write(ann, 2)

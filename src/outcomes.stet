@@ -23,12 +23,13 @@ pub fn add_routes(edit router: http.Router<Identity>) {
   router.query("GET /rounds/:year/matching/me", show_own_pairs)
 }
 
-// A pair ends if a move puts its two people in one reporting line.
+// It never says who ended a pair, or why.
 pub data NamedPair is Json, Row {
   employee_id: Int,
   employee: Text,
   mentor_id: Int,
   mentor: Text,
+  started_at: Moment,
   ended_at: Moment?,
 }
 
@@ -96,7 +97,7 @@ fn check_matched(edit tx: Tx, year: Year) {
 fn with_names(edit tx: Tx, rows: sql.Rows<Pairs>, year: Year) -> List<NamedPair> {
   tx.all<NamedPair>("""
     select pair.employee_id, employee.name as employee, pair.mentor_id, mentor.name as mentor,
-      pair.ended_at
+      pair.started_at, pair.ended_at
     from {rows}
       join {access.directory()} employee on employee.id = pair.employee_id
       join {access.directory()} mentor on mentor.id = pair.mentor_id

@@ -4,8 +4,8 @@ import server/scenarios { kill, start }
 import server/test_db
 import ./scenes {
   Colleague, colleague, coordinator, dismiss, exclude, hire, match_now, offer, pairs_in, seek,
-  read_outcome, shortages_in, unmatched_in, set_manager, start_round, test_keys, with_new_token,
-  with_server,
+  read_outcome, running_in, shortages_in, unmatched_in, set_manager, start_round, test_keys,
+  with_new_token, with_server,
 }
 
 with scenarios
@@ -138,12 +138,7 @@ fn enter_both(employee: Colleague, mentor: Colleague) {
   _ = offer(mentor, ["Go"], 2)
 }
 
-fn live_pairs() -> List<Text> {
-  outcome = json.decode<Outcome>(coordinator().get("/rounds/2027/matching").body)
-  outcome.pairs
-    .filter(pair => pair.ended_at is none)
-    .map(pair => "{pair.employee} with {pair.mentor}")
-}
+fn live_pairs() -> List<Text> { running_in(read_outcome()) }
 
 test "a move that puts a pair in one line ends it for good, and no other" {
   with_server(() => {

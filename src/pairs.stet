@@ -1,8 +1,26 @@
 // A pair is running until it ends, and takes up one of its mentor's places meanwhile.
+import error
 import server/db { Tx }
-import ./access { Coordinator }
+import server/http
+import server/verbs { Verbs }
+import ./access { Coordinator, Identity, Insider }
 import ./rounds { Year }
 import ./stated { Pair }
+
+pub fn add_routes(edit router: http.Router<Identity>) {
+  // It's safe to repeat, and a stored idempotency key would say who had ended the pair.
+  router.change("DELETE /rounds/:year/pairs/:employee_id/:mentor_id", end, key: :ignored)
+}
+
+// Someone else's pair gets the same 404 as one that never existed.
+fn end(caller: Insider, edit tx: Tx, year: Year, employee_id: Int, mentor_id: Int) {
+  pair = access.pairs_to_end(caller)
+    .where("year = {year} and employee_id = {employee_id} and mentor_id = {mentor_id}")
+  is_running = error.found(tx.one<Bool>("select ended_at is null from {pair}"))
+  if not is_running { return }
+
+  tx.execute("update {pair} set ended_at = now()")
+}
 
 pub fn load_running(coordinator: Coordinator, edit tx: Tx, year: Year) -> List<Pair> {
   tx.all<Pair>("""

@@ -6,6 +6,7 @@ import server/scenarios { Reply, TestClient, as_user, served_routes }
 import server/test_db
 import ./database
 import ./main
+import ./outcomes { NamedPair }
 import ./shortages { Shortage }
 import ./week { Span }
 
@@ -79,6 +80,16 @@ pub fn pairs_in(reply: Reply) -> List<Text> {
   })
 }
 
+pub fn running_in(reply: Reply) -> List<Text> {
+  json.decode<List<NamedPair>>(reply.json_at("pairs"))
+    .filter(pair => pair.ended_at is none)
+    .map(pair => "{pair.employee} with {pair.mentor}")
+}
+
+pub fn end_pair(by: TestClient, employee: Colleague, mentor: Colleague, year: Int = 2027) -> Reply {
+  by.delete("/rounds/{year}/pairs/{employee.id}/{mentor.id}")
+}
+
 pub fn read_outcome(year: Int = 2027) -> Reply { coordinator().get("/rounds/{year}/matching") }
 
 pub fn unmatched_in(reply: Reply) -> List<Text> {
@@ -91,10 +102,35 @@ pub fn shortages_in(reply: Reply) -> List<Text> {
     .map(short => "{short.topic} {short.wanted_by}, {short.unserved}, {short.unmatched}")
 }
 
-// Returns the method of each route, with a path for the round of 2027 or the second person.
+pub data Cast {
+  mo: Colleague,
+  nia: Colleague,
+  ann: Colleague,
+  bob: Colleague,
+  cat: Colleague,
+  dan: Colleague,
+}
+
+// Matches 2027, which leaves Cat unmatched and no place free.
+pub fn match_six() -> Cast {
+  start_round()
+  (mo, nia) = (colleague("Mo"), colleague("Nia"))
+  (ann, bob, cat, dan) = (colleague("Ann"), colleague("Bob"), colleague("Cat"), colleague("Dan"))
+  _ = offer(mo, ["sql"], 2)
+  _ = offer(nia, ["hiring"], 1)
+  for employee in [ann, bob, cat] { _ = seek(employee, ["sql"]) }
+  _ = seek(dan, ["hiring"])
+  expect pairs_in(match_now()) == ["Ann with Mo", "Bob with Mo", "Dan with Nia"]
+  Cast { mo, nia, ann, bob, cat, dan }
+}
+
+// Returns the method of each route, with a path for the round of 2027, for the second person, or
+// for the pair in which they mentor the first.
 pub fn each_route() -> List<(Text, Text)> {
-  served_routes()
-    .map(((method, pattern)) => (method, pattern.replace(":year", "2027").replace(":id", "2")))
+  served_routes().map(((method, pattern)) => {
+    path = pattern.replace(":year", "2027").replace(":id", "2")
+    (method, path.replace(":employee_id", "1").replace(":mentor_id", "2"))
+  })
 }
 
 // Each of a member's routes accepts one of these.
