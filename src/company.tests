@@ -82,7 +82,7 @@ pub fn Company.perform(edit self, step: Step) {
     :leave(id) => {
       expect dismiss(id).status() == 204
       _ = @present.swap_remove(id)
-      @entries.retain(entry => entry.id != id or not @open_years.has(entry.year))
+      @entries.retain(entry => entry.id != id)
     }
     :come_back(id) => {
       expect coordinator().patch("/people/{id}", `{"is_active":true}`).status() == 204

@@ -205,5 +205,32 @@ pub Migrations is db.Schema {
       "pair",
       "new.started_at = old.started_at and (old.ended_at is null or new.ended_at = old.ended_at)",
     ),
+    db_rules.drop("matched_entry_stays"),
+    db_rules.on_delete(
+      "paired_entry_stays",
+      "entry",
+      """
+        not exists (
+          select 1 from pair where year = old.year and ended_at is null
+            and ((old.side = 'employee' and employee_id = old.person_id)
+              or (old.side = 'mentor' and mentor_id = old.person_id)))
+        """,
+    ),
+
+    // An older build would let leavers keep these, and show the shortages that it had stored.
+    db.step(
+      "see_off_earlier_leavers",
+      """
+        update pair set ended_at = now()
+        where ended_at is null and exists (
+          select 1 from person where not is_active and id in (pair.employee_id, pair.mentor_id));
+        delete from entry where person_id in (select id from person where not is_active)
+        """,
+    ).block_rollback(),
+    db_rules.always(
+      "leavers_have_no_entry",
+      "entry",
+      "exists (select 1 from person where person.id = entry.person_id and is_active)",
+    ),
   ]
 }

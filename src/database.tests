@@ -3,8 +3,10 @@ import keys
 import sql
 import server/scenarios
 import server/test_db
+import ./main
 import ./scenes {
-  colleague, exclude, match_now, offer, pairs_in, seek, start_round, test_keys, with_server,
+  entrants, read_outcome, running_in, shortages_in, unmatched_in, colleague, exclude, match_now,
+  offer, pairs_in, seek, start_round, test_keys, with_server,
 }
 
 with scenarios
@@ -89,8 +91,67 @@ test "the database keeps a matched round and its entries as they were" {
       "update entry set capacity = 2 where person_id = 1",
     )
     expect breaks("entry_is_changed_while_open", "update entry set year = 2028 where person_id = 1")
-    expect breaks("matched_entry_stays", "delete from entry where person_id = 1")
     expect breaks("round_never_goes_back", "update round set closed_at = null")
     expect breaks("round_never_goes_back", "update round set matched_at = null")
+  })
+}
+
+test "the database keeps an entry while it has a running pair, and none of a leaver's" {
+  with_matched_round(() => {
+    expect breaks("paired_entry_stays", "delete from entry where person_id = 1")
+    expect breaks("paired_entry_stays", "delete from entry where person_id = 3")
+    expect breaks(
+      "leavers_have_no_entry",
+      "update person set is_active = false, token_hash = null where id = 4",
+    )
+
+    expect refusal_of("update pair set ended_at = now()") is none
+    expect refusal_of("delete from entry where person_id in (1, 3)") is none
+  })
+}
+
+// ## Upgrading
+
+// The six of `scenes.match_six`, as the build before top-ups left them. Mo (1) and then Eve (7)
+// have left since the matching. A move had already ended Eve's pair with Oz (8).
+const old_rows: Sql = """
+  insert into person (name, managers)
+    select name, array[]::bigint[]
+    from unnest(array['Mo', 'Nia', 'Ann', 'Bob', 'Cat', 'Dan', 'Eve', 'Oz']) name;
+  insert into round (year) values (2027);
+  insert into entry (year, side, person_id, topics, free_hours, ranking, capacity)
+    select 2027, side, id, array[topic], '[\{"day":"mon","from":9,"to":12}]',
+      array[]::bigint[], capacity
+    from (values
+      (1, 'mentor', 'sql', 2), (2, 'mentor', 'hiring', 1), (3, 'employee', 'sql', null),
+      (4, 'employee', 'sql', null), (5, 'employee', 'sql', null), (6, 'employee', 'hiring', null),
+      (7, 'employee', 'art', null), (8, 'mentor', 'art', 1)) stated (id, side, topic, capacity);
+  set constraints all immediate;
+  update round set closed_at = '2027-01-04T09:00:00Z', matched_at = '2027-01-04T09:00:05Z';
+  insert into pair values
+    (2027, 3, 1, null), (2027, 4, 1, null), (2027, 6, 2, null),
+    (2027, 7, 8, '2027-02-01T12:00:00Z');
+  insert into shortage values (2027, 'sql', 3, 1, 1);
+  update person set is_active = false where id in (1, 7)
+  """
+
+fn with_upgraded_server(scene: fn()) {
+  test_db.run(main.main, Migrations.steps[..23], inserts: [old_rows], scene)
+}
+
+test "an upgrade sees off those who had already left, and dates the yearly pairs" {
+  with_upgraded_server(() => {
+    outcome = read_outcome()
+    expect pairs_in(outcome) == ["Ann with Mo", "Bob with Mo", "Dan with Nia", "Eve with Oz"]
+    expect running_in(outcome) == ["Dan with Nia"]
+    expect unmatched_in(outcome) == ["Ann", "Bob", "Cat"]
+    expect shortages_in(outcome) == ["sql 3, 3, 3"]
+    expect entrants("mentors") == ["Nia", "Oz"]
+    expect entrants("employees") == ["Ann", "Bob", "Cat", "Dan"]
+
+    expect outcome.text_at("pairs.3.ended_at") == "2027-02-01T12:00:00.000Z"
+    for at in 0..4 {
+      expect outcome.text_at("pairs.{at}.started_at") == "2027-01-04T09:00:05.000Z"
+    }
   })
 }

@@ -3,8 +3,8 @@ import keys
 import tasks
 import server/scenarios { anonymous, wait }
 import ./scenes {
-  Cast, colleague, coordinator, end_pair, match_now, match_six, offer, pairs_in, read_outcome,
-  running_in, seek, shortages_in, start_round, test_keys, unmatched_in, with_server,
+  Cast, dismiss, entrants, colleague, coordinator, end_pair, match_now, match_six, offer, pairs_in,
+  read_outcome, running_in, seek, shortages_in, start_round, test_keys, unmatched_in, with_server,
 }
 
 with scenarios
@@ -99,5 +99,45 @@ test "a yearly pair started when its round was matched" {
     wait(1h)
     expect read_outcome().text_at("pairs.2.started_at")
       == coordinator().get("/rounds").text_at("items.0.matched_at")
+  })
+}
+
+// ## Leavers
+
+test "a mentor who leaves loses their entry and their pairs, and coming back restores neither" {
+  with_server(() => {
+    Cast { mo, ann, .. } = match_six()
+    _ = end_pair(ann.client, ann, mo)
+    first_end = read_outcome().text_at("pairs.0.ended_at")
+    wait(1h)
+
+    expect dismiss(mo.id).status() == 204
+    if each(false, true) {
+      _ = coordinator().patch("/people/{mo.id}", `{"is_active":true}`)
+    }
+
+    outcome = read_outcome()
+    expect pairs_in(outcome) == ["Ann with Mo", "Bob with Mo", "Dan with Nia"]
+    expect running_in(outcome) == ["Dan with Nia"] and entrants("mentors") == ["Nia"]
+    expect unmatched_in(outcome) == ["Ann", "Bob", "Cat"]
+    expect shortages_in(outcome) == ["sql 3, 3, 3"]
+    expect outcome.text_at("pairs.0.ended_at") == first_end
+  })
+}
+
+test "an employee who leaves is neither paired nor waiting in any round" {
+  with_server(() => {
+    Cast { mo, ann, cat, .. } = match_six()
+    start_round(2028)
+    _ = seek(ann, ["sql"], year: 2028)
+    _ = offer(mo, ["sql"], 1, year: 2028)
+    _ = match_now(2028)
+
+    for leaver in [ann, cat] { _ = dismiss(leaver.id) }
+    expect running_in(read_outcome()) == ["Bob with Mo", "Dan with Nia"]
+    expect running_in(read_outcome(2028)) == []
+    for outcome in [read_outcome(), read_outcome(2028)] {
+      expect unmatched_in(outcome) == [] and shortages_in(outcome) == []
+    }
   })
 }

@@ -56,14 +56,15 @@ fn update_person(coordinator: Coordinator, edit tx: Tx, id: Int, patch: http.Pat
   if wanted.manager_id != current.manager_id { move(coordinator, edit tx, id, wanted.manager_id) }
 }
 
-// Someone who leaves loses their token and their entries in unmatched rounds. They stay in the
+// Someone who leaves loses their token, their running pairs and their entries. They stay in the
 // reporting line of anyone below them, who is then still kept from the managers further up.
 fn see_off(coordinator: Coordinator, edit tx: Tx, id: Int) {
   tx.execute("update {access.all_people(coordinator)} set token_hash = null where id = {id}")
   tx.execute("""
-    delete from {access.all_entries(coordinator)} where person_id = {id}
-      and year in (select round.year from {access.rounds()} where round.matched_at is null)
+    update {access.all_pairs(coordinator)} set ended_at = now()
+    where ended_at is null and (employee_id = {id} or mentor_id = {id})
     """)
+  tx.execute("delete from {access.all_entries(coordinator)} where person_id = {id}")
 }
 
 // Gives a person another manager, or none. Everyone below them moves too.

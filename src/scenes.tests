@@ -70,6 +70,12 @@ pub fn offer(
   who.client.put("/rounds/{year}/mentors/me", body.finish())
 }
 
+// Returns the names that are listed among 2027's "employees" or "mentors".
+pub fn entrants(side: Str) -> List<Text> {
+  page = coordinator().get("/rounds/2027/{side}")
+  List.filled_by(page.int_at("items.size"), at => page.text_at("items.{at}.name"))
+}
+
 pub fn exclude(who: Colleague, id: Int) -> Reply { who.client.put("/me/exclusions/{id}", "") }
 
 pub fn match_now(year: Int = 2027) -> Reply { coordinator().post("/rounds/{year}/matching", "") }
