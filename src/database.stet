@@ -232,5 +232,37 @@ pub Migrations is db.Schema {
       "entry",
       "exists (select 1 from person where person.id = entry.person_id and is_active)",
     ),
+
+    // A matched round takes entries again, and an ended pair frees its place.
+    db_rules.drop("entry_is_added_while_open"),
+    db_rules.on_insert(
+      "entry_is_added_unless_closed",
+      "entry",
+      """
+        exists (
+          select 1 from round
+          where round.year = new.year and (closed_at is null or matched_at is not null))
+        """,
+    ),
+    db_rules.drop("entry_is_changed_while_open"),
+    db_rules.on_update(
+      "entry_is_changed_unless_closed",
+      "entry",
+      """
+        new.year = old.year and exists (
+          select 1 from round
+          where round.year = new.year and (closed_at is null or matched_at is not null))
+        """,
+    ),
+    db_rules.always(
+      "running_pairs_are_within_capacity",
+      "entry",
+      """
+        side <> 'mentor' or capacity >= (
+          select count(*) from pair
+          where pair.year = entry.year and pair.mentor_id = entry.person_id and ended_at is null)
+        """,
+    ),
+    db_rules.drop("mentor_is_within_capacity"),
   ]
 }

@@ -45,7 +45,7 @@ fn breaks(rule: Str, statement: sql.Statement) -> Bool {
 
 test "the database refuses a pair that breaks a rule, and takes one that doesn't" {
   with_matched_round(() => {
-    expect breaks("mentor_is_within_capacity", "insert into pair values (2027, 4, 1)")
+    expect breaks("running_pairs_are_within_capacity", "insert into pair values (2027, 4, 1)")
     expect breaks("pair_is_of_two_entrants", "insert into pair values (2027, 2, 2)")
     expect breaks("pair_is_of_two_entrants", "insert into pair values (2027, 7, 2)")
     expect breaks("pair_is_of_two_entrants", "insert into pair values (2027, 4, 3)")
@@ -76,21 +76,26 @@ test "the database keeps when a pair started and ended" {
   })
 }
 
-test "the database keeps a matched round and its entries as they were" {
+test "the database keeps a closed round's entries as they were, and never takes a round back" {
   with_matched_round(() => {
     start_round(2028)
-    expect breaks(
-      "entry_is_added_while_open",
+    copy_entry: sql.Statement = """
+      insert into entry (year, side, person_id, topics, free_hours, ranking)
+      select 2028, side, 1 + (select count(*) from entry where year = 2028), topics, free_hours, ranking
+      from entry where person_id = 3
       """
-        insert into entry (year, side, person_id, topics, free_hours, ranking)
-        select year, side, 7, topics, free_hours, ranking from entry where person_id = 3
-        """,
-    )
+    expect refusal_of(copy_entry) is none
     expect breaks(
-      "entry_is_changed_while_open",
-      "update entry set capacity = 2 where person_id = 1",
+      "entry_is_changed_unless_closed",
+      "update entry set year = 2028 where person_id = 4",
     )
-    expect breaks("entry_is_changed_while_open", "update entry set year = 2028 where person_id = 1")
+
+    expect refusal_of("update round set closed_at = now() where year = 2028") is none
+    expect breaks("entry_is_added_unless_closed", copy_entry)
+    expect breaks(
+      "entry_is_changed_unless_closed",
+      "update entry set ranking = array[2] where year = 2028",
+    )
     expect breaks("round_never_goes_back", "update round set closed_at = null")
     expect breaks("round_never_goes_back", "update round set matched_at = null")
   })

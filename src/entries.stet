@@ -9,6 +9,7 @@ import server/row
 import server/verbs { Verbs }
 import ./access { Entrant, Identity, Insider, Member, Paging, Side }
 import ./matching { max_employees, max_mentors }
+import ./pairs
 import ./rounds { Year }
 import ./week { Span }
 
@@ -116,6 +117,9 @@ fn load(me: Member, edit tx: Tx, year: Year, side: Side) -> Entry {
 fn save(me: Member, edit tx: Tx, year: Year, side: Side, entry: Entry) {
   rounds.keep_open(edit tx, year)
   check_ranking(me, edit tx, entry.ranking)
+  if entry.capacity is some(places) and places < pairs.count_running(me, edit tx, year, side) {
+    fail error.conflict("You have more running pairs than that capacity.", code: "has_pairs")
+  }
 
   // An entry that's changed keeps its number, and so its place in a tie.
   changed = tx.execute_and_count("""
@@ -161,4 +165,7 @@ fn check_has_room(edit tx: Tx, year: Year, side: Side) {
 fn withdraw(me: Member, edit tx: Tx, year: Year, side: Side) {
   rounds.keep_open(edit tx, year)
   tx.must_change("delete from {access.own_entries(me)} where year = {year} and side = {side}")
+  if pairs.count_running(me, edit tx, year, side) > 0 {
+    fail error.conflict("That entry has a running pair. End it first.", code: "has_pairs")
+  }
 }

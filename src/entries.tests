@@ -2,7 +2,8 @@ import keys
 import server/scenarios
 import server/test_db
 import ./scenes {
-  colleague, start_round, seek, offer, test_keys, with_server, coordinator, dismiss,
+  colleague, start_round, seek, offer, test_keys, with_server, coordinator, dismiss, Cast, end_pair,
+  match_six, pairs_in, read_outcome, running_in, shortages_in, unmatched_in,
 }
 
 with scenarios
@@ -74,5 +75,49 @@ test "an entry that's sent again under new idempotency keys stores none of them"
     }
 
     expect test_db.rows("select 1 from acted_once").size == 0
+  })
+}
+
+// ## Late entries
+
+test "a matched round takes late entries, who wait" {
+  with_server(() => {
+    Cast { mo, cat, .. } = match_six()
+    eve = colleague("Eve")
+    expect seek(eve, ["sql"], ranking: [mo.id]).status() == 204
+    expect unmatched_in(read_outcome()) == ["Cat", "Eve"]
+    expect shortages_in(read_outcome()) == ["sql 4, 2, 2"]
+
+    expect cat.client.delete("/rounds/2027/employees/me").status() == 204
+    expect cat.client.delete("/rounds/2027/employees/me").status() == 404
+    expect unmatched_in(read_outcome()) == ["Eve"]
+
+    // Mo's pairs are on his other side.
+    expect seek(mo, ["art"]).status() == 204
+    expect mo.client.delete("/rounds/2027/employees/me").status() == 204
+  })
+}
+
+test "an entry can't be withdrawn or shrunk from under a running pair, and a change ends none" {
+  with_server(() => {
+    Cast { mo, ann, bob, .. } = match_six()
+    for refused in [
+      offer(mo, ["sql"], 1),
+      mo.client.delete("/rounds/2027/mentors/me"),
+      bob.client.delete("/rounds/2027/employees/me"),
+    ] {
+      expect refused.status() == 409 and refused.text_at("code") == "has_pairs"
+    }
+
+    expect end_pair(mo.client, bob, mo).status() == 204
+    expect offer(mo, ["sql"], 1).status() == 204
+    expect bob.client.delete("/rounds/2027/employees/me").status() == 204
+    expect seek(ann, ["hiring"]).status() == 204
+
+    outcome = read_outcome()
+    expect pairs_in(outcome) == ["Ann with Mo", "Bob with Mo", "Dan with Nia"]
+    expect running_in(outcome) == ["Ann with Mo", "Dan with Nia"]
+    expect unmatched_in(outcome) == ["Cat"]
+    expect shortages_in(outcome) == ["sql 1, 1, 1", "hiring 2, 1, 0"]
   })
 }

@@ -309,6 +309,9 @@ test "exclusions can change again once a matching is saved, or one that crashed 
     wait(170s)
     expect exclude(ann, mo.id).text_at("code") == "matching_runs"
     expect ann.client.delete("/me/exclusions/{mo.id}").status() == 409
+    for refused in [seek(ann, ["Go"]), ann.client.delete("/rounds/2027/employees/me")] {
+      expect refused.text_at("code") == "round_closed"
+    }
 
     if each(false, true) { wait(10s) } else { expect match_now().status() == 201 }
     expect exclude(ann, mo.id).status() == 204

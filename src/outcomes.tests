@@ -74,7 +74,7 @@ test "a tie goes to whoever entered first, even if they've changed their entry" 
   })
 }
 
-test "a matched round is final, and the next one only keeps the exclusions" {
+test "a round is matched once, and the next one only keeps the exclusions" {
   with_server(() => {
     expect match_now().status() == 404
     start_round()
@@ -84,7 +84,7 @@ test "a matched round is final, and the next one only keeps the exclusions" {
     _ = exclude(bo, mo.id)
     outcome = match_now()
     expect match_now().status() == 409
-    expect offer(mo, ["Go"], 1).status() == 409 and seek(mo, ["Go"]).status() == 409
+    expect offer(mo, ["Go"], 1).status() == 204 and seek(ann, ["Go"]).status() == 204
     expect ann.client.delete("/rounds/2027/employees/me").status() == 409
 
     start_round(2028)
@@ -101,16 +101,19 @@ test "of matchings and entries at once, one matching wins, and has each accepted
     employees = [colleague("Ann"), colleague("Bo")]
     _ = offer(colleague("Mo"), ["Go"], 2)
     delay = each(0ms, 1ms, 5ms)
-    statuses = tasks.map_index(4, i => {
-      if i >= 2 { return match_now().status() }
+    replies = tasks.map_index(4, i => {
+      if i >= 2 { return match_now() }
       _ = tasks.sleep(delay * i)
-      seek(employees[i], ["Go"]).status()
+      seek(employees[i], ["Go"])
     })
 
-    expect statuses[2..].sorted() == [201, 409]
-    pairs = pairs_in(coordinator().get("/rounds/2027/matching"))
-    for i, pair in ["Ann with Mo", "Bo with Mo"] {
-      expect statuses[i] == if pairs.has(pair) { 204 } else { 409 }
+    // Someone is only left waiting if they entered after the matching was saved.
+    matchings = replies[2..].sorted_by(reply => reply.status())
+    expect matchings.map(reply => reply.status()) == [201, 409] and unmatched_in(matchings[0]) == []
+    (pairs, late) = (pairs_in(matchings[0]), unmatched_in(read_outcome()))
+    for i, name in ["Ann", "Bo"] {
+      expect replies[i].status()
+        == if pairs.has("{name} with Mo") or late.has(name) { 204 } else { 409 }
     }
   })
 }

@@ -2,8 +2,9 @@
 import error
 import server/db { Tx }
 import server/http
+import server/row
 import server/verbs { Verbs }
-import ./access { Coordinator, Identity, Insider }
+import ./access { Coordinator, Identity, Insider, Member, Side }
 import ./rounds { Year }
 import ./stated { Pair }
 
@@ -20,6 +21,18 @@ fn end(caller: Insider, edit tx: Tx, year: Year, employee_id: Int, mentor_id: In
   if not is_running { return }
 
   tx.execute("update {pair} set ended_at = now()")
+}
+
+// Counts the caller's running pairs in which they're on this side.
+pub fn count_running(me: Member, edit tx: Tx, year: Year, side: Side) -> Int {
+  on_side = access.own_pairs(me).where(match side {
+    :employee => "employee_id = {me.id}"
+    :mentor => "mentor_id = {me.id}"
+  })
+
+  row.required(
+    tx.one<Int>("select count(*) from {on_side} where year = {year} and ended_at is null")
+  )
 }
 
 pub fn load_running(coordinator: Coordinator, edit tx: Tx, year: Year) -> List<Pair> {

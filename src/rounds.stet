@@ -1,4 +1,5 @@
-// A round is one year's matching. It takes entries from when it's opened until its matching begins.
+// A round is one year's mentoring. It takes entries until its yearly matching begins, and again
+// once that's saved.
 import error
 import json { Json }
 import server/db { Page, Tx }
@@ -29,9 +30,10 @@ fn open_round(coordinator: Coordinator, edit tx: Tx, new: NewRound) -> Created<R
 
 pub fn find(edit tx: Tx, year: Year) -> Round { error.found(tx.find<Round>(access.rounds(), year)) }
 
-// Fails unless the round is open, and keeps it from closing until this transaction ends.
+// Fails unless the round takes entries, and keeps it from closing until this transaction ends.
 pub fn keep_open(edit tx: Tx, year: Year) {
-  if error.found(access.lock_round_shared(edit tx, year)).closed_at is not none {
+  round = error.found(access.lock_round_shared(edit tx, year))
+  if round.closed_at is not none and round.matched_at is none {
     fail error.conflict("That round has closed.", code: "round_closed")
   }
 }
