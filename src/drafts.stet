@@ -8,39 +8,51 @@ import ./shortages { Shortage }
 import ./stated { Entries, Entry, Pair, Standing, Standings, Topics, describes }
 import ./week
 
-// An outcome, with what it was made from.
+// The pairs that a matching would add and the shortages that it would leave, with what those were
+// made from.
 pub type Draft {
   pub readonly pairs: List<Pair>,
   pub readonly shortages: List<Shortage>,
   standings: Frozen<Standings>,
+  running: List<Pair>,
   entries: ProofOnly<Entries>,
 }
-  claim rules.are_followed(@entries, @standings, @pairs, @shortages)
+  claim rules.are_followed(@entries, @standings, @running, @pairs, @shortages)
 
-pub spec fn Draft.is_right_for(self, standings: Standings) -> Bool {
-  rules.are_followed(@entries, standings, @pairs, @shortages)
+pub spec fn Draft.is_right_for(self, standings: Standings, running: [Pair]) -> Bool {
+  rules.are_followed(@entries, standings, running, @pairs, @shortages)
 }
 
-pub fn make(entries: Entries, standings: Frozen<Standings>) -> Draft {
-  claim rules.are_followed(entries, standings, result.pairs, result.shortages)
+pub fn make(entries: Entries, standings: Frozen<Standings>, running: List<Pair>) -> Draft {
+  claim rules.are_followed(entries, standings, running, result.pairs, result.shortages)
 
   // So `is_right_for` is about all of these entries, and no others.
   claim identical(result.entries, proof_only(entries))
 
+  pairs = match_all(entries.still_open(running), standings, running)
+  Draft {
+    pairs,
+    shortages: shortages.find(entries, running + pairs),
+    standings,
+    running,
+    entries: proof_only(entries),
+  }
+}
+
+// Matches these employees, who are all waiting, to these mentors' free places.
+fn match_all(entries: Entries, standings: Standings, running: [Pair]) -> List<Pair> {
+  proved require every employee in entries.employees { rules.is_unmatched(employee, running) }
+
+  claim rules.is_a_matching(entries, standings, running, result)
+
   topics = Topics.of(entries)
   employees = entries.employees.map(entry => entry.profile(standings, topics))
-  mentors = entries.mentors.map(entry => entry.mentor(standings, topics))
+  mentors = entries.mentors.map(entry => entry.mentor(standings, topics, running))
   given = matching.run(employees, mentors)
   pairs = pairs_of(entries, given)
 
-  proof pairs_carry_over(entries, standings, topics, employees, mentors, given, pairs)
-
-  Draft {
-    pairs,
-    shortages: shortages.find(entries, pairs),
-    standings,
-    entries: proof_only(entries),
-  }
+  proof pairs_carry_over(entries, standings, running, topics, employees, mentors, given, pairs)
+  pairs
 }
 
 // Turns positions back into people.
@@ -63,10 +75,10 @@ fn pairs_of(entries: Entries, given: [Size?]) -> List<Pair> {
   pairs
 }
 
-// Whether the draft can be saved now. It can't if anyone has left, if two entrants are no longer
-// kept apart, or if one of its pairs now is.
-pub fn Draft.still_holds(self, now: Standings) -> Bool {
-  claim if result { @is_right_for(now) }
+// Whether the draft can be saved now. It can't if anyone has left, if a pair has started or ended,
+// if two entrants are no longer kept apart, or if one of its pairs now is.
+pub fn Draft.still_holds(self, now: Standings, running: [Pair]) -> Bool {
+  claim if result { @is_right_for(now, running) }
 
   // The same people are still entered, on the same sides.
   claim every id: Int {
@@ -74,9 +86,10 @@ pub fn Draft.still_holds(self, now: Standings) -> Bool {
   }
 
   // If nothing has changed, the first draft is saved.
-  claim if identical(now, @standings) { result }
+  claim if identical(now, @standings) and running == @running { result }
 
-  holds = now.all((id, _) => @standings.has(id))
+  holds = running == @running
+    and now.all((id, _) => @standings.has(id))
     and @standings.all(
       (id, then) => now.get(id)?.sides == then.sides and is_still_apart(id, then, now)
     )
@@ -98,6 +111,7 @@ pub fn Draft.still_holds(self, now: Standings) -> Bool {
 fn is_still_apart(id: Int, then: Standing, now: Standings) -> Bool {
   then.managers.all(other => keeps_apart(now, id, other) or not now.has(other))
     and then.excluded.all(other => keeps_apart(now, id, other) or not now.has(other))
+    and then.former_mentors.all(other => keeps_apart(now, id, other) or not now.has(other))
 }
 
 fn keeps_apart(standings: Standings, one: Int, other: Int) -> Bool {
@@ -105,5 +119,6 @@ fn keeps_apart(standings: Standings, one: Int, other: Int) -> Bool {
 }
 
 fn rules_out(standings: Standings, id: Int, other: Int) -> Bool {
-  standings.get(id) is some(own) and (own.managers.has(other) or own.excluded.has(other))
+  standings.get(id) is some(own)
+    and (own.managers.has(other) or own.excluded.has(other) or own.former_mentors.has(other))
 }

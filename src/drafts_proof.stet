@@ -49,6 +49,7 @@ spec fn describe_all(
   mentors: [Mentor],
   entries: Entries,
   standings: Standings,
+  running: [Pair],
   topics: Topics,
 ) -> Bool {
   employees.size == entries.employees.size
@@ -58,7 +59,7 @@ spec fn describe_all(
     })
     and every at, mentor in mentors {
       describes(mentor.profile, entries.mentors[at], standings, topics)
-        and entries.mentors[at].capacity == mentor.capacity
+        and rules.places_left(entries.mentors[at], running) == mentor.capacity
     }
 }
 
@@ -76,6 +77,7 @@ proof fn same_pairs(pairs: [Pair], entries: Entries, given: [Size?]) {
 proof fn pairs_carry_over(
   entries: Entries,
   standings: Standings,
+  running: [Pair],
   topics: Topics,
   employees: [Profile],
   mentors: [Mentor],
@@ -83,12 +85,12 @@ proof fn pairs_carry_over(
   pairs: [Pair],
 ) {
   require employees.size <= matching.max_employees, mentors.size <= matching.max_mentors
-  require describe_all(employees, mentors, entries, standings, topics)
+  require describe_all(employees, mentors, entries, standings, running, topics)
   require given == matching.run(employees, mentors), lists_matching(pairs, entries, given)
 
   claim rules.pairs_are_suitable(entries, standings, pairs)
-  claim every mentor in entries.mentors { rules.places_left(mentor, pairs) >= 0 }
-  claim rules.is_stable(entries, standings, pairs)
+  claim every mentor in entries.mentors { rules.places_left(mentor, running + pairs) >= 0 }
+  claim rules.is_stable(entries, standings, running, pairs)
 
   same_pairs(pairs, entries, given)
   prove every e in 0..employees.size {

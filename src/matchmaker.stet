@@ -7,6 +7,7 @@ import server/verbs { Verbs }
 import ./access { Coordinator, Identity, Side }
 import ./drafts { Draft }
 import ./outcomes { Outcome }
+import ./pairs
 import ./rounds { Year }
 import ./stated { Entries, EntryRow, Pair, Standing, Standings }
 
@@ -29,15 +30,17 @@ fn match_round(coordinator: Coordinator, year: Year, request: http.Request) -> C
 
   // This ends at the request's time limit, if every draft is spoiled until then.
   loop {
-    (employees, mentors, standings) = db.snapshot(
+    (employees, mentors, standings, running) = db.snapshot(
       tx => (
         load_entries(coordinator, edit tx, year, :employee),
         load_entries(coordinator, edit tx, year, :mentor),
         Frozen.of(load_standings(coordinator, edit tx, year)),
+        pairs.load_running(coordinator, edit tx, year),
       )
     )
 
-    draft = request.compute(() => drafts.make(Entries.parse(employees, mentors), standings))
+    draft =
+      request.compute(() => drafts.make(Entries.parse(employees, mentors), standings, running))
 
     // The reply is read before the commit, so that no pairs are made if reading it fails.
     (listed, unmatched) = db.transaction(tx => {
@@ -57,7 +60,9 @@ fn try_save(coordinator: Coordinator, edit tx: Tx, year: Year, draft: Draft) -> 
   claim before save(_, _, saved_year, saved) {
     last load_standings(_, _, loaded_year) returned now
       and loaded_year == saved_year
-      and saved.is_right_for(now)
+      and last pairs.load_running(_, _, running_year) returned running
+      and running_year == saved_year
+      and saved.is_right_for(now, running)
   }
 
   // Whatever the rules call suitable, nobody gets a mentor who is now above them, or anyone across
@@ -72,7 +77,11 @@ fn try_save(coordinator: Coordinator, edit tx: Tx, year: Year, draft: Draft) -> 
     }
   }
 
-  if not draft.still_holds(load_standings(coordinator, edit tx, year)) { return false }
+  standings = load_standings(coordinator, edit tx, year)
+  if not draft.still_holds(standings, pairs.load_running(coordinator, edit tx, year)) {
+    return false
+  }
+
   save(coordinator, edit tx, year, draft)
   true
 }
@@ -95,7 +104,11 @@ fn load_standings(coordinator: Coordinator, edit tx: Tx, year: Year) -> Standing
     select person.id, person.managers, array_agg(entry.side order by entry.side) as sides,
       array(
         select exclusion.excluded_id from {access.exclusions_for_matching(coordinator)}
-        where exclusion.person_id = person.id) as excluded
+        where exclusion.person_id = person.id) as excluded,
+      array(
+        select pair.mentor_id from {access.all_pairs(coordinator)}
+        where pair.year = {year} and pair.employee_id = person.id and pair.ended_at is not null
+      ) as former_mentors
     from {access.all_entries(coordinator)}
       join {access.all_people(coordinator)} on person.id = entry.person_id
     where entry.year = {year} group by person.id, person.managers

@@ -8,8 +8,8 @@ pub type TopicId = u32
 // What a matching knows about an employee or a mentor. People are known by their ids.
 pub data Profile {
   id: Int,
-  managers: Set<Int>,  // Everyone above them in their reporting line.
-  excluded: Set<Int>,
+  managers: Set<Int>,     // Everyone above them in their reporting line.
+  excluded: Set<Int>,     // Those whom they exclude, and their former mentors in this round.
   topics: List<TopicId>,  // An employee's goals or a mentor's expertise, with none twice.
   free_hours: Week,
   ranking: List<Int>,  // Their favorites, with the best first.

@@ -4,17 +4,32 @@ import ./shortages { Shortage }
 import ./stated { Entries, Entry, Pair, Standings }
 import ./week { can_meet }
 
+// `running` are the pairs that were running before a matching, and `new` are those that it makes.
+// The yearly matching is the one that starts with none.
 pub spec fn are_followed(
   entries: Entries,
   standings: Standings,
-  pairs: [Pair],
+  running: [Pair],
+  new: [Pair],
   shortages: [Shortage],
 ) -> Bool {
-  pairs_are_suitable(entries, standings, pairs)
-    and nobody_has_two_mentors(pairs)
-    and (every mentor in entries.mentors { places_left(mentor, pairs) >= 0 })
-    and is_stable(entries, standings, pairs)
-    and shortages_are_right(entries, pairs, shortages)
+  is_a_matching(entries, standings, running, new)
+    and shortages_are_right(entries, running + new, shortages)
+}
+
+pub spec fn is_a_matching(
+  entries: Entries,
+  standings: Standings,
+  running: [Pair],
+  new: [Pair],
+) -> Bool {
+  pairs_are_suitable(entries, standings, new)
+    and nobody_has_two_mentors(new)
+    and (every pair in new {
+      every other in running { other.employee_id != pair.employee_id }
+    })
+    and (every mentor in entries.mentors { places_left(mentor, running + new) >= 0 })
+    and is_stable(entries, standings, running, new)
 }
 
 // ## Suitable pairs
@@ -37,9 +52,13 @@ pub spec fn is_suitable(employee: Entry, mentor: Entry, standings: Standings) ->
     and (shared_topics(employee, mentor) > 0 or employee.ranking.has(mentor.id))
 }
 
-// The other person isn't above them, and they haven't excluded the other person.
+// The other person isn't above them, they haven't excluded the other person, and the other person
+// wasn't their mentor in a pair that has ended.
 pub spec fn is_open_to(id: Int, other: Int, standings: Standings) -> Bool {
-  standings.get(id) is some(own) and not own.managers.has(other) and not own.excluded.has(other)
+  standings.get(id) is some(own)
+    and not own.managers.has(other)
+    and not own.excluded.has(other)
+    and not own.former_mentors.has(other)
 }
 
 pub spec fn shared_topics(one: Entry, other: Entry) -> Int {
@@ -57,13 +76,20 @@ pub spec fn places_left(mentor: Entry, pairs: [Pair]) -> Int {
 }
 
 // ## Stability
+// It's among those who were waiting and the places that were free.
 
-pub spec fn is_stable(entries: Entries, standings: Standings, pairs: [Pair]) -> Bool {
+pub spec fn is_stable(
+  entries: Entries,
+  standings: Standings,
+  running: [Pair],
+  new: [Pair],
+) -> Bool {
   every employee in entries.employees {
     every mentor in entries.mentors {
-      not (is_suitable(employee, mentor, standings)
-        and would_move(employee, mentor, entries, pairs)
-        and would_take(mentor, employee, entries, pairs))
+      not (is_unmatched(employee, running)
+        and is_suitable(employee, mentor, standings)
+        and would_move(employee, mentor, entries, new)
+        and would_take(mentor, employee, entries, running, new))
     }
   }
 }
@@ -75,10 +101,16 @@ pub spec fn would_move(employee: Entry, mentor: Entry, entries: Entries, pairs: 
   }
 }
 
-// The mentor has a place left, or an employee whom they like less.
-pub spec fn would_take(mentor: Entry, employee: Entry, entries: Entries, pairs: [Pair]) -> Bool {
-  places_left(mentor, pairs) > 0 or any current in entries.employees {
-    are_paired(current, mentor, pairs) and prefers(mentor, employee, current)
+// The mentor has a place left, or a new employee whom they like less.
+pub spec fn would_take(
+  mentor: Entry,
+  employee: Entry,
+  entries: Entries,
+  running: [Pair],
+  new: [Pair],
+) -> Bool {
+  places_left(mentor, running + new) > 0 or any current in entries.employees {
+    are_paired(current, mentor, new) and prefers(mentor, employee, current)
   }
 }
 

@@ -5,6 +5,7 @@ import unicode
 import ./access { Side }
 import ./matching { Mentor }
 import ./preferences { Profile, TopicId }
+import ./rules
 import ./week { Span, Week }
 
 pub data EntryRow is Row {
@@ -15,7 +16,7 @@ pub data EntryRow is Row {
   capacity: Size?,
 }
 
-// What someone stated for one side of a round. It can't change once the round has closed.
+// What someone stated for one side of a round.
 pub type Entry {
   pub readonly id: Int,
   pub readonly topics: List<Text>,  // Each is in the one spelling that it's compared by.
@@ -55,14 +56,29 @@ pub fn Entries.parse(employees: [EntryRow], mentors: [EntryRow]) -> Entries {
   Entries { employees: employees.map(row => row.parse()), mentors: mentors.map(row => row.parse()) }
 }
 
+// Leaves out the employees who have a mentor, and the mentors who are full.
+pub fn Entries.still_open(self, running: [Pair]) -> Entries {
+  paired = Set.of(running.map(pair => pair.employee_id))
+  Entries {
+    employees: @employees.filter(employee => not paired.has(employee.id)),
+    mentors: @mentors.filter(mentor => mentor.free_places(running) != 0),
+  }
+}
+
 fn has_nobody_twice(side: [Entry]) -> Bool {
   every j in 0..side.size {
     every i in 0..j { side[i].id != side[j].id }
   }
 }
 
-// What can still change about an entrant once the round has closed.
-pub data Standing is Row { id: Int, sides: List<Side>, managers: Set<Int>, excluded: Set<Int> }
+// What's read again about an entrant before a draft is saved.
+pub data Standing is Row {
+  id: Int,
+  sides: List<Side>,
+  managers: Set<Int>,
+  excluded: Set<Int>,
+  former_mentors: Set<Int>,  // Those of their pairs in this round that have ended.
+}
 
 // Each entrant's standing, by their id.
 pub type Standings = Map<Int, Standing>
@@ -98,17 +114,20 @@ pub fn Entry.profile(self, standings: Standings, topics: Topics) -> Profile {
   Profile {
     id: @id,
     managers: standing.managers,
-    excluded: standing.excluded,
+    excluded: standing.excluded.union(standing.former_mentors),
     topics: @topics.map(name => topics.numbers.get(name) else panic("every topic has a number")),
     free_hours: Week.of(@free_hours),
     ranking: @ranking,
   }
 }
 
-pub fn Entry.mentor(self, standings: Standings, topics: Topics) -> Mentor {
-  claim describes(result.profile, self, standings, topics) and result.capacity == @capacity
+// A matching only has a mentor's free places to give.
+pub fn Entry.mentor(self, standings: Standings, topics: Topics, running: [Pair]) -> Mentor {
+  claim describes(result.profile, self, standings, topics)
+  claim result.capacity == rules.places_left(self, running)
 
-  capacity = @capacity else panic("a constraint gives every mentor a capacity")
+  capacity =
+    Size.of(@free_places(running)) else panic("a rule keeps a mentor within their capacity")
   Mentor { profile: @profile(standings, topics), capacity }
 }
 
@@ -124,7 +143,10 @@ pub spec fn describes(
     and profile.free_hours.stands_for(entry.free_hours)
     and standings.get(entry.id) is some(standing)
     and identical(profile.managers, standing.managers)
-    and identical(profile.excluded, standing.excluded)
+    and (every other: Int {
+      profile.excluded.has(other)
+        == (standing.excluded.has(other) or standing.former_mentors.has(other))
+    })
     and profile.topics.size == entry.topics.size
     and every at, number in profile.topics { topics.names.get(number) == entry.topics[at] }
 }
