@@ -163,7 +163,6 @@ pub Migrations is db.Schema {
       "(new.year, new.employee_id, new.mentor_id) = (old.year, old.employee_id, old.mentor_id)",
     ),
 
-    // A draft relies on these three, since it doesn't load the entries again when it's saved.
     db_rules.on_insert(
       "entry_is_added_while_open",
       "entry",
@@ -264,5 +263,47 @@ pub Migrations is db.Schema {
         """,
     ),
     db_rules.drop("mentor_is_within_capacity"),
+
+    // An employee may have several pairs in a round, of which one runs. The key keeps two people
+    // from being paired again in the same roles, and the rule after it in the opposite ones.
+    db.step(
+      "allow_later_pairs",
+      """
+        create unique index one_running_mentor on pair (year, employee_id) where ended_at is null;
+        alter table pair drop constraint pair_pkey, add primary key (year, employee_id, mentor_id)
+        """,
+    ),
+    db_rules.on_insert(
+      "ended_pair_is_not_reversed",
+      "pair",
+      """
+        not exists (
+          select 1 from pair where year = new.year and ended_at is not null
+            and employee_id = new.mentor_id and mentor_id = new.employee_id)
+        """,
+    ),
+
+    // Each top-up that has begun and hasn't been saved, with when it runs out of time.
+    db.step(
+      "create_top_up",
+      """
+        create table top_up (
+          id bigserial primary key,
+          year bigint not null references round,
+          deadline timestamptz not null)
+        """,
+    ),
+
+    // A draft doesn't load the entries again when it's saved, but compares their revisions. They're
+    // drawn from one sequence, so an entry that's withdrawn and made again has a new one too.
+    db.step(
+      "add_entry_revision",
+      """
+        create sequence entry_revision;
+        alter table entry add revision bigint not null default 0;
+        alter table entry alter revision set default nextval('entry_revision')
+        """,
+    ),
+    db_rules.on_update("changed_entry_has_a_new_revision", "entry", "new.revision > old.revision"),
   ]
 }

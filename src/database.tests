@@ -5,8 +5,9 @@ import server/scenarios
 import server/test_db
 import ./main
 import ./scenes {
-  entrants, read_outcome, running_in, shortages_in, unmatched_in, colleague, exclude, match_now,
-  offer, pairs_in, seek, start_round, test_keys, with_server,
+  new_pairs_in, top_up_now, with_new_token, entrants, read_outcome, running_in, shortages_in,
+  unmatched_in, colleague, exclude, match_now, offer, pairs_in, seek, start_round, test_keys,
+  with_server,
 }
 
 with scenarios
@@ -67,6 +68,30 @@ test "the database refuses a mentor who is below their employee, until the pair 
   })
 }
 
+test "the database refuses a second running mentor, and a pair that has ended before" {
+  with_matched_round(() => {
+    expect refusal_of("insert into pair values (2027, 3, 2)") == "it already exists"
+    expect refusal_of("update pair set ended_at = now()") is none
+    expect refusal_of("insert into pair values (2027, 3, 1)") == "it already exists"
+
+    expect refusal_of("insert into pair values (2027, 2, 1, now())") is none
+    expect refusal_of("""
+      insert into entry (year, side, person_id, topics, free_hours, ranking)
+      select year, side, 1, topics, free_hours, ranking from entry where person_id = 3
+      """)
+      is none
+    expect breaks("ended_pair_is_not_reversed", "insert into pair values (2027, 1, 2)")
+    expect refusal_of("insert into pair values (2027, 3, 2), (2027, 4, 1)") is none
+  })
+}
+
+test "the database refuses a change to an entry that a draft wouldn't notice" {
+  with_matched_round(() => {
+    expect breaks("changed_entry_has_a_new_revision", "update entry set ranking = array[7]")
+    expect refusal_of("update entry set ranking = array[7], revision = default") is none
+  })
+}
+
 test "the database keeps when a pair started and ended" {
   with_matched_round(() => {
     expect breaks("pair_keeps_its_times", "update pair set started_at = now() + interval '1 day'")
@@ -87,14 +112,14 @@ test "the database keeps a closed round's entries as they were, and never takes 
     expect refusal_of(copy_entry) is none
     expect breaks(
       "entry_is_changed_unless_closed",
-      "update entry set year = 2028 where person_id = 4",
+      "update entry set year = 2028, revision = default where person_id = 4",
     )
 
     expect refusal_of("update round set closed_at = now() where year = 2028") is none
     expect breaks("entry_is_added_unless_closed", copy_entry)
     expect breaks(
       "entry_is_changed_unless_closed",
-      "update entry set ranking = array[2] where year = 2028",
+      "update entry set ranking = array[2], revision = default where year = 2028",
     )
     expect breaks("round_never_goes_back", "update round set closed_at = null")
     expect breaks("round_never_goes_back", "update round set matched_at = null")
@@ -158,5 +183,10 @@ test "an upgrade sees off those who had already left, and dates the yearly pairs
     for at in 0..4 {
       expect outcome.text_at("pairs.{at}.started_at") == "2027-01-04T09:00:05.000Z"
     }
+
+    _ = offer(colleague("Pat"), ["sql"], 2)
+    expect new_pairs_in(top_up_now()) == ["Ann with Pat", "Bob with Pat"]
+    own = with_new_token("Ann", 3).get("/rounds/2027/matching/me")
+    expect pairs_in(own) == ["Ann with Mo", "Ann with Pat"] and running_in(own) == ["Ann with Pat"]
   })
 }

@@ -75,14 +75,17 @@ fn pairs_of(entries: Entries, given: [Size?]) -> List<Pair> {
   pairs
 }
 
-// Whether the draft can be saved now. It can't if anyone has left, if a pair has started or ended,
-// if two entrants are no longer kept apart, or if one of its pairs now is.
+// Whether the draft can be saved now. It can't if any entry has changed, if a pair has started or
+// ended, if two entrants are no longer kept apart, or if one of its pairs now is.
 pub fn Draft.still_holds(self, now: Standings, running: [Pair]) -> Bool {
   claim if result { @is_right_for(now, running) }
 
-  // The same people are still entered, on the same sides.
+  // The same people are still entered, on the same sides and with the same revisions.
   claim every id: Int {
-    if result { now.get(id)?.sides == @standings.get(id)?.sides }
+    if result {
+      now.get(id)?.sides == @standings.get(id)?.sides
+        and now.get(id)?.revisions == @standings.get(id)?.revisions
+    }
   }
 
   // If nothing has changed, the first draft is saved.
@@ -91,7 +94,9 @@ pub fn Draft.still_holds(self, now: Standings, running: [Pair]) -> Bool {
   holds = running == @running
     and now.all((id, _) => @standings.has(id))
     and @standings.all(
-      (id, then) => now.get(id)?.sides == then.sides and is_still_apart(id, then, now)
+      (id, then) => now.get(id)?.sides == then.sides
+        and now.get(id)?.revisions == then.revisions
+        and is_still_apart(id, then, now)
     )
     and @pairs.all(pair => not keeps_apart(now, pair.employee_id, pair.mentor_id))
 

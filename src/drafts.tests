@@ -13,6 +13,7 @@ fn standings(
       Standing {
         id,
         sides: [if id <= 2 { :employee } else { :mentor }],
+        revisions: [id],
         managers: Set.of(managers.filter(link => link.0 == id).map(link => link.1)),
         excluded: Set.of(exclusions.filter(link => link.0 == id).map(link => link.1)),
         former_mentors: Set.of(ended.filter(link => link.0 == id).map(link => link.1)),
@@ -47,6 +48,12 @@ test "a draft is spoiled if someone's entry on either side has gone" {
   _ = without_bo.swap_remove(2)
   expect not ann_with_mo(standings()).still_holds(without_bo, [])
   expect not ann_with_mo(both_sides).still_holds(standings(), [])
+}
+
+test "a draft is spoiled if an entry has been changed" {
+  var revised = standings()
+  revised[2].revisions[0] = 5
+  expect not ann_with_mo(standings()).still_holds(revised, [])
 }
 
 test "a draft is spoiled if a pair has started or ended, or if one of its own has done both" {

@@ -125,7 +125,7 @@ fn save(me: Member, edit tx: Tx, year: Year, side: Side, entry: Entry) {
   changed = tx.execute_and_count("""
     update {access.own_entries(me)}
     set topics = {entry.topics}::text[], free_hours = {entry.free_hours},
-      ranking = {entry.ranking}::bigint[], capacity = {entry.capacity}
+      ranking = {entry.ranking}::bigint[], capacity = {entry.capacity}, revision = default
     where year = {year} and side = {side}
     """)
   if changed > 0 { return }

@@ -1,5 +1,6 @@
-// A service that pairs a company's employees with mentors once a year. Any number of copies can
-// share the database. NOTES.md lists the rules, and README.md says what makes sure of each.
+// A service that pairs a company's employees with mentors once a year, and tops that up in between.
+// Any number of copies can share the database. NOTES.md lists the rules, and README.md says what
+// makes sure of each.
 
 import cores
 import keys
@@ -21,6 +22,7 @@ import ./rounds
 // An outcome is only saved after the check that its draft still holds.
 claim never uses matchmaker.save except [matchmaker.try_save]
 claim never uses rounds.mark_matched except [matchmaker.save]
+claim never uses rounds.finish_top_up except [matchmaker.save]
 
 fn add_routes(edit router: http.Router<Identity>) {
   people.add_routes(edit router)

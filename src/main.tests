@@ -156,7 +156,12 @@ fn set_up_member(name: Str) -> Customer {
   Customer {
     people: [member.client],
     staff: [coordinator()],
-    staff_only: ["POST PATCH /people/*", "POST /rounds", "/rounds/:year/matching"],
+    staff_only: [
+      "POST PATCH /people/*",
+      "POST /rounds",
+      "/rounds/:year/matching",
+      "/rounds/:year/top-ups",
+    ],
   }
 }
 

@@ -1,22 +1,27 @@
 // Matches a round: loads what people stated, has a draft made and saves that. This is the only
 // module that reads everyone's exclusions, and it only returns outcomes.
+import format
+import json { Json }
 import sql { Row }
 import server/db { Tx }
 import server/http { Created }
 import server/verbs { Verbs }
 import ./access { Coordinator, Identity, Side }
 import ./drafts { Draft }
-import ./outcomes { Outcome }
+import ./outcomes { NamedPair, Outcome }
 import ./pairs
 import ./rounds { Year }
 import ./stated { Entries, EntryRow, Pair, Standing, Standings }
 
 pub fn add_routes(edit router: http.Router<Identity>) {
-  router.with(outcomes.limits, group => group.write("POST /rounds/:year/matching", match_round))
+  router.with(outcomes.limits, group => {
+    group.write("POST /rounds/:year/matching", match_round)
+    group.write("POST /rounds/:year/top-ups", top_up)
+  })
 }
 
-// A large round takes too long to match inside a transaction. So entries and exclusions are first
-// stopped from changing, and a draft is only saved if nothing else has spoiled it meanwhile.
+type Kind = yearly | top_up(id: Int)
+
 fn match_round(coordinator: Coordinator, year: Year, request: http.Request) -> Created<Outcome> {
   // It only succeeds once an outcome has been handed over to be saved, under this year.
   claim if succeeds { save(year: year) returned _ }
@@ -27,7 +32,25 @@ fn match_round(coordinator: Coordinator, year: Year, request: http.Request) -> C
   }
 
   db.transaction(tx => rounds.begin_matching(coordinator, edit tx, year))
+  Created(run(coordinator, request, year, :yearly).outcome.value)
+}
 
+data Matched is Json { outcome: format.Flat<Outcome>, new_pairs: List<NamedPair> }
+
+fn top_up(coordinator: Coordinator, year: Year, request: http.Request) -> Created<Matched> {
+  // The same goes for a top-up.
+  claim if succeeds { save(year: year) returned _ }
+  claim before load_entries(_, _, loaded_year, _) {
+    loaded_year == year and rounds.begin_top_up(year: year) returned _
+  }
+
+  id = db.transaction(tx => rounds.begin_top_up(coordinator, edit tx, year))
+  Created(run(coordinator, request, year, :top_up(id)))
+}
+
+// A large round takes too long to match inside a transaction. So people's changes are first
+// stopped, and a draft is only saved if nothing else has spoiled it meanwhile.
+fn run(coordinator: Coordinator, request: http.Request, year: Year, kind: Kind) -> Matched {
   // This ends at the request's time limit, if every draft is spoiled until then.
   loop {
     (employees, mentors, standings, running) = db.snapshot(
@@ -44,20 +67,27 @@ fn match_round(coordinator: Coordinator, year: Year, request: http.Request) -> C
 
     // The reply is read before the commit, so that no pairs are made if reading it fails.
     (listed, unmatched) = db.transaction(tx => {
-      if not try_save(coordinator, edit tx, year, draft) { return none }
+      if not try_save(coordinator, edit tx, year, kind, draft) { return none }
       some(outcomes.load_lists(coordinator, edit tx, year))
     }) else continue
 
-    return Created(Outcome { pairs: listed, unmatched, shortages: draft.shortages })
+    made = Set.of(draft.pairs)
+    new_pairs = listed.filter(pair => made.has(Pair {
+      employee_id: pair.employee_id,
+      mentor_id: pair.mentor_id,
+    }))
+
+    outcome = Outcome { pairs: listed, unmatched, shortages: draft.shortages }
+    return Matched { outcome: format.Flat(outcome), new_pairs }
   }
 }
 
 data NewPair is Row { year: Int, pair: Pair }
 
 // Returns false, and saves nothing, if the draft is spoiled.
-fn try_save(coordinator: Coordinator, edit tx: Tx, year: Year, draft: Draft) -> Bool {
+fn try_save(coordinator: Coordinator, edit tx: Tx, year: Year, kind: Kind, draft: Draft) -> Bool {
   // What's saved follows every rule, for people as this transaction finds them.
-  claim before save(_, _, saved_year, saved) {
+  claim before save(_, _, saved_year, _, saved) {
     last load_standings(_, _, loaded_year) returned now
       and loaded_year == saved_year
       and last pairs.load_running(_, _, running_year) returned running
@@ -67,7 +97,7 @@ fn try_save(coordinator: Coordinator, edit tx: Tx, year: Year, draft: Draft) -> 
 
   // Whatever the rules call suitable, nobody gets a mentor who is now above them, or anyone across
   // an exclusion.
-  claim before save(_, _, _, saved) {
+  claim before save(_, _, _, _, saved) {
     last load_standings returned now and every pair in saved.pairs {
       now.get(pair.employee_id) is some(employee)
         and now.get(pair.mentor_id) is some(mentor)
@@ -77,17 +107,24 @@ fn try_save(coordinator: Coordinator, edit tx: Tx, year: Year, draft: Draft) -> 
     }
   }
 
+  // If another yearly matching has won, this one is refused, and doesn't start over.
+  if kind is :yearly { rounds.check_unmatched(edit tx, year) }
+
   standings = load_standings(coordinator, edit tx, year)
   if not draft.still_holds(standings, pairs.load_running(coordinator, edit tx, year)) {
     return false
   }
 
-  save(coordinator, edit tx, year, draft)
+  save(coordinator, edit tx, year, kind, draft)
   true
 }
 
-fn save(coordinator: Coordinator, edit tx: Tx, year: Year, draft: Draft) {
-  rounds.mark_matched(coordinator, edit tx, year)
+fn save(coordinator: Coordinator, edit tx: Tx, year: Year, kind: Kind, draft: Draft) {
+  match kind {
+    :yearly => rounds.mark_matched(coordinator, edit tx, year)
+    :top_up(id) => rounds.finish_top_up(coordinator, edit tx, id)
+  }
+
   _ = tx.insert_all(access.all_pairs(coordinator), draft.pairs.map(pair => NewPair { year, pair }))
 }
 
@@ -102,6 +139,7 @@ fn load_entries(coordinator: Coordinator, edit tx: Tx, year: Year, side: Side) -
 fn load_standings(coordinator: Coordinator, edit tx: Tx, year: Year) -> Standings {
   rows = tx.all<Standing>("""
     select person.id, person.managers, array_agg(entry.side order by entry.side) as sides,
+      array_agg(entry.revision order by entry.side) as revisions,
       array(
         select exclusion.excluded_id from {access.exclusions_for_matching(coordinator)}
         where exclusion.person_id = person.id) as excluded,

@@ -101,6 +101,6 @@ fn with_names(edit tx: Tx, rows: sql.Rows<Pairs>, year: Year) -> List<NamedPair>
     from {rows}
       join {access.directory()} employee on employee.id = pair.employee_id
       join {access.directory()} mentor on mentor.id = pair.mentor_id
-    where pair.year = {year} order by pair.employee_id
+    where pair.year = {year} order by pair.employee_id, pair.started_at, pair.ended_at
     """)
 }

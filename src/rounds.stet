@@ -4,6 +4,7 @@ import error
 import json { Json }
 import server/db { Page, Tx }
 import server/http { Created }
+import server/row
 import server/verbs { Verbs }
 import ./access { Coordinator, Identity, Insider, Paging, Round }
 
@@ -36,6 +37,8 @@ pub fn keep_open(edit tx: Tx, year: Year) {
   if round.closed_at is not none and round.matched_at is none {
     fail error.conflict("That round has closed.", code: "round_closed")
   }
+
+  check_no_top_up_runs(edit tx, year)
 }
 
 pub const matching_time_limit = 3m
@@ -54,7 +57,8 @@ pub fn begin_matching(coordinator: Coordinator, edit tx: Tx, year: Year) {
 pub fn is_any_being_matched(edit tx: Tx) -> Bool {
   tx.one<Int>("""
     select year from {access.rounds()}
-    where matched_at is null and matching_deadline > now() limit 1
+    where matched_at is null and matching_deadline > now()
+    union all select year from {access.top_ups()} where deadline > now() limit 1
     """)
     is not none
 }
@@ -64,8 +68,38 @@ pub fn mark_matched(coordinator: Coordinator, edit tx: Tx, year: Year) {
   tx.execute("update {access.all_rounds(coordinator)} set matched_at = now() where year = {year}")
 }
 
-fn check_unmatched(edit tx: Tx, year: Year) {
+pub fn check_unmatched(edit tx: Tx, year: Year) {
   if find(edit tx, year).matched_at is not none {
     fail error.conflict("That round has been matched.", code: "already_matched")
+  }
+}
+
+// ## Top-ups
+
+// Returns the top-up's id. Several may run at once, and each keeps the round still until it's
+// saved.
+pub fn begin_top_up(coordinator: Coordinator, edit tx: Tx, year: Year) -> Int {
+  if find(edit tx, year).matched_at is none {
+    fail error.conflict("That round hasn't been matched yet.", code: "not_matched")
+  }
+
+  row.required(tx.execute_one<Int>("""
+    insert into {access.all_top_ups(coordinator)} (year, deadline)
+    values ({year}, now() + {matching_time_limit}) returning id
+    """))
+}
+
+pub fn finish_top_up(coordinator: Coordinator, edit tx: Tx, id: Int) {
+  tx.execute("delete from {access.all_top_ups(coordinator)} where id = {id}")
+}
+
+// A change to an entry or a pair spoils a draft, so anyone could otherwise keep it from being
+// saved.
+pub fn check_no_top_up_runs(edit tx: Tx, year: Year) {
+  running = tx.one<Int>(
+    "select id from {access.top_ups()} where year = {year} and deadline > now() limit 1"
+  )
+  if running is not none {
+    fail error.conflict("A top-up is running. Try again in a few minutes.", code: "matching_runs")
   }
 }

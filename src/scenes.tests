@@ -80,9 +80,16 @@ pub fn exclude(who: Colleague, id: Int) -> Reply { who.client.put("/me/exclusion
 
 pub fn match_now(year: Int = 2027) -> Reply { coordinator().post("/rounds/{year}/matching", "") }
 
-pub fn pairs_in(reply: Reply) -> List<Text> {
-  List.filled_by(reply.int_at("pairs.size"), at => {
-    "{reply.text_at("pairs.{at}.employee")} with {reply.text_at("pairs.{at}.mentor")}"
+pub fn top_up_now(year: Int = 2027) -> Reply { coordinator().post("/rounds/{year}/top-ups", "") }
+
+pub fn new_pairs_in(reply: Reply) -> List<Text> {
+  expect reply.status() == 201
+  pairs_in(reply, "new_pairs")
+}
+
+pub fn pairs_in(reply: Reply, field: Str = "pairs") -> List<Text> {
+  List.filled_by(reply.int_at("{field}.size"), at => {
+    "{reply.text_at("{field}.{at}.employee")} with {reply.text_at("{field}.{at}.mentor")}"
   })
 }
 

@@ -75,6 +75,7 @@ fn has_nobody_twice(side: [Entry]) -> Bool {
 pub data Standing is Row {
   id: Int,
   sides: List<Side>,
+  revisions: List<Int>,  // Each side's, which changes whenever that entry does.
   managers: Set<Int>,
   excluded: Set<Int>,
   former_mentors: Set<Int>,  // Those of their pairs in this round that have ended.
