@@ -6,22 +6,20 @@ Nearly every pair is suitable and places are scarce, so most employees apply to 
 rows are added by psql, since that would take over a million requests.
 
 With --own-topics, all but one of each person's topics are theirs alone, which makes the largest
-outcome. slow/largest_outcome.sh runs that.
+outcome. With --top-up, every pair then ends, and everyone waits for a top-up.
+slow/largest_outcome.sh runs it with both.
 """
-import json
-import os
-import subprocess
 import sys
-import threading
 import time
-import urllib.error
-import urllib.request
 from collections import Counter
 from concurrent.futures import ThreadPoolExecutor
-from itertools import cycle, groupby, product
 
-COORDINATOR = "the coordinator's token for tests"
-EMPLOYEES, MENTORS = 10_000, 2_000
+from harness import (
+    EMPLOYEES, MENTORS, amid, as_coordinator, call, check_refused_once, new_token, run_sql, serving,
+    timed,
+)
+
+FORM = {"goals": ["Go"], "free_hours": [{"day": "mon", "from": 9, "to": 12}]}
 VACANCIES = 30  # The last employees enter over HTTP.
 
 # TOPIC is SQL for a person's nth topic. The latecomers' topic is a shortage too.
@@ -55,80 +53,32 @@ alter table exclusion enable trigger user;
 analyze person, entry, exclusion;
 """
 
-
-def call(token, method, path, body=None):
-    request = urllib.request.Request(
-        os.environ["URL"] + path,
-        data=None if body is None else json.dumps(body).encode(),
-        headers={"Authorization": f"Bearer {token}", "Content-Type": "application/json"},
-        method=method,
-    )
-    try:
-        reply = urllib.request.urlopen(request, timeout=200)
-    except urllib.error.HTTPError as refusal:
-        reply = refusal
-    return reply.status, json.loads(reply.read() or "null")
-
-
-def as_coordinator(method, path, body=None):
-    status, reply = call(COORDINATOR, method, path, body)
-    assert status < 300, (method, path, status, reply)
-    return reply
-
-
-def timed(name, work):
-    began = time.monotonic()
-    result = work()
-    print(f"{name}: {time.monotonic() - began:.1f} s", flush=True)
-    return result
-
-
-def wait_for_server():
-    for _ in range(300):
-        try:
-            return as_coordinator("GET", "/rounds")
-        except urllib.error.URLError:
-            time.sleep(0.1)
-    raise SystemExit("the server didn't start")
-
-
-def seed():
-    psql = ["psql", "-X", "-v", "ON_ERROR_STOP=1", "-c", SEED, os.environ["DATABASE_URL"]]
-    subprocess.run(psql, check=True, stdout=subprocess.DEVNULL)
+START_OVER = """
+update pair set ended_at = now();
+update entry set capacity = 5, revision = default where side = 'mentor';
+"""
 
 
 def rush_for_the_vacancies():
     ids = [as_coordinator("POST", "/people", {"name": "Late"})["id"] for _ in range(VACANCIES + 10)]
-    tokens = [as_coordinator("POST", f"/people/{id}/token")["token"] for id in ids]
-    form = {"goals": ["Go"], "free_hours": [{"day": "mon", "from": 9, "to": 12}]}
+    tokens = [new_token(id) for id in ids]
     with ThreadPoolExecutor(len(tokens)) as pool:
-        replies = pool.map(lambda token: call(token, "PUT", "/rounds/2027/employees/me", form), tokens)
+        replies = pool.map(lambda token: call(token, "PUT", "/rounds/2027/employees/me", FORM), tokens)
         statuses = Counter(status for status, _ in replies)
     assert statuses == {204: VACANCIES, 409: 10}, statuses
     return tokens
 
 
-def keep_excluding(tokens, is_done):
-    """Adds and lifts exclusions by turns, and returns the statuses."""
-    statuses = []
-    for method, token in cycle(product(["PUT", "DELETE"], tokens)):
-        if is_done.wait(0.05):
-            return statuses
-        statuses.append(call(token, method, "/me/exclusions/51")[0])
-
-
 def match(latecomers):
-    is_done = threading.Event()
-    with ThreadPoolExecutor(1) as pool:
-        traffic = pool.submit(keep_excluding, latecomers, is_done)
-        try:
-            outcome = as_coordinator("POST", "/rounds/2027/matching")
-        finally:
-            is_done.set()
+    def exclude_or_lift(turn):
+        time.sleep(0.05)
+        method = ["PUT", "DELETE"][turn // len(latecomers) % 2]
+        return call(latecomers[turn % len(latecomers)], method, "/me/exclusions/51")[0]
 
-    # They're refused for one stretch, and accepted before and after it.
-    stretches = [status for status, _ in groupby(traffic.result())]
-    assert [status for status in stretches if status != 204] == [409], stretches
+    outcome, [statuses] = amid(
+        [exclude_or_lift], lambda: as_coordinator("POST", "/rounds/2027/matching")
+    )
+    check_refused_once(statuses)
 
     pairs = [(pair["employee_id"], pair["mentor_id"]) for pair in outcome["pairs"]]
 
@@ -139,23 +89,43 @@ def match(latecomers):
     return outcome
 
 
+def top_up(latecomers):
+    """Meanwhile people write to another round as fast as they can, which mustn't stop it."""
+    as_coordinator("POST", "/rounds", {"year": 2028})
+
+    def enter_next_year(token):
+        return lambda _: call(token, "PUT", "/rounds/2028/employees/me", FORM)[0]
+
+    def offer_next_year(token):
+        form = {"expertise": ["Go"], "capacity": 1}
+        return lambda _: call(token, "PUT", "/rounds/2028/mentors/me", form)[0]
+
+    senders = [enter_next_year(latecomers[0]), *map(offer_next_year, latecomers[1:3])]
+    outcome, traffic = amid(senders, lambda: as_coordinator("POST", "/rounds/2027/top-ups"))
+    assert all(set(statuses) == {204} for statuses in traffic), [Counter(each) for each in traffic]
+
+    # Each mentor who can be paired has five places, and all of them are wanted.
+    taken = Counter(pair["mentor_id"] for pair in outcome["new_pairs"])
+    assert taken == {mentor: 5 for mentor in range(51, MENTORS + 1)}
+    assert len(outcome["pairs"]) == 6 * len(taken)
+    assert len(outcome["unmatched"]) == EMPLOYEES - 5 * len(taken)
+    del outcome["new_pairs"]
+    return outcome
+
+
 def main():
-    server = subprocess.Popen(
-        [os.environ["PROGRAM"]], env={**os.environ, "COORDINATOR_TOKEN": COORDINATOR}
-    )
-    try:
-        wait_for_server()
-        as_coordinator("POST", "/rounds", {"year": 2027})
-        timed("seeding", seed)
-        latecomers = timed("entering", rush_for_the_vacancies)
-        outcome = timed("matching", lambda: match(latecomers))
-        assert timed("reading", lambda: as_coordinator("GET", "/rounds/2027/matching")) == outcome
-        page = timed("listing", lambda: as_coordinator("GET", "/rounds/2027/employees"))
-        assert len(page["items"]) == 500
-        timed("moving everyone", lambda: as_coordinator("PATCH", "/people/3", {"manager_id": 1}))
-    finally:
-        server.terminate()
-        server.wait()
+    as_coordinator("POST", "/rounds", {"year": 2027})
+    timed("seeding", lambda: run_sql(SEED))
+    latecomers = timed("entering", rush_for_the_vacancies)
+    outcome = timed("matching", lambda: match(latecomers))
+    if "--top-up" in sys.argv:
+        run_sql(START_OVER)
+        outcome = timed("topping up", lambda: top_up(latecomers))
+    assert timed("reading", lambda: as_coordinator("GET", "/rounds/2027/matching")) == outcome
+    page = timed("listing", lambda: as_coordinator("GET", "/rounds/2027/employees"))
+    assert len(page["items"]) == 500
+    timed("moving everyone", lambda: as_coordinator("PATCH", "/people/3", {"manager_id": 1}))
 
 
-main()
+with serving():
+    main()
