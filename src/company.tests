@@ -2,6 +2,7 @@
 // outcomes. It's written from NOTES.md, and calls none of the code that it checks.
 import json { Json }
 import random
+import server/scenarios { Reply }
 import ./access { Side }
 import ./scenes {
   Colleague, colleague, coordinator, dismiss, exclude, set_manager, start_round, with_new_token,
@@ -18,9 +19,12 @@ pub data Entry {
   capacity: Int,
 }
 
+pub data Pairing { year: Int, employee: Int, mentor: Int, has_ended: Bool = false }
+
 pub type Step =
   | enter(Entry)
   | withdraw(Entry)
+  | end(pair: Pairing, by: Int?)
   | exclude(author: Int, other: Int)
   | lift(author: Int, other: Int)
   | move(id: Int, manager: Int?)
@@ -33,11 +37,12 @@ pub data Company {
   managers: Map<Int, Int?> = Map(),  // Each person's own manager, even if they've left.
   exclusions: List<(Int, Int)> = [],
   entries: List<Entry> = [],  // In the order that they were first made.
-  open_years: List<Int> = [],
+  pairs: List<Pairing> = [],  // The oldest first.
+  years: List<Int> = [],
 }
 
 pub fn Company.found(size: Int, years: [Int]) -> Company {
-  var company = Company { open_years: copy years }
+  var company = Company { years: copy years }
   for year in years { start_round(year) }
   for number in 0..size {
     person = colleague("Person {number}")
@@ -53,7 +58,11 @@ pub fn Company.found(size: Int, years: [Int]) -> Company {
 pub fn Company.perform(edit self, step: Step) {
   match step {
     :enter(entry) => {
-      expect @present[entry.id].client.put(entry.path(), entry.form()).status() == 204
+      status = @present[entry.id].client.put(entry.path(), entry.form()).status()
+      is_too_small = entry.side == :mentor and entry.capacity < @partners_of(entry).size
+      expect status == if is_too_small { 409 } else { 204 }
+      if is_too_small { return }
+
       if @entries.find_where(other => other.is_same_as(entry)) is some(at) {
         @entries[at] = entry
       } else {
@@ -61,9 +70,21 @@ pub fn Company.perform(edit self, step: Step) {
       }
     }
     :withdraw(entry) => {
-      expect @present[entry.id].client.delete(entry.path()).status()
-        == if @entries.any(other => other.is_same_as(entry)) { 204 } else { 404 }
+      status = @present[entry.id].client.delete(entry.path()).status()
+      if not @partners_of(entry).is_empty() {
+        expect status == 409
+        return
+      }
+
+      expect status == if @entries.any(other => other.is_same_as(entry)) { 204 } else { 404 }
       @entries.retain(other => not other.is_same_as(entry))
+    }
+    :end(pair, by) => {
+      client = if by is some(id) { @present[id].client } else { coordinator() }
+      may_end = by is none or by == pair.employee or by == pair.mentor
+      expect client.delete("/rounds/{pair.year}/pairs/{pair.employee}/{pair.mentor}").status()
+        == if may_end { 204 } else { 404 }
+      if may_end { @end_all([pair]) }
     }
     :exclude(author, other) => {
       expect exclude(@present[author], other).status() == if author == other { 400 } else { 204 }
@@ -77,17 +98,25 @@ pub fn Company.perform(edit self, step: Step) {
       is_cycle = manager is some(boss) and (boss == id or @is_above(id, boss))
       expect set_manager(id, manager).status() == if is_cycle { 409 } else { 204 }
       if not is_cycle { @managers[id] = manager }
+      @end_all(@pairs.filter(pair => @share_a_line(pair.employee, pair.mentor)))
     }
     :renew_token(id) => @present[id] = Colleague { id, client: with_new_token("Person", id) }
     :leave(id) => {
       expect dismiss(id).status() == 204
       _ = @present.swap_remove(id)
       @entries.retain(entry => entry.id != id)
+      @end_all(@pairs.filter(pair => pair.employee == id or pair.mentor == id))
     }
     :come_back(id) => {
       expect coordinator().patch("/people/{id}", `{"is_active":true}`).status() == 204
       @perform(:renew_token(id))
     }
+  }
+}
+
+fn Company.end_all(edit self, ending: [Pairing]) {
+  for edit pair in @pairs {
+    if ending.has(pair) { pair.has_ended = true }
   }
 }
 
@@ -144,9 +173,9 @@ pub fn Company.draw_entry(self, edit rng: random.Rng, year: Int, side: Side, id:
 pub fn Company.draw_step(self, edit rng: random.Rng) -> Step {
   (id, other) = (pick(edit rng, @present.keys()), pick(edit rng, @managers.keys()))
   side = pick(edit rng, [Side.employee, :employee, :mentor])
-  entry = @draw_entry(edit rng, pick(edit rng, @open_years), side, id)
+  entry = @draw_entry(edit rng, pick(edit rng, @years), side, id)
   liftable = @exclusions.filter(((author, _)) => @present.has(author))
-  match rng.below(24) {
+  match rng.below(if @pairs.is_empty() { 24 } else { 30 }) {
     0 => :withdraw(entry)
     1..=3 => :exclude(id, other)
     4 if not liftable.is_empty() => {
@@ -158,6 +187,9 @@ pub fn Company.draw_step(self, edit rng: random.Rng) -> Step {
     8 => :renew_token(id)
     9 if not @present.has(other) => :come_back(other)
     9 if @present.size > 1 => :leave(id)
+    24..=26 => :end(pick(edit rng, @pairs), id)
+    27..=28 => :end(pick(edit rng, @pairs), none)
+    29 => :withdraw(entry)
     else => :enter(entry)
   }
 }
@@ -168,8 +200,22 @@ fn Company.is_above(self, upper: Int, lower: Int) -> Bool {
   @managers[lower] is some(boss) and (boss == upper or @is_above(upper, boss))
 }
 
-pub fn Company.share_a_line(self, one: Int, other: Int) -> Bool {
+fn Company.share_a_line(self, one: Int, other: Int) -> Bool {
   @is_above(one, other) or @is_above(other, one)
+}
+
+// The other people in this entry's running pairs.
+fn Company.partners_of(self, entry: Entry) -> List<Int> {
+  running = @pairs.filter(pair => pair.year == entry.year and not pair.has_ended)
+  match entry.side {
+    :employee => running.filter(pair => pair.employee == entry.id).map(pair => pair.mentor)
+    :mentor => running.filter(pair => pair.mentor == entry.id).map(pair => pair.employee)
+  }
+}
+
+fn Company.have_parted(self, year: Int, one: Int, other: Int) -> Bool {
+  @pairs.has(Pairing { year, employee: one, mentor: other, has_ended: true })
+    or @pairs.has(Pairing { year, employee: other, mentor: one, has_ended: true })
 }
 
 fn Entry.names(self) -> Set<Text> { Set.of(@topics.map(topic => spellings[topic])) }
@@ -180,6 +226,7 @@ fn Company.may_pair(self, employee: Entry, mentor: Entry) -> Bool {
   if employee.id == mentor.id or @share_a_line(employee.id, mentor.id) { return false }
   if @exclusions.has((employee.id, mentor.id)) { return false }
   if @exclusions.has((mentor.id, employee.id)) { return false }
+  if @have_parted(employee.year, employee.id, mentor.id) { return false }
   can_meet = employee.hours.any(ours => {
     mentor.hours.any(
       theirs => ours.day == theirs.day and ours.from < theirs.to and theirs.from < ours.to
@@ -198,51 +245,71 @@ fn Entry.best_first(self, others: [Entry]) -> List<Int> {
 
 // ## Judging an outcome
 
-pub data Pair is Json { employee_id: Int, mentor_id: Int, ended_at: Moment? = none }
+data Pair is Json { employee_id: Int, mentor_id: Int, ended_at: Moment? = none }
 data Unmatched is Json { id: Int }
 data Shortage is Json { topic: Text, wanted_by: Int, unserved: Int, unmatched: Int }
 
-pub data Outcome is Json {
-  pairs: List<Pair>,
-  unmatched: List<Unmatched>,
-  shortages: List<Shortage>,
+data Outcome is Json { pairs: List<Pair>, unmatched: List<Unmatched>, shortages: List<Shortage> }
+
+data ToppedUp is Json { new_pairs: List<Pair> }
+
+fn Company.entered(self, year: Int, side: Side) -> List<Entry> {
+  @entries.filter(entry => entry.year == year and entry.side == side)
 }
 
-fn Outcome.mentor_of(self, employee: Entry) -> Int? {
-  @pairs.first_where(pair => pair.employee_id == employee.id)?.mentor_id
+fn Company.has_room(self, mentor: Entry) -> Bool { @partners_of(mentor).size < mentor.capacity }
+
+pub fn Company.judge_matching(edit self, year: Int, reply: Reply) {
+  @adopt(year, json.decode<Outcome>(reply.body).pairs)
+  @judge_outcome(year, reply)
 }
 
-fn Outcome.has_room(self, mentor: Entry) -> Bool {
-  @pairs.count(pair => pair.mentor_id == mentor.id) < mentor.capacity
+pub fn Company.judge_top_up(edit self, year: Int, reply: Reply) {
+  @adopt(year, json.decode<ToppedUp>(reply.body).new_pairs)
+  @judge_outcome(year, reply)
 }
 
-// Expects the outcome to follow every rule, for the company as it is now.
-pub fn Company.judge(self, year: Int, outcome: Outcome) {
-  employees = @entries.filter(entry => entry.year == year and entry.side == :employee)
-  mentors = @entries.filter(entry => entry.year == year and entry.side == :mentor)
+// Expects a matching's new pairs to follow every rule, for the company as it is now, and adds them.
+fn Company.adopt(edit self, year: Int, new: [Pair]) {
+  waiting = @entered(year, :employee).filter(employee => @partners_of(employee).is_empty())
+  mentors = @entered(year, :mentor)
+  for pair in new {
+    expect waiting.any(employee => employee.id == pair.employee_id)
+    expect mentors.any(mentor => mentor.id == pair.mentor_id)
+    @pairs.push(Pairing { year, employee: pair.employee_id, mentor: pair.mentor_id })
+  }
 
-  // Each employee is listed once, in a pair or as unmatched.
-  listed = outcome.pairs.map(pair => pair.employee_id) + outcome.unmatched.map(person => person.id)
-  expect listed.sorted() == employees.map(employee => employee.id).sorted()
-  expect outcome.pairs.all(pair => mentors.any(mentor => mentor.id == pair.mentor_id))
-
+  expect waiting.all(employee => @partners_of(employee).size <= 1)
   for mentor in mentors {
-    held = mentor.best_first(employees).filter(id => {
-      outcome.pairs.any(pair => pair.employee_id == id and pair.mentor_id == mentor.id)
-    })
-
-    expect held.size <= mentor.capacity
-    for employee in employees {
+    expect @partners_of(mentor).size <= mentor.capacity
+    held = mentor.best_first(waiting).filter(id => @partners_of(mentor).has(id))
+    for employee in waiting {
       if held.has(employee.id) { expect @may_pair(employee, mentor) }
       would_move =
-        comes_before(employee.best_first(mentors), mentor.id, outcome.mentor_of(employee))
-      would_take = outcome.has_room(mentor)
-        or comes_before(mentor.best_first(employees), employee.id, held.last())
+        comes_before(employee.best_first(mentors), mentor.id, @partners_of(employee).first())
+      would_take = @has_room(mentor)
+        or (held.last() is some(least)
+          and comes_before(mentor.best_first(waiting), employee.id, least))
       expect not (@may_pair(employee, mentor) and would_move and would_take)
     }
   }
+}
 
-  expect outcome.shortages == expected_shortages(employees, mentors, outcome)
+// Expects the outcome to describe the round as it stands.
+pub fn Company.judge_outcome(self, year: Int, reply: Reply) {
+  outcome = json.decode<Outcome>(reply.body)
+  shown = outcome.pairs.map(pair => Pairing {
+    year,
+    employee: pair.employee_id,
+    mentor: pair.mentor_id,
+    has_ended: pair.ended_at is not none,
+  })
+
+  expect shown == @pairs.filter(pair => pair.year == year).sorted_by(pair => pair.employee)
+
+  waiting = @entered(year, :employee).filter(employee => @partners_of(employee).is_empty())
+  expect outcome.unmatched.map(person => person.id) == waiting.map(employee => employee.id).sorted()
+  expect outcome.shortages == @expected_shortages(year)
 }
 
 // Anyone comes before nobody.
@@ -250,15 +317,15 @@ fn comes_before(order: [Int], id: Int, current: Int?) -> Bool {
   order.first_where(each => each == id or each == current) != current
 }
 
-fn expected_shortages(employees: [Entry], mentors: [Entry], outcome: Outcome) -> List<Shortage> {
+fn Company.expected_shortages(self, year: Int) -> List<Shortage> {
   var shortages = List<Shortage>()
   for topic in Set.of(spellings.values()) {
-    wanting = employees.filter(employee => employee.names().has(topic))
-    experts = mentors.filter(mentor => mentor.names().has(topic))
-    unmatched = wanting.count(employee => outcome.mentor_of(employee) is none)
+    wanting = @entered(year, :employee).filter(employee => employee.names().has(topic))
+    experts = @entered(year, :mentor).filter(mentor => mentor.names().has(topic))
+    unmatched = wanting.count(employee => @partners_of(employee).is_empty())
     unserved =
-      wanting.count(employee => not experts.any(expert => outcome.mentor_of(employee) == expert.id))
-    if unmatched > 0 or (unserved > 0 and not experts.any(expert => outcome.has_room(expert))) {
+      wanting.count(employee => not experts.any(expert => @partners_of(employee).has(expert.id)))
+    if unmatched > 0 or (unserved > 0 and not experts.any(expert => @has_room(expert))) {
       shortages.push(Shortage { topic, wanted_by: wanting.size, unserved, unmatched })
     }
   }

@@ -1,4 +1,3 @@
-import json
 import keys
 import random
 import tasks
@@ -6,8 +5,8 @@ import server/scenarios { Reply, kill, start, wait }
 import server/test_db
 import ./company { Company, Step }
 import ./scenes {
-  dismiss, each_route, member_bodies, exclude, set_manager, colleague, coordinator, match_now,
-  offer, pairs_in, seek, start_round, test_keys, with_server,
+  read_outcome, top_up_now, dismiss, each_route, member_bodies, exclude, set_manager, colleague,
+  coordinator, match_now, offer, pairs_in, seek, start_round, test_keys, with_server,
 }
 
 with scenarios
@@ -20,14 +19,26 @@ test "drawn rounds follow every rule, from people's entries to the saved outcome
     var rng = random.new(seed), firm = Company.found(8, [2027, 2028])
     for (year, steps) in [(2027, 50), (2028, 15)] {
       for _ in 0..steps { firm.perform(firm.draw_step(edit rng)) }
-      firm.judge(year, json.decode<company.Outcome>(match_now(year).body))
-      firm.open_years.retain(open => open != year)
+      firm.judge_matching(year, match_now(year))
     }
 
-    // People have moved since the first round.
-    first = json.decode<company.Outcome>(coordinator().get("/rounds/2027/matching").body)
-    for pair in first.pairs {
-      expect pair.ended_at is not none or not firm.share_a_line(pair.employee_id, pair.mentor_id)
+    // People have moved and left since the first round.
+    firm.judge_outcome(2027, read_outcome())
+  })
+}
+
+test "drawn top-ups follow every rule, and outcomes keep up with what happens between them" (
+  seed: Int,
+) {
+  set_time_limit(5m)
+  with_server(() => {
+    var rng = random.new(seed), firm = Company.found(8, [2027])
+    for _ in 0..15 { firm.perform(firm.draw_step(edit rng)) }
+    firm.judge_matching(2027, match_now())
+    for _ in 0..4 {
+      for _ in 0..12 { firm.perform(firm.draw_step(edit rng)) }
+      firm.judge_outcome(2027, read_outcome())
+      firm.judge_top_up(2027, top_up_now())
     }
   })
 }
@@ -175,7 +186,7 @@ test "someone who leaves and comes back while a draft is made has no entry to be
 // A step's turn in `match_during`, or none if a closed round refuses it.
 fn turn_of(step: Step) -> Int? {
   match step {
-    :enter(_) | :withdraw(_) => none
+    :enter(_) | :withdraw(_) | :end(_, _) => none
     :exclude(_, _) | :lift(_, _) | :renew_token(_) | :come_back(_) => 1
     :move(_, _) | :leave(_) => 2
   }
@@ -199,7 +210,8 @@ test "whatever changes while a draft is made, the saved outcome follows every ru
       changing
     })
 
-    changed.judge(2027, json.decode<company.Outcome>(outcome.body))
+    firm = changed
+    firm.judge_matching(2027, outcome)
   })
 }
 
