@@ -5,8 +5,9 @@ import server/scenarios { Reply, kill, start, wait }
 import server/test_db
 import ./company { Company, Step }
 import ./scenes {
-  read_outcome, top_up_now, dismiss, each_route, member_bodies, exclude, set_manager, colleague,
-  coordinator, match_now, offer, pairs_in, seek, start_round, test_keys, with_server,
+  Cast, end_pair, match_six, new_pairs_in, read_outcome, top_up_now, dismiss, each_route,
+  member_bodies, exclude, set_manager, colleague, coordinator, match_now, offer, pairs_in, seek,
+  start_round, test_keys, with_server,
 }
 
 with scenarios
@@ -98,9 +99,12 @@ fn hold_lock(lock: sql.Statement, from: Duration, until: Duration) {
 // a departure needs the entries, so it waits for the second lock, and after that no request can
 // reach an exclusion.
 //
-// An exclusion that was let in just before a matching began can commit during its draft. Clearing
-// the deadline lets these requests do the same.
-fn match_during<T: Copy + Owned>(requests: concurrent fn() -> T) -> (Reply, T) {
+// A change that was let in just before a matching began can commit during its draft. Clearing the
+// deadlines lets these requests do the same.
+fn match_during<T: Copy + Owned>(
+  route: Str = "matching",
+  requests: concurrent fn() -> T,
+) -> (Reply, T) {
   began = Clock.now()
   (_, _, result, outcome) = tasks.all(
     () => hold_lock("lock table entry", 0s, 2s),
@@ -109,6 +113,7 @@ fn match_during<T: Copy + Owned>(requests: concurrent fn() -> T) -> (Reply, T) {
       _ = tasks.sleep(1s)
       with db.Pool = db.new_pool(), db.Db = test_db.of_scene() {
         _ = db.execute("update round set matching_deadline = null")
+        _ = db.execute("update top_up set deadline = now()")
       }
 
       done = requests()
@@ -117,7 +122,7 @@ fn match_during<T: Copy + Owned>(requests: concurrent fn() -> T) -> (Reply, T) {
     },
     () => {
       _ = tasks.sleep(500ms)
-      match_now()
+      coordinator().post("/rounds/2027/{route}", "")
     },
   )
 
@@ -184,9 +189,9 @@ test "someone who leaves and comes back while a draft is made has no entry to be
 }
 
 // A step's turn in `match_during`, or none if a closed round refuses it.
-fn turn_of(step: Step) -> Int? {
+fn turn_of(step: Step, is_closed: Bool) -> Int? {
   match step {
-    :enter(_) | :withdraw(_) | :end(_, _) => none
+    :enter(_) | :withdraw(_) | :end(_, _) => if is_closed { none } else { 2 }
     :exclude(_, _) | :lift(_, _) | :renew_token(_) | :come_back(_) => 1
     :move(_, _) | :leave(_) => 2
   }
@@ -197,13 +202,18 @@ test "whatever changes while a draft is made, the saved outcome follows every ru
   with_server(() => {
     var rng = random.new(seed), firm = Company.found(6, [2027])
     for _ in 0..30 { firm.perform(firm.draw_step(edit rng)) }
+    is_top_up = each(false, true)
+    if is_top_up {
+      firm.judge_matching(2027, match_now())
+      for _ in 0..15 { firm.perform(firm.draw_step(edit rng)) }
+    }
 
-    (outcome, changed) = match_during(() => {
+    (outcome, changed) = match_during(if is_top_up { "top-ups" } else { "matching" }, () => {
       var changing = firm, draws = copy rng
       for turn in [1, 2] {
         for _ in 0..10 {
           step = changing.draw_step(edit draws)
-          if turn_of(step) == turn { changing.perform(step) }
+          if turn_of(step, is_closed: not is_top_up) == turn { changing.perform(step) }
         }
       }
 
@@ -211,7 +221,37 @@ test "whatever changes while a draft is made, the saved outcome follows every ru
     })
 
     firm = changed
-    firm.judge_matching(2027, outcome)
+    if is_top_up { firm.judge_top_up(2027, outcome) } else { firm.judge_matching(2027, outcome) }
+  })
+}
+
+// Cat waits, and Pat and then Rae have a place for her.
+test "a top-up honors a change to an entry or a pair that was on its way when it began" {
+  with_server(() => {
+    Cast { mo, ann, cat, .. } = match_six()
+    (pat, rae, eve) = (colleague("Pat"), colleague("Rae"), colleague("Eve"))
+    for mentor in [pat, rae] { _ = offer(mentor, ["sql"], 1) }
+
+    case = each(0..5)
+    (outcome, change) = match_during("top-ups", () => match case {
+      0 => seek(cat, ["sql"], ranking: [rae.id])
+      1 => offer(mo, ["sql"], 3)
+      2 => seek(eve, ["sql"])
+      3 => end_pair(ann.client, ann, mo)
+      else => {
+        _ = pat.client.delete("/rounds/2027/mentors/me")
+        offer(pat, ["sql"], 1)  // It's the same entry, but now comes after Rae's.
+      }
+    })
+
+    expected: List<List<Text>> = [
+      ["Cat with Rae"],
+      ["Cat with Mo"],
+      ["Cat with Pat", "Eve with Rae"],
+      ["Ann with Pat", "Cat with Mo"],
+      ["Cat with Rae"],
+    ]
+    expect change.status() == 204 and new_pairs_in(outcome) == expected[case]
   })
 }
 
@@ -228,12 +268,12 @@ fn Flag.is_running(self) -> Bool { not @is_over }
 // Two tasks pass a lock between them, so each draft and each save takes a second or two, as in a
 // large round. `meanwhile` is called every second with the number of its turn, starting in the
 // first draft.
-fn match_slowly(year: Int, meanwhile: concurrent fn(Int)) -> Reply {
+fn match_slowly(path: Str, meanwhile: concurrent fn(Int)) -> Reply {
   with Progress = Flag {} {
     (outcome, _, _) = tasks.all(
       () => {
         _ = tasks.sleep(100ms)
-        reply = coordinator().with_timeout(5m).post("/rounds/{year}/matching", "")
+        reply = coordinator().with_timeout(5m).post(path, "")
         Progress.end()
         reply
       },
@@ -265,7 +305,7 @@ test "an entrant who keeps changing their exclusions can't stop a matching" {
     for mentor in mentors { _ = offer(mentor, ["Go"], 1) }
     _ = exclude(ann, mentors[0].id)
 
-    outcome = match_slowly(2027, turn => {
+    outcome = match_slowly("/rounds/2027/matching", turn => {
       _ = ann.client.delete("/me/exclusions/{mentors[turn % 3].id}")
       _ = exclude(ann, mentors[(turn + 1) % 3].id)
     })
@@ -275,9 +315,9 @@ test "an entrant who keeps changing their exclusions can't stop a matching" {
 }
 
 // Each whole second is a wait for the lock, so a second draft adds several.
-fn seconds_to_match(year: Int, meanwhile: concurrent fn(Int)) -> Int {
+fn seconds_to_match(path: Str, meanwhile: concurrent fn(Int)) -> Int {
   began = Clock.now()
-  expect match_slowly(year, meanwhile).status() == 201
+  expect match_slowly(path, meanwhile).status() == 201
   (Clock.now() - began).seconds()
 }
 
@@ -294,9 +334,14 @@ test "on every route, nothing that a member sends makes a matching start over" {
     }
 
     if each(false, true) { _ = exclude(ann, mo.id) }
-    (method, path) = each(each_route().filter(route => route.0 != "GET"))
-    undisturbed = seconds_to_match(2026, _ => {})
-    disturbed = seconds_to_match(2027, _ => {
+    route = each("matching", "top-ups")
+    if route == "top-ups" {
+      for year in [2026, 2027] { _ = match_now(year) }
+    }
+
+    (method, path) = each(each_route().filter(served => served.0 != "GET"))
+    undisturbed = seconds_to_match("/rounds/2026/{route}", _ => {})
+    disturbed = seconds_to_match("/rounds/2027/{route}", _ => {
       for body in member_bodies { _ = ann.client.call(method, path, body) }
     })
 
@@ -328,5 +373,94 @@ test "exclusions can change again once a matching is saved, or one that crashed 
     if each(false, true) { wait(10s) } else { expect match_now().status() == 201 }
     expect exclude(ann, mo.id).status() == 204
     expect ann.client.delete("/me/exclusions/{mo.id}").status() == 204
+  })
+}
+
+// ## While a top-up runs
+
+// Holds a top-up in its first draft while the requests are made.
+fn top_up_around(requests: concurrent fn()) -> Reply {
+  (_, _, outcome) = tasks.all(
+    () => hold_lock("lock table exclusion", 0s, 2500ms),
+    () => {
+      _ = tasks.sleep(1s)
+      requests()
+    },
+    () => {
+      _ = tasks.sleep(500ms)
+      top_up_now()
+    },
+  )
+
+  outcome
+}
+
+// Makes each kind of change that a top-up refuses, and returns the statuses with any codes.
+fn try_each_change(cast: Cast) -> Set<Text> {
+  Cast { mo, nia, ann, cat, dan, .. } = cast
+  replies = [
+    exclude(ann, nia.id),
+    ann.client.delete("/me/exclusions/{nia.id}"),
+    seek(ann, ["art"]),
+    offer(mo, ["sql"], 3),
+    offer(cat, ["art"], 1),
+    cat.client.delete("/rounds/2027/mentors/me"),
+    end_pair(dan.client, dan, nia),
+  ]
+  Set.of(replies.map(reply => {
+    if reply.status() == 204 { "204" } else { "{reply.status()} {reply.text_at("code")}" }
+  }))
+}
+
+test "a top-up refuses people's changes to exclusions and to its round, until it's saved" {
+  with_server(() => {
+    cast = match_six()
+    Cast { mo, ann, bob, cat, .. } = cast
+    _ = end_pair(bob.client, bob, mo)
+    start_round(2026)
+    _ = seek(ann, ["sql"], year: 2026)
+    _ = offer(mo, ["sql"], 1, year: 2026)
+    _ = match_now(2026)
+
+    outcome = top_up_around(() => {
+      expect try_each_change(cast).keys() == ["409 matching_runs"]
+
+      // These change nothing, or another round.
+      expect end_pair(bob.client, bob, mo).status() == 204
+      expect end_pair(cat.client, ann, mo).status() == 404
+      expect end_pair(ann.client, ann, mo, year: 2026).status() == 204
+      expect seek(cat, ["sql"], year: 2026).status() == 204
+      expect read_outcome().status() == 200
+    })
+
+    expect new_pairs_in(outcome) == ["Cat with Mo"]
+    expect try_each_change(cast).keys() == ["204"]
+  })
+}
+
+test "the coordinator can end a pair while a top-up runs, which then fills that place" {
+  with_server(() => {
+    Cast { mo, ann, .. } = match_six()
+    outcome = top_up_around(() => { expect end_pair(coordinator(), ann, mo).status() == 204 })
+
+    expect new_pairs_in(outcome) == ["Cat with Mo"]
+  })
+}
+
+test "a top-up that crashes makes no pairs, and stops changes for three minutes" {
+  with_server(() => {
+    cast = match_six()
+    _ = offer(colleague("Pat"), ["sql"], 1)
+    before = read_outcome()
+    _ = top_up_around(() => kill())
+    start([])
+    expect read_outcome().body == before.body
+
+    // Another top-up can't know that the first one isn't still running.
+    if each(false, true) { expect new_pairs_in(top_up_now()) == ["Cat with Pat"] }
+    wait(170s)
+    expect try_each_change(cast).keys() == ["409 matching_runs"]
+    wait(10s)
+    expect try_each_change(cast).keys() == ["204"]
   })
 }

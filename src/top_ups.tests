@@ -118,3 +118,46 @@ test "of two top-ups at once, just one makes the pair" {
       == ["Ann with Mo", "Bob with Mo", "Cat with Pat", "Dan with Nia"]
   })
 }
+
+test "whatever overlaps a top-up, no pair is left running against a rule" {
+  set_time_limit(5m)
+  with_server(() => {
+    Cast { mo, cat, .. } = match_six()
+    _ = offer(mo, ["sql"], 3)
+    case = each(0..5)
+    (reply, change) = simulate(
+      only: [],
+      () => tasks.all(
+        () => top_up_now(),
+        () => match case {
+          0 => set_manager(cat.id, mo.id)
+          1 => dismiss(cat.id)
+          2 => dismiss(mo.id)
+          3 => offer(mo, ["sql"], 2)
+          else => cat.client.delete("/rounds/2027/employees/me")
+        },
+      ),
+    )
+
+    // Only people's own changes can be refused.
+    expect reply.status() == 201
+      and (change.status() == 204 or (case >= 3 and change.status() == 409))
+    expect running_in(read_outcome()).has("Cat with Mo") == (change.status() == 409)
+  })
+}
+
+test "whatever fails, a top-up is saved whole or not at all" {
+  set_time_limit(5m)
+  with_server(() => {
+    Cast { mo, .. } = match_six()
+    _ = dismiss(mo.id)
+    _ = offer(colleague("Pat"), ["sql"], 2)
+    first = simulate(() => top_up_now())
+
+    // If the reply to a commit is lost, the server can't tell that it has saved.
+    retry = top_up_now()
+    expect new_pairs_in(retry) == []
+      or (new_pairs_in(retry) == ["Ann with Pat", "Bob with Pat"] and first.end is not :status(201))
+    expect running_in(retry) == ["Ann with Pat", "Bob with Pat", "Dan with Nia"]
+  })
+}
