@@ -82,6 +82,12 @@ test "the database refuses a second running mentor, and a pair that has ended be
       is none
     expect breaks("ended_pair_is_not_reversed", "insert into pair values (2027, 1, 2)")
     expect refusal_of("insert into pair values (2027, 3, 2), (2027, 4, 1)") is none
+
+    // The older rules see an employee's later pair too.
+    expect breaks(
+      "mentor_is_not_above",
+      "update person set manager_id = 2, managers = array[2] where id = 3",
+    )
   })
 }
 

@@ -29,7 +29,10 @@ pub fn make(entries: Entries, standings: Frozen<Standings>, running: List<Pair>)
   // So `is_right_for` is about all of these entries, and no others.
   claim identical(result.entries, proof_only(entries))
 
-  pairs = match_all(entries.still_open(running), standings, running)
+  open = entries.still_open(running)
+  pairs = match_all(open, standings, running)
+
+  proof holds_for_everyone(entries, open, standings, running, pairs)
   Draft {
     pairs,
     shortages: shortages.find(entries, running + pairs),

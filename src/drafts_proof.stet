@@ -121,3 +121,27 @@ proof fn pairs_carry_over(
     )
   }
 }
+
+// Those who were left out can't upset a matching: they weren't waiting, or had no place to give.
+proof fn holds_for_everyone(
+  entries: Entries,
+  open: Entries,
+  standings: Standings,
+  running: [Pair],
+  pairs: [Pair],
+) {
+  require open.is_open_part_of(entries, running)
+  require rules.is_a_matching(open, standings, running, pairs)
+
+  claim rules.is_a_matching(entries, standings, running, pairs)
+
+  prove every mentor in entries.mentors {
+    open.mentors.has(mentor)
+      or ((every pair in pairs { pair.mentor_id != mentor.id })
+        and rules.places_left(mentor, running + pairs) == 0)
+  }
+
+  prove every employee in entries.employees {
+    open.employees.has(employee) or rules.is_unmatched(employee, pairs)
+  }
+}

@@ -96,7 +96,7 @@ fn try_save(coordinator: Coordinator, edit tx: Tx, year: Year, kind: Kind, draft
   }
 
   // Whatever the rules call suitable, nobody gets a mentor who is now above them, or anyone across
-  // an exclusion.
+  // an exclusion or an ended pair.
   claim before save(_, _, _, _, saved) {
     last load_standings returned now and every pair in saved.pairs {
       now.get(pair.employee_id) is some(employee)
@@ -104,6 +104,15 @@ fn try_save(coordinator: Coordinator, edit tx: Tx, year: Year, kind: Kind, draft
         and not employee.managers.has(pair.mentor_id)
         and not employee.excluded.has(pair.mentor_id)
         and not mentor.excluded.has(pair.employee_id)
+        and not employee.former_mentors.has(pair.mentor_id)
+        and not mentor.former_mentors.has(pair.employee_id)
+    }
+  }
+
+  // Nobody who has a mentor now gets a second one.
+  claim before save(_, _, _, _, saved) {
+    last pairs.load_running returned running and every pair in saved.pairs {
+      not running.any(other => other.employee_id == pair.employee_id)
     }
   }
 

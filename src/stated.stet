@@ -58,11 +58,26 @@ pub fn Entries.parse(employees: [EntryRow], mentors: [EntryRow]) -> Entries {
 
 // Leaves out the employees who have a mentor, and the mentors who are full.
 pub fn Entries.still_open(self, running: [Pair]) -> Entries {
+  claim result.is_open_part_of(self, running)
+
   paired = Set.of(running.map(pair => pair.employee_id))
   Entries {
     employees: @employees.filter(employee => not paired.has(employee.id)),
     mentors: @mentors.filter(mentor => mentor.free_places(running) != 0),
   }
+}
+
+pub spec fn Entries.is_open_part_of(self, all: Entries, running: [Pair]) -> Bool {
+  (every employee in @employees {
+    all.employees.has(employee) and rules.is_unmatched(employee, running)
+  })
+    and (every employee in all.employees {
+      if rules.is_unmatched(employee, running) { @employees.has(employee) }
+    })
+    and (every mentor in @mentors { all.mentors.has(mentor) })
+    and every mentor in all.mentors {
+      rules.places_left(mentor, running) == 0 or @mentors.has(mentor)
+    }
 }
 
 fn has_nobody_twice(side: [Entry]) -> Bool {
