@@ -52,7 +52,8 @@ A pair is *running* until it ends. An employee is *waiting* if they have an entr
 ### While a matching runs
 - While any matching runs, adding or lifting an exclusion gets 409 `matching_runs`. During a top-up, so do people's changes to that round's entries and running pairs. Ending a pair that has already ended still gets 204.
 - That lasts until each matching is saved. One that fails counts until three minutes after it began, even if another top-up is saved meanwhile.
-- A matching starts over if, while it runs, an entrant leaves, one of the round's pairs starts or ends, two entrants stop being kept apart by a reporting line or an exclusion, or two whom it paired start to be.
+- A matching starts over if, while it runs, an entrant leaves, a change to an entry that was already on its way lands, one of the round's pairs starts or ends, two entrants stop being kept apart by a reporting line or an exclusion, or two whom it paired start to be.
+- If writes to other rounds keep a large matching from being saved, all writes wait for it, for up to 15 seconds.
 
 ### People
 - A request gets 401 if its token ends while it's on its way.

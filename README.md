@@ -1,6 +1,6 @@
 # Mutual Mentor Matching
 
-An HTTP service on Postgres that pairs a company's employees with mentors once a year. It removes unsuitable pairs, completes both sides' rankings by shared topics, and runs deferred acceptance with the employees applying. The coordinator gets the pairs, and the topics for which mentors ran short. NOTES.md has the rules in detail.
+An HTTP service on Postgres that pairs a company's employees with mentors once a year. It removes unsuitable pairs, completes both sides' rankings by shared topics, and runs deferred acceptance with the employees applying. The coordinator gets the pairs, and the topics for which mentors ran short. Between rounds, pairs can end, people can enter late, and a top-up matches those who are waiting to the places that are free. NOTES.md has the rules in detail.
 
 ## Running it
 Postgres 14 or later has to be installed.
@@ -9,7 +9,7 @@ Postgres 14 or later has to be installed.
     stet build
     kit/bin/with-database tmp/main &
 
-That serves http://127.0.0.1:8080 on a development database. Elsewhere, run the program with DATABASE_URL set, and HOST, PORT and HOSTS (the names that it answers to) as needed.
+That serves http://127.0.0.1:8080 on a development database. Elsewhere, run the program with DATABASE_URL set, and HOST, PORT and HOSTS (the names that it answers to) as needed. To upgrade from a build that has no top-ups, stop it first. It won't start again on the upgraded database.
 
     call() { curl -s -X "$2" "127.0.0.1:8080$3" -H "Authorization: Bearer $1" --json "${4-}"; }
     call $COORDINATOR_TOKEN POST /people '{"name": "Ann"}'
@@ -23,9 +23,9 @@ That serves http://127.0.0.1:8080 on a development database. Elsewhere, run the 
 
 The last call answers:
 
-    {"pairs":[{"employee_id":1,"employee":"Ann","mentor_id":2,"mentor":"Mo"}],"unmatched":[],"shortages":[{"topic":"hiring","wanted_by":1,"unserved":1,"unmatched":0}]}
+    {"pairs":[{"employee_id":1,"employee":"Ann","mentor_id":2,"mentor":"Mo","started_at":"2027-01-07T09:00:00.000Z"}],"unmatched":[],"shortages":[{"topic":"hiring","wanted_by":1,"unserved":1,"unmatched":0}]}
 
-Of the employees who wanted a topic, `unserved` got no mentor who knows it, and `unmatched` got none at all.
+Of the employees who wanted a topic, `unserved` have no mentor who knows it, and `unmatched` have none at all. A pair that has ended also has an `ended_at`.
 
 ## Routes
 | Route | Caller | What it does |
@@ -34,44 +34,52 @@ Of the employees who wanted a topic, `unserved` got no mentor who knows it, and 
 | `PATCH /people/:id` | Coordinator | Changes `name`, `manager_id` or `is_active` |
 | `POST /people/:id/token` | Coordinator | Replaces a person's token |
 | `POST /rounds` | Coordinator | Opens the round of a `year` |
-| `POST`, `GET /rounds/:year/matching` | Coordinator | Closes and matches the round, or shows its outcome |
+| `POST`, `GET /rounds/:year/matching` | Coordinator | Closes and matches the round, or shows its outcome as it now stands |
+| `POST /rounds/:year/top-ups` | Coordinator | Matches a matched round's waiting employees to its free places. The reply is the outcome, with `new_pairs` |
+| `DELETE /rounds/:year/pairs/:employee_id/:mentor_id` | Coordinator, or one of its people | Ends a pair |
 | `GET /people`, `GET /rounds` | Either | Lists them |
 | `GET /rounds/:year/employees`, `…/mentors` | Either | Lists entrants' names and topics |
 | `GET /me` | Person | Shows the caller |
 | `PUT`, `GET`, `DELETE /rounds/:year/employees/me` | Person | Their entry: `goals`, `free_hours`, and optionally a `ranking` of ids, best first |
 | `PUT`, `GET`, `DELETE /rounds/:year/mentors/me` | Person | Their entry: `expertise`, `capacity`, and optionally `free_hours` and a `ranking` |
 | `GET /me/exclusions`; `PUT`, `DELETE /me/exclusions/:id` | Person | The people whom they exclude. A change gets 409 while a matching runs |
-| `GET /rounds/:year/matching/me` | Person | Shows their own pairs |
+| `GET /rounds/:year/matching/me` | Person | Shows their own pairs, including those that have ended |
 | `GET /healthz` | Anyone | Says that the server is up |
+
+A matched round still takes entries. While a top-up runs, people's changes to its round's entries and pairs get 409.
 
 A list has up to 500 `items`. If it has a `next`, pass that as `?after=` for more.
 
 ## How sure it is
-**Proved,** of every outcome that's handed over to be saved. It's about the entries that were loaded, and the reporting lines and exclusions that the saving transaction reads. src/rules.stet states the rules.
-- No suitable employee and mentor both strictly prefer each other to what they were given, counting having no mentor and having a place left.
-- Only suitable entrants are paired, which takes a free hour in common. Nobody gets a mentor from the list of those above them, and no pair crosses an exclusion.
-- No mentor exceeds their capacity, and nobody has two mentors.
-- The shortages are just the topics that ran short, and their numbers agree with the pairs. So exclusions affect them only through the pairs.
-- The same people are entered on each side as when the draft was made. If nothing has changed since then, the check before saving passes.
+**Proved,** of every yearly matching and top-up that's handed over to be saved. It's about the entries that were loaded, and the reporting lines, exclusions and pairs that the saving transaction reads. src/rules.stet states the rules.
+- Among those who were waiting and the places that were free, no suitable employee and mentor both strictly prefer each other to what they were given, counting having no mentor and having a place left.
+- Only suitable entrants are paired, which takes a free hour in common. Nobody gets a mentor from the list of those above them, and no new pair crosses an exclusion or joins two people whose pair has ended.
+- Counting the running pairs, no mentor exceeds their capacity, and nobody is given a second mentor.
+- The shortages are just the topics that ran short, and their numbers agree with the running and the new pairs. So exclusions affect them only through the pairs. The same proved code works them out whenever an outcome is read.
+- The same people are entered on each side as when the draft was made, and their entries have the same revisions. If nothing has changed since then, the check before saving passes.
 
-A matching only succeeds once it has handed an outcome over under the year that was asked for, and it only asks for that year's entries. Deferred acceptance is also proved not to loop forever.
+A matching or a top-up only succeeds once it has handed an outcome over under the year that was asked for, and it only asks for that year's entries. Deferred acceptance is also proved not to loop forever.
 
-**Where the proofs stop.** They don't see SQL, so reading the rows, passing them all to the draft, writing the outcome and showing it are only tested. Which spellings are one topic, and how stored hours are read, is left to the standard library. They don't rule out a panic while drafting, or a matching that starts over until its time runs out. The round then stays closed, and can be matched again.
+**Where the proofs stop.** They don't see SQL, so reading the rows, telling running pairs from ended ones, passing them all to the draft, writing the outcome and showing it are only tested. Which spellings are one topic, and how stored hours are read, is left to the standard library. They don't rule out a panic while drafting, or a matching that starts over until its time runs out. It then makes no pairs, and can be run again.
 
-**Checked on every matching:** nobody is loaded twice on one side.
+**Checked on every matching:** nobody is loaded twice on one side, and no mentor is already over their capacity.
 
 **Checked by the database at each commit** (src/database.stet):
 - Each person's list of those above them follows the reporting line exactly.
-- In a pair that hasn't ended, neither person is above the other.
-- No mentor has more pairs in a year than their capacity.
-- A new pair is of two different people who entered on those sides, and crosses no exclusion. A pair's people never change.
-- A closed round's entries aren't added to or changed, and a matched round's aren't deleted. No round is opened or matched again.
+- In a running pair, neither person is above the other.
+- In a round, no mentor has more running pairs than their capacity, and no employee has two.
+- A new pair is of two different people who entered on those sides, and crosses no exclusion. They have no ended pair in that round, in either role.
+- A pair's people and its start never change, and nor does its end once it has one.
+- An entry isn't deleted while it has a running pair, and gets a new revision whenever it changes. Someone who has left has none.
+- A round's entries aren't added to or changed while it's closed and not yet matched. No round is opened or matched again.
 
 **Only tested:**
-- The whole way from people's requests to the coordinator's reply, on drawn rounds that a plain model judges (src/company.tests). Some of them change while the matching runs.
-- How ties are broken, that the employees get the stable matching that they like best, and the order of the shortages.
-- That exclusions stay hidden. Scenes are played with and without one that's plain, mutual, sealed, lifted or the reason why someone is unmatched, and outsiders' replies have to be the same (src/main.tests). How long a reply takes isn't compared. **They aren't hidden from a coordinator who uses people's tokens** (see the first question in NOTES.md).
-- On every route, that a token which has just ended is refused, that a person's repeated write stores nothing more, and that nothing which they send during a matching makes it start over.
+- The whole way from people's requests to the coordinator's reply, on drawn rounds and top-ups that a plain model judges (src/company.tests). Some of them change while the matching runs.
+- That a top-up ends no pair, and is saved whole or not at all. If the reply to its commit is lost, it can get a 500 though it was saved. The outcome then shows its pairs.
+- How ties are broken, that the employees get the stable matching that they like best, and the order of the pairs and the shortages.
+- That exclusions stay hidden. Scenes are played with and without one that's plain, mutual, sealed, lifted or the reason why someone is unmatched, and outsiders' replies have to be the same (src/main.tests). How long a reply takes isn't compared. **They aren't hidden from a coordinator who uses people's tokens,** and the coordinator is trusted not to.
+- On every route, that a token which has just ended is refused, that a person's repeated write stores nothing more, and that nothing which they send during a matching or a top-up makes it start over.
+- Who may end a pair, what a top-up refuses while it runs, and what an upgrade does for those who had left.
 - Who may see and do everything else, and races and crashes.
 
-The largest round, of 10,000 employees and 2,000 mentors with every list full, takes 12 to 20 seconds and about 560 MB in the program that `stet build` makes (test/largest_round.py). If nearly all of their topics are different and as long as can be, it takes about 30 seconds and 1.5 GB (slow/largest_outcome.sh).
+The largest round, of 10,000 employees and 2,000 mentors with every list full, takes 12 to 20 seconds and about 650 MB in the program that `stet build` makes (test/largest_round.py). A top-up of everyone takes about as long, and reading the outcome takes half a second. If nearly all of their topics are different and as long as can be, matching or topping up takes 25 to 40 seconds and 1.5 GB, and reading takes 10 seconds (slow/largest_outcome.sh). An ordinary top-up of a full round, after 200 of its mentors have left, takes about a second (test/large_top_up.py).
