@@ -108,10 +108,15 @@ pub fn Company.perform(edit self, step: Step) {
       @end_all(@pairs.filter(pair => pair.employee == id or pair.mentor == id))
     }
     :come_back(id) => {
-      expect coordinator().patch("/people/{id}", `{"is_active":true}`).status() == 204
+      readmit(id)
       @perform(:renew_token(id))
     }
   }
+}
+
+// The first half of coming back. They can do nothing until they have a token.
+pub fn readmit(id: Int) {
+  expect coordinator().patch("/people/{id}", `{"is_active":true}`).status() == 204
 }
 
 fn Company.end_all(edit self, ending: [Pairing]) {

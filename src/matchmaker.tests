@@ -95,9 +95,9 @@ fn hold_lock(lock: sql.Statement, from: Duration, until: Duration) {
 
 // Like `commit_during_draft`, for requests. Returns the matching's reply, and what they returned.
 //
-// The draft waits first for the entries and then for the exclusions, all in one snapshot. A move or
-// a departure needs the entries, so it waits for the second lock, and after that no request can
-// reach an exclusion.
+// The draft waits first for the entries and then for the exclusions, all in one snapshot. A move,
+// a departure, a return or a change to the round needs the entries, so it waits for the second
+// lock, and after that no request can reach an exclusion.
 //
 // A change that was let in just before a matching began can commit during its draft. Clearing the
 // deadlines lets these requests do the same.
@@ -192,8 +192,8 @@ test "someone who leaves and comes back while a draft is made has no entry to be
 fn turn_of(step: Step, is_closed: Bool) -> Int? {
   match step {
     :enter(_) | :withdraw(_) | :end(_, _) => if is_closed { none } else { 2 }
-    :exclude(_, _) | :lift(_, _) | :renew_token(_) | :come_back(_) => 1
-    :move(_, _) | :leave(_) => 2
+    :exclude(_, _) | :lift(_, _) | :renew_token(_) => 1
+    :move(_, _) | :leave(_) | :come_back(_) => 2
   }
 }
 
@@ -213,7 +213,10 @@ test "whatever changes while a draft is made, the saved outcome follows every ru
       for turn in [1, 2] {
         for _ in 0..10 {
           step = changing.draw_step(edit draws)
-          if turn_of(step, is_closed: not is_top_up) == turn { changing.perform(step) }
+          if turn_of(step, is_closed: not is_top_up) != turn { continue }
+
+          // By the second turn it's too late for a new token, which seals exclusions.
+          if step is :come_back(id) { company.readmit(id) } else { changing.perform(step) }
         }
       }
 
