@@ -1,10 +1,11 @@
 # Notes
 
 ## Open questions
-- **May the coordinator end a pair while a top-up runs?** "People's changes" are refused then. Here that leaves out the coordinator, who can also move people and see them off, and the top-up starts over. The alternative is 409 for the coordinator too.
+- **May someone's openings include a mentor who has excluded them?** The ticket asks for those whom a top-up would be allowed to pair with the caller, which leaves that mentor out. But anyone can list all the mentors, so the gap would show the exclusion, as soon as a colleague's list or the outcome showed that the mentor has a place free. Rule 5 comes first, so that mentor is listed, and a top-up still never pairs the two. The cost is that the caller may ask in vain, and may guess why if the place stays free. The alternative is to give up rule 5.
+- **Should openings leave out those whom the caller excluded before their token was replaced?** Here they don't, since the new token could then read those exclusions from the gaps. Excluding the mentor again takes them off the list. The alternative is to rely on the coordinator never using that token.
 
 ## Rules that must always hold
-A pair is *running* until it ends. An employee is *waiting* if they have an entry in a matched round and no running pair as its employee. A *matching* is the yearly one or a top-up.
+A pair is *running* until it ends. An employee is *waiting* if they have an entry in a matched round and no running pair as its employee. A *matching* is the yearly one or a top-up. A waiting employee's *openings* are the mentors whom `GET /rounds/:year/openings/me` lists.
 
 1. No suitable employee and mentor would both prefer each other to what a matching gave them. That's at the moment of matching, and for a top-up it's among those who were waiting and the places that were free.
 2. Nobody is mentored by someone above them in their reporting line.
@@ -20,6 +21,8 @@ A pair is *running* until it ends. An employee is *waiting* if they have an entr
 12. Two people whose pair has ended get no new pair together in that round, in either role.
 13. Nobody is shown who ended a pair.
 14. Someone who has left has no entry and no running pair.
+15. Every mentor among someone's openings has a place free, and is neither above nor below them in a reporting line.
+16. Reading openings changes nothing, and never makes a top-up start over.
 
 ## Other rules
 ### Suitable pairs and preferences
@@ -31,7 +34,7 @@ A pair is *running* until it ends. An employee is *waiting* if they have an entr
 
 ### Entries
 - A person may be both an employee and a mentor, and may rank people who haven't entered.
-- An entry's hours, ranking and capacity are shown only to its author.
+- An entry's hours, ranking and capacity are shown only to its author. Openings show that a mentor has a place free, but not how many.
 - A round refuses entries from when its yearly matching begins until that's saved. If it fails, the round stays closed and the coordinator runs it again.
 - Changing an entry never ends a pair. Withdrawing one that has a running pair on its own side, or setting a capacity below one's running pairs, gets 409 `has_pairs`.
 - The routes for entries, exclusions and pairs ignore an `idempotency-key`, and run each time. So a withdrawal that's repeated gets 404.
@@ -49,9 +52,15 @@ A pair is *running* until it ends. An employee is *waiting* if they have an entr
 - The outcome is the round as it stands when it's read, and `unmatched` lists the waiting. Ended pairs stay listed. Pairs are in order of employee id, and then oldest first. A yearly pair's `started_at` is its round's `matched_at`.
 - A topic ran short if someone who wants it has no mentor, or has one who doesn't know it while no mentor who does has a place left. That's by today's entries and the running pairs. Shortages with the most unmatched people come first, then those with the most unserved, and then by the topic's bytes.
 
+### Openings
+- They're the round's mentors who have a place free, apart from the caller, anyone in the caller's reporting line, anyone whose pair with the caller has ended in that round, in either role, and anyone on the caller's list of exclusions. No other exclusion makes a difference.
+- Topics, free hours, rankings and who else is waiting make no difference either.
+- Each page is the round as it stands when it's read, even while a top-up runs. So a caller who gets a mentor between two pages gets 409 `not_waiting` for the second.
+
 ### While a matching runs
 - While any matching runs, adding or lifting an exclusion gets 409 `matching_runs`. During a top-up, so do people's changes to that round's entries and running pairs. Ending a pair that has already ended still gets 204.
-- That lasts until each matching is saved. One that fails counts until three minutes after it began, even if another top-up is saved meanwhile.
+- The coordinator may end a pair while a top-up runs, which then starts over.
+- The refusals last until each matching is saved. One that fails counts until three minutes after it began, even if another top-up is saved meanwhile.
 - A matching starts over if, while it runs, an entrant leaves, a change to an entry that was already on its way lands, one of the round's pairs starts or ends, two entrants stop being kept apart by a reporting line or an exclusion, or two whom it paired start to be.
 - If writes to other rounds keep a large matching from being saved, all writes wait for it, for up to 15 seconds.
 
