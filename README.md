@@ -44,6 +44,7 @@ Of the employees who wanted a topic, `unserved` have no mentor who knows it, and
 | `PUT`, `GET`, `DELETE /rounds/:year/mentors/me` | Person | Their entry: `expertise`, `capacity`, and optionally `free_hours` and a `ranking` |
 | `GET /me/exclusions`; `PUT`, `DELETE /me/exclusions/:id` | Person | The people whom they exclude. A change gets 409 while a matching runs |
 | `GET /rounds/:year/matching/me` | Person | Shows their own pairs, including those that have ended |
+| `GET /rounds/:year/openings/me` | Person who is waiting | Lists the mentors who have a place free and are worth asking, whatever their topics and hours. It reserves nothing. Other people get 409 `not_waiting`, or `not_matched` before the matching |
 | `GET /healthz` | Anyone | Says that the server is up |
 
 A matched round still takes entries. While a top-up runs, people's changes to its round's entries and pairs get 409.

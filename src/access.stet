@@ -105,6 +105,15 @@ pub fn directory() -> sql.Rows<Person> {
   "select id, name, manager_id, is_active from {People.rows()}"
 }
 
+// The caller, and everyone above or below them.
+pub fn reporting_line(me: Member) -> sql.Rows<Person> {
+  directory().where("""
+    id = {me.id}
+      or id in (select unnest(own.managers) from {People.rows()} own where own.id = {me.id})
+      or id in (select report.id from {People.rows()} report where {me.id} = any(report.managers))
+    """)
+}
+
 // ## Rounds
 
 pub data Round is Json { year: Int, closed_at: Moment?, matched_at: Moment? }
@@ -159,6 +168,20 @@ pub fn entrants(year: Int, side: Side) -> sql.Rows<Entrant> {
     select person.id, person.name, stated.topics
     from {public_entries(year, side)} stated join {People.rows()} on person.id = stated.person_id
     """
+}
+
+data Places is Row { person_id: Int, capacity: Int? }
+
+// It doesn't say how many places, or who has the others.
+pub fn mentors_with_a_place(year: Int) -> sql.Rows<Entrant> {
+  places = Entries.whole().any_owner_read<Places>("year = {year} and side = 'mentor'")
+  entrants(year, :mentor).where("""
+    id in (
+      select offered.person_id from {places} offered
+      where offered.capacity > (
+        select count(*) from {Pairs.rows()}
+        where pair.year = {year} and pair.mentor_id = offered.person_id and pair.ended_at is null))
+    """)
 }
 
 pub fn count_entrants(edit tx: Tx, year: Int, side: Side) -> Int {

@@ -1,6 +1,7 @@
 // People whom someone never wants to be paired with, on either side and in any year. No route
 // shows an exclusion to anyone but its author, since the coordinator may be who is excluded.
 import error
+import sql
 import server/db { Page, Tx }
 import server/http
 import server/row
@@ -19,10 +20,14 @@ pub fn add_routes(edit router: http.Router<Identity>) {
 const max_exclusions = 100
 
 fn list_excluded(me: Member, edit tx: Tx, paging: Paging) -> Page<Person> {
-  excluded = access.directory().where("""
+  tx.page<Person>(listed(me), "id", paging.page())
+}
+
+// Those whom the caller excludes, as far as their token may know.
+pub fn listed(me: Member) -> sql.Rows<Person> {
+  access.directory().where("""
     id in (select own.excluded_id from {access.own_exclusions(me)} own where not own.is_sealed)
     """)
-  tx.page<Person>(excluded, "id", paging.page())
 }
 
 // Neither write's reply depends on a sealed exclusion, or a new token could probe for one.

@@ -14,6 +14,7 @@ import ./database
 import ./entries
 import ./exclusions
 import ./matchmaker
+import ./openings
 import ./outcomes
 import ./pairs
 import ./people
@@ -32,6 +33,7 @@ fn add_routes(edit router: http.Router<Identity>) {
   matchmaker.add_routes(edit router)
   outcomes.add_routes(edit router)
   pairs.add_routes(edit router)
+  openings.add_routes(edit router)
   router.health("/healthz", () => true)
 }
 

@@ -172,6 +172,7 @@ test "each route keeps members apart" {
     :shared("GET /rounds"),
     :shared("GET /rounds/:year/employees"),
     :shared("GET /rounds/:year/mentors"),
+    :shared("GET /rounds/:year/openings/me"),  // Its items are some of that list's.
     // Anyone may be excluded. exclusions.tests checks that these only reach the caller's own list.
     :shared_input("PUT DELETE /me/exclusions/:id", "id"),
     // A round is for everyone.

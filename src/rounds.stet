@@ -74,15 +74,18 @@ pub fn check_unmatched(edit tx: Tx, year: Year) {
   }
 }
 
+pub fn check_matched(edit tx: Tx, year: Year) {
+  if find(edit tx, year).matched_at is none {
+    fail error.conflict("That round hasn't been matched yet.", code: "not_matched")
+  }
+}
+
 // ## Top-ups
 
 // Returns the top-up's id. Several may run at once, and each keeps the round still until it's
 // saved.
 pub fn begin_top_up(coordinator: Coordinator, edit tx: Tx, year: Year) -> Int {
-  if find(edit tx, year).matched_at is none {
-    fail error.conflict("That round hasn't been matched yet.", code: "not_matched")
-  }
-
+  check_matched(edit tx, year)
   row.required(tx.execute_one<Int>("""
     insert into {access.all_top_ups(coordinator)} (year, deadline)
     values ({year}, now() + {matching_time_limit}) returning id

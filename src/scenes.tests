@@ -71,8 +71,18 @@ pub fn offer(
 }
 
 // Returns the names that are listed among 2027's "employees" or "mentors".
-pub fn entrants(side: Str) -> List<Text> {
-  page = coordinator().get("/rounds/2027/{side}")
+pub fn entrants(side: Str) -> List<Text> { names_in(coordinator().get("/rounds/2027/{side}")) }
+
+pub fn read_openings(who: Colleague, year: Int = 2027) -> Reply {
+  who.client.get("/rounds/{year}/openings/me")
+}
+
+pub fn openings_of(who: Colleague, year: Int = 2027) -> List<Text> {
+  names_in(read_openings(who, year))
+}
+
+fn names_in(page: Reply) -> List<Text> {
+  expect page.status() == 200
   List.filled_by(page.int_at("items.size"), at => page.text_at("items.{at}.name"))
 }
 

@@ -1,0 +1,168 @@
+import keys
+import server/scenarios { anonymous }
+import ./scenes {
+  Cast, Colleague, colleague, coordinator, dismiss, end_pair, exclude, match_now, new_pairs_in,
+  offer, openings_of, pairs_in, read_openings, seek, set_manager, start_round, test_keys,
+  top_up_now, with_new_token, with_server,
+}
+
+with scenarios
+with Keys, keys.KeyChecks = test_keys()
+
+// Leaves Cat waiting. Nia has a place but not her topic, and Pat has one but not her hours.
+fn match_seven() -> (Cast, Colleague) {
+  start_round()
+  (mo, nia, pat) = (colleague("Mo"), colleague("Nia"), colleague("Pat"))
+  (ann, bob, cat, dan) = (colleague("Ann"), colleague("Bob"), colleague("Cat"), colleague("Dan"))
+  _ = offer(mo, ["sql"], 2)
+  _ = offer(nia, ["hiring"], 2)
+  fridays = `{"expertise":["sql"],"capacity":1,"free_hours":[{"day":"fri","from":9,"to":12}]}`
+  _ = pat.client.put("/rounds/2027/mentors/me", fridays)
+  for employee in [ann, bob, cat] { _ = seek(employee, ["sql"]) }
+  _ = seek(dan, ["hiring"])
+  expect pairs_in(match_now()) == ["Ann with Mo", "Bob with Mo", "Dan with Nia"]
+  (Cast { mo, nia, ann, bob, cat, dan }, pat)
+}
+
+fn refusal_of(who: Colleague, year: Int = 2027) -> Text {
+  reply = read_openings(who, year)
+  "{reply.status()} {reply.text_at("code")}"
+}
+
+test "openings are the mentors with a place free, whatever their topics and hours, in pages" {
+  with_server(() => {
+    (Cast { cat, .. }, _) = match_seven()
+    expect read_openings(cat).body
+      == `{"items":[{"id":2,"name":"Nia","topics":["hiring"]},{"id":3,"name":"Pat","topics":["sql"]}]}`
+
+    path = "/rounds/2027/openings/me?limit=1"
+    first = cat.client.get(path)
+    expect first.json_at("items") == `[{"id":2,"name":"Nia","topics":["hiring"]}]`
+    expect cat.client.get("{path}&after={first.text_at("next")}").body
+      == `{"items":[{"id":3,"name":"Pat","topics":["sql"]}]}`
+  })
+}
+
+test "someone who ranks an opening gets it in a top-up, and it's then gone for a latecomer" {
+  with_server(() => {
+    (Cast { nia, cat, .. }, _) = match_seven()
+    _ = seek(cat, ["sql"], ranking: [nia.id])
+    expect new_pairs_in(top_up_now()) == ["Cat with Nia"]
+    expect refusal_of(cat) == "409 not_waiting"
+
+    eve = colleague("Eve")
+    _ = seek(eve, ["sql"])
+    expect openings_of(eve) == ["Pat"]
+  })
+}
+
+test "an ended pair's place is open to others, but its people aren't to each other or themselves" {
+  with_server(() => {
+    (Cast { mo, ann, cat, .. }, _) = match_seven()
+    _ = end_pair(ann.client, ann, mo)
+    expect openings_of(cat) == ["Mo", "Nia", "Pat"] and openings_of(ann) == ["Nia", "Pat"]
+
+    _ = seek(mo, ["writing"])
+    _ = offer(ann, ["writing"], 1)
+    expect openings_of(mo) == ["Nia", "Pat"] and openings_of(ann) == ["Nia", "Pat"]
+  })
+}
+
+test "someone's own running mentee can be an opening, since two people may mentor each other" {
+  with_server(() => {
+    (Cast { mo, ann, .. }, _) = match_seven()
+    _ = seek(mo, ["writing"])
+    _ = offer(ann, ["writing"], 1)
+    expect openings_of(mo) == ["Nia", "Pat", "Ann"]
+    expect new_pairs_in(top_up_now()) == ["Mo with Ann"]
+  })
+}
+
+test "another round's pairs and entries make no difference to openings" {
+  with_server(() => {
+    (Cast { mo, nia, cat, .. }, pat) = match_seven()
+    start_round(2028)
+    _ = seek(cat, ["sql"], year: 2028)
+    for mentor in [nia, pat] { _ = offer(mentor, ["sql"], 1, year: 2028) }
+    _ = offer(mo, ["sql"], 9, year: 2028)
+    expect pairs_in(match_now(2028)) == ["Cat with Nia"]
+    expect openings_of(cat) == ["Nia", "Pat"]
+
+    _ = end_pair(cat.client, cat, nia, year: 2028)
+    expect openings_of(cat) == ["Nia", "Pat"] and openings_of(cat, 2028) == ["Mo", "Pat"]
+  })
+}
+
+test "nobody above or below the caller is an opening" {
+  with_server(() => {
+    (Cast { nia, bob, cat, .. }, pat) = match_seven()
+    _ = set_manager(cat.id, bob.id)
+    _ = set_manager(bob.id, pat.id)
+    expect openings_of(cat) == ["Nia"]
+
+    _ = set_manager(nia.id, cat.id)
+    expect read_openings(cat).body == `{"items":[]}` and openings_of(cat) == []
+
+    // Nia is now further below Cat, and then beside her.
+    _ = set_manager(nia.id, colleague("Eve", manager_id: cat.id).id)
+    expect openings_of(cat) == []
+    _ = set_manager(nia.id, bob.id)
+    expect openings_of(cat) == ["Nia"]
+  })
+}
+
+test "openings keep up with the caller's exclusions, with leavers and with capacities" {
+  with_server(() => {
+    (Cast { mo, nia, cat, .. }, pat) = match_seven()
+    _ = exclude(cat, nia.id)
+    expect openings_of(cat) == ["Pat"]
+
+    _ = cat.client.delete("/me/exclusions/{nia.id}")
+    _ = dismiss(pat.id)
+    expect openings_of(cat) == ["Nia"]
+
+    _ = offer(nia, ["hiring"], 1)
+    _ = offer(mo, ["sql"], 3)
+    expect openings_of(cat) == ["Mo"]
+  })
+}
+
+test "a mentor who has excluded the caller is still listed, but a top-up doesn't pair them" {
+  with_server(() => {
+    (Cast { nia, cat, .. }, _) = match_seven()
+    _ = exclude(nia, cat.id)
+    expect openings_of(cat) == ["Nia", "Pat"]
+
+    _ = seek(cat, ["sql"], ranking: [nia.id])
+    expect new_pairs_in(top_up_now()) == [] and openings_of(cat) == ["Nia", "Pat"]
+  })
+}
+
+test "a sealed exclusion leaves no gap in the openings, until it's made again" {
+  with_server(() => {
+    (Cast { nia, cat, .. }, _) = match_seven()
+    _ = exclude(cat, nia.id)
+    renewed = Colleague { id: cat.id, client: with_new_token("Cat", cat.id) }
+    expect openings_of(renewed) == ["Nia", "Pat"]
+
+    _ = exclude(renewed, nia.id)
+    expect openings_of(renewed) == ["Pat"]
+  })
+}
+
+test "only someone who is waiting in a matched round has openings" {
+  with_server(() => {
+    (Cast { mo, ann, cat, .. }, _) = match_seven()
+    path = "/rounds/2027/openings/me"
+    expect coordinator().get(path).status() == 403 and anonymous().get(path).status() == 401
+    expect read_openings(cat, 2030).status() == 404
+
+    start_round(2028)
+    expect refusal_of(cat, 2028) == "409 not_matched"
+    for who in [cat, mo] { _ = seek(who, ["sql"], year: 2028) }
+    expect refusal_of(cat, 2028) == "409 not_matched"
+
+    _ = cat.client.delete("/rounds/2027/employees/me")
+    for who in [ann, mo, cat] { expect refusal_of(who) == "409 not_waiting" }
+  })
+}
