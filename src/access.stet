@@ -174,13 +174,19 @@ data Places is Row { person_id: Int, capacity: Int? }
 
 // It doesn't say how many places, or who has the others.
 pub fn mentors_with_a_place(year: Int) -> sql.Rows<Entrant> {
-  places = Entries.whole().any_owner_read<Places>("year = {year} and side = 'mentor'")
+  offered = Entries.whole().any_owner_read<Places>("year = {year} and side = 'mentor'")
+
+  // This finds the full mentors in one pass. Just after a matching, Postgres expects few pairs, so
+  // for a join or a count for each mentor it would read them all again and again.
   entrants(year, :mentor).where("""
-    id in (
-      select offered.person_id from {places} offered
-      where offered.capacity > (
-        select count(*) from {Pairs.rows()}
-        where pair.year = {year} and pair.mentor_id = offered.person_id and pair.ended_at is null))
+    id not in (
+      select tally.person_id from (
+        select offered.person_id, offered.capacity as places from {offered} offered
+        union all
+        select pair.mentor_id, -1 from {Pairs.rows()}
+        where pair.year = {year} and pair.ended_at is null
+      ) tally
+      group by tally.person_id having sum(tally.places) <= 0)
     """)
 }
 
