@@ -5,7 +5,8 @@ import random
 import server/scenarios { Reply }
 import ./access { Side }
 import ./scenes {
-  Colleague, colleague, coordinator, dismiss, exclude, set_manager, start_round, with_new_token,
+  Colleague, colleague, coordinator, dismiss, exclude, read_openings, set_manager, start_round,
+  with_new_token,
 }
 import ./week { Day, Span }
 
@@ -36,8 +37,9 @@ pub data Company {
   present: Map<Int, Colleague> = Map(),
   managers: Map<Int, Int?> = Map(),  // Each person's own manager, even if they've left.
   exclusions: List<(Int, Int)> = [],
-  entries: List<Entry> = [],  // In the order that they were first made.
-  pairs: List<Pairing> = [],  // The oldest first.
+  listed: List<(Int, Int)> = [],  // The exclusions that were made with their author's latest token.
+  entries: List<Entry> = [],      // In the order that they were first made.
+  pairs: List<Pairing> = [],      // The oldest first.
   years: List<Int> = [],
 }
 
@@ -88,11 +90,14 @@ pub fn Company.perform(edit self, step: Step) {
     }
     :exclude(author, other) => {
       expect exclude(@present[author], other).status() == if author == other { 400 } else { 204 }
-      if author != other { @exclusions.push_unique((author, other)) }
+      if author == other { return }
+      @exclusions.push_unique((author, other))
+      @listed.push_unique((author, other))
     }
     :lift(author, other) => {
       expect @present[author].client.delete("/me/exclusions/{other}").status() == 204
       @exclusions.retain(exclusion => exclusion != (author, other))
+      @listed.retain(exclusion => exclusion != (author, other))
     }
     :move(id, manager) => {
       is_cycle = manager is some(boss) and (boss == id or @is_above(id, boss))
@@ -100,7 +105,10 @@ pub fn Company.perform(edit self, step: Step) {
       if not is_cycle { @managers[id] = manager }
       @end_all(@pairs.filter(pair => @share_a_line(pair.employee, pair.mentor)))
     }
-    :renew_token(id) => @present[id] = Colleague { id, client: with_new_token("Person", id) }
+    :renew_token(id) => {
+      @present[id] = Colleague { id, client: with_new_token("Person", id) }
+      @listed.retain(((author, _)) => author != id)
+    }
     :leave(id) => {
       expect dismiss(id).status() == 204
       _ = @present.swap_remove(id)
@@ -336,4 +344,32 @@ fn Company.expected_shortages(self, year: Int) -> List<Shortage> {
   }
 
   shortages.sorted_by(short => (-short.unmatched, -short.unserved, short.topic[..]))
+}
+
+// ## Judging openings
+
+data Opening is Json { id: Int, topics: List<Text> }
+
+// Expects everyone who is waiting in a matched round to get their openings, and nobody else to.
+pub fn Company.judge_openings(self, year: Int) {
+  for id, person in @present {
+    reply = read_openings(person, year)
+    if not @entered(year, :employee)
+        .any(entry => entry.id == id and @partners_of(entry).is_empty()) {
+      expect reply.status() == 409 and reply.text_at("code") == "not_waiting"
+      continue
+    }
+
+    open = @entered(year, :mentor).filter(mentor => {
+      @has_room(mentor)
+        and mentor.id != id
+        and not @share_a_line(id, mentor.id)
+        and not @have_parted(year, id, mentor.id)
+        and not @listed.has((id, mentor.id))
+    })
+
+    shown = json.decode<List<Opening>>(reply.json_at("items"))
+    expect shown.map(mentor => (mentor.id, mentor.topics))
+      == open.map(mentor => (mentor.id, mentor.topics)).sorted()
+  }
 }

@@ -25,6 +25,7 @@ test "drawn rounds follow every rule, from people's entries to the saved outcome
 
     // People have moved and left since the first round.
     firm.judge_outcome(2027, read_outcome())
+    for year in firm.years { firm.judge_openings(year) }
   })
 }
 
@@ -39,6 +40,7 @@ test "drawn top-ups follow every rule, and outcomes keep up with what happens be
     for _ in 0..4 {
       for _ in 0..12 { firm.perform(firm.draw_step(edit rng)) }
       firm.judge_outcome(2027, read_outcome())
+      firm.judge_openings(2027)
       firm.judge_top_up(2027, top_up_now())
     }
   })
