@@ -7,7 +7,7 @@ import ./company { Company, Step }
 import ./scenes {
   Cast, end_pair, match_six, new_pairs_in, read_outcome, top_up_now, dismiss, each_route,
   member_bodies, exclude, set_manager, colleague, coordinator, match_now, offer, pairs_in, seek,
-  start_round, test_keys, with_server,
+  start_round, test_keys, with_server, openings_of, read_openings,
 }
 
 with scenarios
@@ -449,6 +449,42 @@ test "the coordinator can end a pair while a top-up runs, which then fills that 
     outcome = top_up_around(() => { expect end_pair(coordinator(), ann, mo).status() == 204 })
 
     expect new_pairs_in(outcome) == ["Cat with Mo"]
+  })
+}
+
+test "openings show none of a top-up's pairs until it's saved, and reserve nothing" {
+  with_server(() => {
+    Cast { cat, .. } = match_six()
+    eve = colleague("Eve")
+    _ = seek(eve, ["sql"])
+    _ = offer(colleague("Pat"), ["sql"], 1)
+
+    // This lock holds up saving the pairs, but not reading them.
+    (_, _, outcome) = tasks.all(
+      () => hold_lock("lock table pair in share mode", 0s, 2500ms),
+      () => {
+        _ = tasks.sleep(1s)
+        expect tasks.map([eve, cat], who => openings_of(who)) == [["Pat"], ["Pat"]]
+        expect seek(eve, ["sql"]).text_at("code") == "matching_runs"
+      },
+      () => {
+        _ = tasks.sleep(500ms)
+        top_up_now()
+      },
+    )
+
+    expect new_pairs_in(outcome) == ["Cat with Pat"]
+    expect read_openings(cat).text_at("code") == "not_waiting" and openings_of(eve) == []
+  })
+}
+
+test "reading openings doesn't make a top-up start over" {
+  with_server(() => {
+    Cast { cat, .. } = match_six()
+    _ = offer(colleague("Pat"), ["art"], 1)
+    path = "/rounds/2027/top-ups"
+    undisturbed = seconds_to_match(path, _ => {})
+    expect seconds_to_match(path, _ => { expect openings_of(cat) == ["Pat"] }) == undisturbed
   })
 }
 
