@@ -9,7 +9,7 @@ import server/two_worlds
 import ./scenes {
   Colleague, colleague, coordinator, dismiss, each_route, end_pair, exclude, hire, match_now,
   member_bodies, offer, pairs_in, seek, start_round, test_keys, with_new_token, with_server,
-  with_token,
+  with_token, openings_of, read_openings,
 }
 
 with scenarios
@@ -63,6 +63,14 @@ test "someone can't tell whether those whom they exclude have excluded them" {
   })
 }
 
+// Outsiders are named before a token is made, so this swaps Ann's new one for one that's known.
+fn renew_to_known_token(ann: Colleague) {
+  _ = with_new_token("Ann", ann.id)
+  with db.Pool = db.new_pool(), db.Db = test_db.of_scene() {
+    _ = db.execute("update person set token_hash = sha256('known in advance') where id = {ann.id}")
+  }
+}
+
 // The coordinator has seen the new token, so whoever has that is an outsider.
 test "no reply tells a new token, or anyone else, about a sealed exclusion" {
   set_time_limit(5m)
@@ -78,16 +86,38 @@ test "no reply tells a new token, or anyone else, about a sealed exclusion" {
     )
 
     _ = ann.client.get("/me/exclusions")
-
-    // Outsiders are named before the token is made, so the test swaps it for the one above.
-    _ = with_new_token("Ann", ann.id)
-    with db.Pool = db.new_pool(), db.Db = test_db.of_scene() {
-      _ = db.execute("update person set token_hash = sha256('known in advance') where id = 1")
-    }
+    renew_to_known_token(ann)
 
     enter_and_withdraw(renewed, ranking: [bo.id])
     _ = renewed.client.get("/me/exclusions")
     if excludes_again { _ = exclude(renewed, bo.id) }
+  })
+}
+
+// Each of them waits, and has a place free for a topic that the other doesn't want.
+test "openings tell neither the excluded person nor a new token about an exclusion" {
+  set_time_limit(5m)
+  two_worlds.run(with_server, worlds => {
+    start_round()
+    (ann, bo) = (colleague("Ann"), colleague("Bo"))
+    renewed = Colleague { id: ann.id, client: with_token("Ann's new token", "known in advance") }
+    for who in [ann, bo] {
+      enter_and_withdraw(who, ranking: [])
+      _ = seek(who, ["Art"])
+      _ = offer(who, ["Zen"], 1)
+    }
+
+    _ = match_now()
+    _ = worlds.secretly(
+      owner: ann.client,
+      outsiders: [renewed.client, bo.client],
+      () => exclude(ann, bo.id),
+    )
+
+    _ = read_openings(ann)
+    expect openings_of(bo) == ["Ann"]
+    renew_to_known_token(ann)
+    expect openings_of(renewed) == ["Bo"]
   })
 }
 
