@@ -1,6 +1,6 @@
 # Mutual Mentor Matching
 
-An HTTP service on Postgres that pairs a company's employees with mentors once a year. It removes unsuitable pairs, completes both sides' rankings by shared topics, and runs deferred acceptance with the employees applying. The coordinator gets the pairs, and the topics for which mentors ran short. Between rounds, pairs can end, people can enter late, and a top-up matches those who are waiting to the places that are free. NOTES.md has the rules in detail.
+An HTTP service on Postgres that pairs a company's employees with mentors once a year. It removes unsuitable pairs, completes both sides' rankings by shared topics, and runs deferred acceptance with the employees applying. The coordinator gets the pairs, and the topics for which mentors ran short. Between rounds, pairs can end, people can enter late, and a top-up matches those who are waiting to the places that are free. Someone who is waiting can list their openings: the mentors whom they could still get. NOTES.md has the rules in detail.
 
 ## Running it
 Postgres 14 or later has to be installed.
@@ -44,10 +44,12 @@ Of the employees who wanted a topic, `unserved` have no mentor who knows it, and
 | `PUT`, `GET`, `DELETE /rounds/:year/mentors/me` | Person | Their entry: `expertise`, `capacity`, and optionally `free_hours` and a `ranking` |
 | `GET /me/exclusions`; `PUT`, `DELETE /me/exclusions/:id` | Person | The people whom they exclude. A change gets 409 while a matching runs |
 | `GET /rounds/:year/matching/me` | Person | Shows their own pairs, including those that have ended |
-| `GET /rounds/:year/openings/me` | Person who is waiting | Lists the mentors who have a place free and are worth asking, whatever their topics and hours. It reserves nothing. Other people get 409 `not_waiting`, or `not_matched` before the matching |
+| `GET /rounds/:year/openings/me` | Person who is waiting | Lists their openings, in the form of `…/mentors`. Other people get 409 `not_waiting`, or `not_matched` before the matching |
 | `GET /healthz` | Anyone | Says that the server is up |
 
 A matched round still takes entries. While a top-up runs, people's changes to its round's entries and pairs get 409.
+
+Openings are the mentors who have a place free, whatever their topics and hours. They leave out the caller's reporting line, anyone whose pair with the caller has ended in that round, and those in `GET /me/exclusions`. They reserve nothing. **A listed mentor may still be out of reach,** since leaving one out for any other exclusion would give it away.
 
 A list has up to 500 `items`. If it has a `next`, pass that as `?after=` for more.
 
@@ -80,7 +82,8 @@ A matching or a top-up only succeeds once it has handed an outcome over under th
 - How ties are broken, that the employees get the stable matching that they like best, and the order of the pairs and the shortages.
 - That exclusions stay hidden. Scenes are played with and without one that's plain, mutual, sealed, lifted or the reason why someone is unmatched, and outsiders' replies have to be the same (src/main.tests). How long a reply takes isn't compared. **They aren't hidden from a coordinator who uses people's tokens,** and the coordinator is trusted not to.
 - On every route, that a token which has just ended is refused, that a person's repeated write stores nothing more, and that nothing which they send during a matching or a top-up makes it start over.
+- Which mentors are someone's openings, including that each has a place free and is outside their reporting line. The plain model judges those too. That reading them doesn't make a top-up start over is also tested, and the compiler checks that their route saves nothing.
 - Who may end a pair, what a top-up refuses while it runs, and what an upgrade does for those who had left.
 - Who may see and do everything else, and races and crashes.
 
-The largest round, of 10,000 employees and 2,000 mentors with every list full, takes 12 to 20 seconds and about 650 MB in the program that `stet build` makes (test/largest_round.py). A top-up of everyone takes about as long, and reading the outcome takes half a second. If nearly all of their topics are different and as long as can be, matching or topping up takes 25 to 40 seconds and 1.5 GB, and reading takes 10 seconds (slow/largest_outcome.sh). An ordinary top-up of a full round, after 200 of its mentors have left, takes about a second (test/large_top_up.py).
+The largest round, of 10,000 employees and 2,000 mentors with every list full, takes 12 to 20 seconds and about 650 MB in the program that `stet build` makes (test/largest_round.py). A top-up of everyone takes about as long, and reading the outcome takes half a second. If nearly all of their topics are different and as long as can be, matching or topping up takes 25 to 40 seconds and 1.5 GB, and reading takes 10 seconds (slow/largest_outcome.sh). An ordinary top-up of a full round, after 200 of its mentors have left, takes about a second (test/large_top_up.py). A page of openings takes under a tenth of a second, and under a second during a top-up (test/large_openings.py).
