@@ -54,16 +54,20 @@ Openings are the mentors who have a place free, whatever their topics and hours.
 A list has up to 500 `items`. If it has a `next`, pass that as `?after=` for more.
 
 ## How sure it is
-**Proved,** of every yearly matching and top-up that's handed over to be saved. It's about the entries that were loaded, and the reporting lines, exclusions and pairs that the saving transaction reads. src/rules.stet states the rules.
-- Among those who were waiting and the places that were free, no suitable employee and mentor both strictly prefer each other to what they were given, counting having no mentor and having a place left.
-- Only suitable entrants are paired, which takes a free hour in common. Nobody gets a mentor from the list of those above them, and no new pair crosses an exclusion or joins two people whose pair has ended.
-- Counting the running pairs, no mentor exceeds their capacity, and nobody is given a second mentor.
-- The shortages are just the topics that ran short, and their numbers agree with the running and the new pairs. So exclusions affect them only through the pairs. The same proved code works them out whenever an outcome is read.
-- The same people are entered on each side as when the draft was made, and their entries have the same revisions. If nothing has changed since then, the check before saving passes.
+A matching, whether yearly or a top-up, first works out a *draft* of its pairs and shortages. It then reads the round again, checks that the draft still holds, and saves it.
 
-A matching or a top-up only succeeds once it has handed an outcome over under the year that was asked for, and it only asks for that year's entries. Deferred acceptance is also proved not to loop forever.
+**Proved,** of every draft that goes on to be saved (src/rules.stet states the rules):
+- No waiting employee and suitable mentor would both rather have each other than what this matching gave them. Any suitable partner is better than no mentor or an empty place, and a tie isn't a preference. A top-up only gives out free places, so a mentor may still prefer someone who is waiting to an employee whom they already had.
+- Each new pair is suitable. The two have a free hour in common, and share a topic unless the employee ranked the mentor. Neither is above the other or has excluded the other, and they have no ended pair in that round.
+- Counting the running pairs, no mentor exceeds their capacity, and nobody is given a second mentor in that round.
+- The shortages are just the topics that ran short, with the right numbers. A topic ran short if someone who wants it has no mentor, for whatever reason. It also did if their mentor doesn't know it, and no mentor who does has a place left.
 
-**Where the proofs stop.** They don't see SQL, so reading the rows, telling running pairs from ended ones, passing them all to the draft, writing the outcome and showing it are only tested. Which spellings are one topic, and how stored hours are read, is left to the standard library. They don't rule out a panic while drafting, or a matching that starts over until its time runs out. It then makes no pairs, and can be run again.
+**Also proved:**
+- The check before saving fails if an entry has been added or withdrawn since the draft began, or has a new revision, which the database requires of every change. It passes if nothing has changed.
+- A matching only asks for the entries of the year that was requested, and only succeeds once it has sent a draft to be saved under that year.
+- Deferred acceptance can't loop forever.
+
+**Where the proofs stop.** They don't see SQL. They take as given the entries that the draft gets, and the reporting lines, exclusions and pairs that are read just before saving. So reading all of those correctly, writing the outcome and showing it are only tested. An outcome that's read later gets its shortages from the same proved code. The standard library decides which spellings are one topic, and reads the stored hours. Nothing proves that a matching succeeds: it could panic, or start over until its time runs out. It then makes no pairs, and can be run again.
 
 **Checked on every matching:** nobody is loaded twice on one side, and no mentor is already over their capacity.
 
@@ -80,7 +84,7 @@ A matching or a top-up only succeeds once it has handed an outcome over under th
 - The whole way from people's requests to the coordinator's reply, on drawn rounds and top-ups that a plain model judges (src/company.tests). Some of them change while the matching runs.
 - That a top-up ends no pair, and is saved whole or not at all. If the reply to its commit is lost, it can get a 500 though it was saved. The outcome then shows its pairs.
 - How ties are broken, that the employees get the stable matching that they like best, and the order of the pairs and the shortages.
-- That exclusions stay hidden. Scenes are played with and without one that's plain, mutual, sealed, lifted or the reason why someone is unmatched, and outsiders' replies have to be the same (src/main.tests). How long a reply takes isn't compared. **They aren't hidden from a coordinator who uses people's tokens,** and the coordinator is trusted not to.
+- That exclusions stay hidden. Scenes are played with and without one that's plain, mutual, sealed, lifted or the reason why someone is unmatched, and outsiders' replies have to be the same (src/main.tests). How long a reply takes isn't compared. **Someone can still work an exclusion out from its effect,** as when they rank one of their openings, offer every hour, and a top-up leaves them waiting and that place free. **Exclusions aren't hidden from a coordinator who uses people's tokens,** and the coordinator is trusted not to.
 - On every route, that a token which has just ended is refused, that a person's repeated write stores nothing more, and that nothing which they send during a matching or a top-up makes it start over.
 - Which mentors are someone's openings, including that each has a place free and is outside their reporting line. The plain model judges those too. That reading them doesn't make a top-up start over is also tested, and the compiler checks that their route saves nothing.
 - Who may end a pair, what a top-up refuses while it runs, and what an upgrade does for those who had left.
