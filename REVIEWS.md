@@ -18,3 +18,26 @@ README.md or NOTES.md allows each of these. Each was seen, and could hurt a user
 3. **A topic can be reported short while its mentor has places free.** G enters a matched round late, wanting zen, for which M has five places. Until a top-up, the outcome lists zen as a shortage. It stays one for as long as E above waits. The coordinator may recruit mentors who aren't needed.
 4. **After a crash in a top-up, nobody can add an exclusion for three minutes,** even once it has been run again and saved. A top-up in that time can pair someone with the person whom they were trying to exclude. They do get a 409.
 5. **Turkish capitals make two topics.** A mentor's `İletişim` doesn't match an employee's `iletişim`, so they aren't paired, though NOTES.md says that case makes no difference.
+
+## 2027-01-07, at 72bc3e2
+**No bug found.** This review looked where the one above didn't.
+
+### What was tried
+All of it was on the built program, with Postgres 15. Large companies and rounds were seeded by SQL.
+- Reorganizations of 12,000 people with up to five full years of pairs: a new head of the company took about 3 s. A mentor with 10,000 employees left in 2 s. Companies of 150,000 and 250,000 were matched and topped up, and a page of openings took at most 0.4 s.
+- Two copies of the server on one database: starting together on an upgrade, eight full top-ups at once (just one made pairs), and a matching amid hires, renames and new tokens.
+- Cutting the database's connections at 20 moments of matchings and top-ups, an outage, and SIGTERM during a matching. Each matching was saved whole or not at all, and could be run again.
+- An upgrade with data from the very first build (a42d3f2), and then `pg_dump` and a restore. Entries, exclusions, tokens and pairs came through, and later top-ups worked.
+- A full round after a small pilot, and one with every exclusion used, amid writes to another round. A round of 130,000 pairs, most of them ended, was read in 0.6 s, and a mentor's 10,000 pairs with the longest names in 0.4 s.
+- Malformed and contradictory patches, misspelled fields, cursors from another list or caller, and topics in other scripts and Unicode forms. The log's line for an exclusion doesn't say whom it excludes.
+
+### For the owner to decide
+README.md and NOTES.md rule out none of these. Each was seen, and could hurt a user.
+1. **A pair that someone ended can be made again the next year.** E ends their pair with M in 2027. Both enter 2028 with sql, as does the mentor N, after M. E gets M again, and N gets nobody. Only an exclusion prevents that, and ending a pair doesn't say so.
+2. **Rounds don't know of each other, and an old one can still be topped up.** M has capacity 1 in both 2027 and 2028, and mentors E in 2028. A top-up of 2027 then gives M a second running pair, and E a second running mentor. So a mistyped year pairs people by last year's entries, and ending those pairs leaves them on record.
+3. **Excluding one's current mentor gets 204, and the pair goes on.** Someone who does that to get away from their mentor isn't told that they also have to end the pair.
+4. **The coordinator can undo someone's exclusion without their knowing.** G excludes M. The coordinator makes a token for G, lifts the exclusion with it, and gives G another. A top-up pairs G with M. G's list is empty after any new token, so G can't tell. NOTES.md trusts the coordinator not to.
+5. **A steady run of the coordinator's own changes keeps a top-up from finishing.** In a full round, while the coordinator ended five pairs a second, a top-up ran for three minutes and got 500, "it may have been done". Alone it took 2 s. People's exclusions and entries are refused for as long as it runs.
+6. **A top-up ignores its `idempotency-key`,** though NOTES.md doesn't list it among the routes that do. A repeat with the same key has empty `new_pairs`, or pairs whoever has entered since. After a lost reply, only `started_at` shows who has to be told of a new pair.
+7. **Topics that look alike can differ.** `women's` doesn't match `women’s`, nor `public speaking` the same with two spaces or a no-break space, nor `sql` the same with a zero-width space after it. Shortages also respell a topic, so `IT` is reported as `it`, and `Straße` as `strasse`.
+8. **A very large move can fail with 503.** Giving the head of 150,000 people a manager took 24 s, and with 250,000 it ran out of time at 30 s. No quota limits the number of people. With 12,000, one of two such moves got 503 after 15 s while the coordinator made hundreds of other changes a second.
