@@ -7,7 +7,7 @@ import ./company { Company, Step }
 import ./scenes {
   Cast, end_pair, match_six, new_pairs_in, read_outcome, top_up_now, dismiss, each_route,
   member_bodies, exclude, set_manager, colleague, coordinator, match_now, offer, pairs_in, seek,
-  start_round, test_keys, with_server, openings_of, read_openings,
+  start_round, test_keys, with_server, openings_of, read_openings, refusal_in,
 }
 
 with scenarios
@@ -412,9 +412,7 @@ fn try_each_change(cast: Cast) -> Set<Text> {
     cat.client.delete("/rounds/2027/mentors/me"),
     end_pair(dan.client, dan, nia),
   ]
-  Set.of(replies.map(reply => {
-    if reply.status() == 204 { "204" } else { "{reply.status()} {reply.text_at("code")}" }
-  }))
+  Set.of(replies.map(reply => refusal_in(reply)))
 }
 
 test "a top-up refuses people's changes to exclusions and to its round, until it's saved" {
@@ -449,6 +447,38 @@ test "the coordinator can end a pair while a top-up runs, which then fills that 
     outcome = top_up_around(() => { expect end_pair(coordinator(), ann, mo).status() == 204 })
 
     expect new_pairs_in(outcome) == ["Cat with Mo"]
+  })
+}
+
+// The lock holds the top-up back as it inserts its pair, when all of its checks have passed.
+test "a top-up that's under way makes no pairs once a later round has one, and stops no changes" {
+  with_server(() => {
+    cast = match_six()
+    (pat, rae) = (colleague("Pat"), colleague("Rae"))
+    _ = offer(pat, ["sql"], 1)
+    before = read_outcome()
+
+    start_round(2028)
+    is_yearly = each(false, true)
+    if not is_yearly { _ = match_now(2028) }
+    _ = offer(rae, ["sql"], 1, year: 2028)
+    _ = seek(cast.cat, ["sql"], year: 2028)
+
+    (_, outcome, later) = tasks.all(
+      () => hold_lock("select 1 from person where id = {pat.id} for update", 0s, 2500ms),
+      () => {
+        _ = tasks.sleep(500ms)
+        top_up_now()
+      },
+      () => {
+        _ = tasks.sleep(1s)
+        if is_yearly { match_now(2028) } else { top_up_now(2028) }
+      },
+    )
+
+    expect pairs_in(later) == ["Cat with Rae"] and refusal_in(outcome) == "409 later_round"
+    expect read_outcome().body == before.body
+    expect try_each_change(cast).keys() == ["204"]
   })
 }
 

@@ -3,7 +3,7 @@ import server/scenarios { anonymous }
 import ./scenes {
   Cast, Colleague, colleague, coordinator, dismiss, end_pair, exclude, match_now, new_pairs_in,
   offer, openings_of, pairs_in, read_openings, seek, set_manager, start_round, test_keys,
-  top_up_now, with_new_token, with_server,
+  top_up_now, with_new_token, with_server, refusal_in,
 }
 
 with scenarios
@@ -24,10 +24,7 @@ fn match_seven() -> (Cast, Colleague) {
   (Cast { mo, nia, ann, bob, cat, dan }, pat)
 }
 
-fn refusal_of(who: Colleague, year: Int = 2027) -> Text {
-  reply = read_openings(who, year)
-  "{reply.status()} {reply.text_at("code")}"
-}
+fn refusal_of(who: Colleague, year: Int = 2027) -> Text { refusal_in(read_openings(who, year)) }
 
 test "openings are the mentors with a place free, whatever their topics and hours, in pages" {
   with_server(() => {

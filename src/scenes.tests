@@ -92,6 +92,11 @@ pub fn match_now(year: Int = 2027) -> Reply { coordinator().post("/rounds/{year}
 
 pub fn top_up_now(year: Int = 2027) -> Reply { coordinator().post("/rounds/{year}/top-ups", "") }
 
+// Returns the status, and its code if it's a refusal.
+pub fn refusal_in(reply: Reply) -> Text {
+  if reply.status() < 400 { "{reply.status()}" } else { "{reply.status()} {reply.text_at("code")}" }
+}
+
 pub fn new_pairs_in(reply: Reply) -> List<Text> {
   expect reply.status() == 201
   pairs_in(reply, "new_pairs")
@@ -145,6 +150,18 @@ pub fn match_six() -> Cast {
   _ = seek(dan, ["hiring"])
   expect pairs_in(match_now()) == ["Ann with Mo", "Bob with Mo", "Dan with Nia"]
   Cast { mo, nia, ann, bob, cat, dan }
+}
+
+pub data Trio { mo: Colleague, ann: Colleague, bob: Colleague }
+
+// Matches 2027, which gives Ann the one place, and leaves Bob waiting.
+pub fn match_three() -> Trio {
+  start_round()
+  (mo, ann, bob) = (colleague("Mo"), colleague("Ann"), colleague("Bob"))
+  _ = offer(mo, ["sql"], 1)
+  for employee in [ann, bob] { _ = seek(employee, ["sql"]) }
+  expect pairs_in(match_now()) == ["Ann with Mo"]
+  Trio { mo, ann, bob }
 }
 
 // Returns the method of each route, with a path for the round of 2027, for the second person, or
