@@ -6,7 +6,7 @@ import server/scenarios { Reply }
 import ./access { Side }
 import ./scenes {
   Colleague, colleague, coordinator, dismiss, exclude, read_openings, set_manager, start_round,
-  with_new_token,
+  with_new_token, refusal_in,
 }
 import ./week { Day, Span }
 
@@ -278,8 +278,21 @@ pub fn Company.judge_matching(edit self, year: Int, reply: Reply) {
 }
 
 pub fn Company.judge_top_up(edit self, year: Int, reply: Reply) {
+  if @is_overtaken(year) { return @judge_overtaken(year, reply) }
+
   @adopt(year, json.decode<ToppedUp>(reply.body).new_pairs)
   @judge_outcome(year, reply)
+}
+
+fn Company.is_overtaken(self, year: Int) -> Bool {
+  @pairs.any(pair => pair.year > year and not pair.has_ended)
+}
+
+fn Company.judge_overtaken(self, year: Int, reply: Reply) {
+  expect refusal_in(reply) == "409 later_round"
+  expect @pairs.any(pair => {
+    pair.year > year and not pair.has_ended and reply.text_at("error").contains("{pair.year}")
+  })
 }
 
 // Expects a matching's new pairs to follow every rule, for the company as it is now, and adds them.
@@ -354,6 +367,11 @@ data Opening is Json { id: Int, topics: List<Text> }
 pub fn Company.judge_openings(self, year: Int) {
   for id, person in @present {
     reply = read_openings(person, year)
+    if @is_overtaken(year) {
+      @judge_overtaken(year, reply)
+      continue
+    }
+
     if not @entered(year, :employee)
         .any(entry => entry.id == id and @partners_of(entry).is_empty()) {
       expect reply.status() == 409 and reply.text_at("code") == "not_waiting"

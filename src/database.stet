@@ -305,5 +305,15 @@ pub Migrations is db.Schema {
         """,
     ),
     db_rules.on_update("changed_entry_has_a_new_revision", "entry", "new.revision > old.revision"),
+
+    // A pair that didn't start when its round was matched is a top-up's.
+    db_rules.on_insert(
+      "top_up_is_of_the_latest_round",
+      "pair",
+      """
+        new.year >= (select coalesce(max(year), 0) from pair where ended_at is null)
+          or new.started_at = (select matched_at from round where round.year = new.year)
+        """,
+    ),
   ]
 }

@@ -91,6 +91,19 @@ test "the database refuses a second running mentor, and a pair that has ended be
   })
 }
 
+test "the database refuses a top-up's pair while a later round has one running" {
+  with_matched_round(() => {
+    start_round(2028)
+    _ = seek(colleague("Flo"), ["Go"], year: 2028)
+    _ = offer(colleague("Gus"), ["Go"], 1, year: 2028)
+    _ = match_now(2028)
+
+    expect breaks("top_up_is_of_the_latest_round", "insert into pair values (2027, 4, 2)")
+    expect refusal_of("update pair set ended_at = now() where year = 2028") is none
+    expect refusal_of("insert into pair values (2027, 4, 2)") is none
+  })
+}
+
 test "the database refuses a change to an entry that a draft wouldn't notice" {
   with_matched_round(() => {
     expect breaks("changed_entry_has_a_new_revision", "update entry set ranking = array[7]")

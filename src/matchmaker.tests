@@ -46,6 +46,26 @@ test "drawn top-ups follow every rule, and outcomes keep up with what happens be
   })
 }
 
+test "drawn top-ups of several years only make pairs while no later round has one running" (
+  seed: Int,
+) {
+  set_time_limit(5m)
+  with_server(() => {
+    var rng = random.new(seed), years: List<Int> = [2026, 2027, 2028]
+    var firm = Company.found(6, years)
+    for _ in 0..25 { firm.perform(firm.draw_step(edit rng)) }
+    rng.shuffle(edit years)
+    for year in years { firm.judge_matching(year, match_now(year)) }
+
+    for year in years {
+      for _ in 0..8 { firm.perform(firm.draw_step(edit rng)) }
+      firm.judge_openings(year)
+      firm.judge_top_up(year, top_up_now(year))
+      firm.judge_outcome(year, read_outcome(year))
+    }
+  })
+}
+
 // The lock holds a matching up just after it takes its snapshot, so its draft misses the change.
 fn commit_during_draft(change: sql.Statement) {
   with db.Pool = db.new_pool(), db.Db = test_db.of_scene() {
