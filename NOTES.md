@@ -23,6 +23,7 @@ A pair is *running* until it ends. An employee is *waiting* if they have an entr
 14. Someone who has left has no entry and no running pair.
 15. Every mentor among someone's openings has a place free, and is neither above nor below them in a reporting line.
 16. Reading openings changes nothing, and never makes a top-up start over.
+17. No top-up makes a pair while a later year's round has a running pair.
 
 ## Other rules
 ### Suitable pairs and preferences
@@ -57,10 +58,14 @@ A pair is *running* until it ends. An employee is *waiting* if they have an entr
 - Topics, free hours, rankings and who else is waiting make no difference either.
 - Each page is the round as it stands when it's read, even while a top-up runs. So a caller who gets a mentor between two pages gets 409 `not_waiting` for the second.
 
+### Later rounds
+- `later_round` names the latest year that has a running pair. It comes after `not_matched` and before `not_waiting`, and a top-up gets it even if it has no pairs to make.
+- Yearly matchings, entries, endings and outcomes take no notice of other rounds.
+
 ### While a matching runs
 - While any matching runs, adding or lifting an exclusion gets 409 `matching_runs`. During a top-up, so do people's changes to that round's entries and running pairs. Ending a pair that has already ended still gets 204.
 - The coordinator may end a pair while a top-up runs, which then starts over.
-- The refusals last until each matching is saved. One that fails counts until three minutes after it began, even if another top-up is saved meanwhile.
+- The refusals last until each matching is saved or refused. One that fails in another way counts until three minutes after it began, even if another top-up is saved meanwhile.
 - A matching starts over if, while it runs, an entrant leaves, a change to an entry that was already on its way lands, one of the round's pairs starts or ends, two entrants stop being kept apart by a reporting line or an exclusion, or two whom it paired start to be.
 - If writes to other rounds keep a large matching from being saved, all writes wait for it, for up to 15 seconds.
 

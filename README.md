@@ -47,7 +47,7 @@ Of the employees who wanted a topic, `unserved` have no mentor who knows it, and
 | `GET /rounds/:year/openings/me` | Person who is waiting | Lists their openings, in the form of `…/mentors`. Other people get 409 `not_waiting`, or `not_matched` before the matching |
 | `GET /healthz` | Anyone | Says that the server is up |
 
-A matched round still takes entries. While a top-up runs, people's changes to its round's entries and pairs get 409.
+A matched round still takes entries. While a top-up runs, people's changes to its round's entries and pairs get 409. While a later year's round has a running pair, a round's top-ups and openings get 409 `later_round`, and so does a top-up that was already under way.
 
 Openings are the mentors who have a place free, whatever their topics and hours. They leave out the caller's reporting line, anyone whose pair with the caller has ended in that round, and those in `GET /me/exclusions`. They reserve nothing. **A listed mentor may still be out of reach,** since leaving one out for any other exclusion would give it away.
 
@@ -76,6 +76,7 @@ A matching, whether yearly or a top-up, first works out a *draft* of its pairs a
 - In a running pair, neither person is above the other.
 - In a round, no mentor has more running pairs than their capacity, and no employee has two.
 - A new pair is of two different people who entered on those sides, and crosses no exclusion. They have no ended pair in that round, in either role.
+- A top-up's new pair isn't in an earlier round than any running pair.
 - A pair's people and its start never change, and nor does its end once it has one.
 - An entry isn't deleted while it has a running pair, and gets a new revision whenever it changes. Someone who has left has none.
 - A round's entries aren't added to or changed while it's closed and not yet matched. No round is opened or matched again.

@@ -226,6 +226,10 @@ Pairs is tables.Shared {
 
 pub fn all_pairs(_: Coordinator) -> sql.Writable<Pairs, sql.Everyone> { Pairs.rows() }
 
+pub fn latest_year_with_a_running_pair(edit tx: Tx) -> Int? {
+  row.required(tx.one<Int?>("select max(year) from {Pairs.rows()} where ended_at is null"))
+}
+
 pub fn own_pairs(me: Member) -> sql.Rows<Pairs> { pairs_of(me.id).read_only() }
 
 // A person may end their own pairs, and the coordinator anyone's.

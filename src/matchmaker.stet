@@ -1,5 +1,6 @@
 // Matches a round: loads what people stated, has a draft made and saves that. This is the only
 // module that reads everyone's exclusions, and it only returns outcomes.
+import error
 import format
 import json { Json }
 import sql { Row }
@@ -45,7 +46,16 @@ fn top_up(coordinator: Coordinator, year: Year, request: http.Request) -> Create
   }
 
   id = db.transaction(tx => rounds.begin_top_up(coordinator, edit tx, year))
-  Created(run(coordinator, request, year, :top_up(id)))
+  matched = run(coordinator, request, year, :top_up(id)) catch error.Error(e) {
+    // One that's refused has saved nothing, and has no more need to keep the round still.
+    if e.status == 409 {
+      db.transaction(tx => rounds.abandon_top_up(coordinator, edit tx, id))
+    }
+
+    fail e
+  }
+
+  Created(matched)
 }
 
 // A large round takes too long to match inside a transaction. So people's changes are first
@@ -116,8 +126,11 @@ fn try_save(coordinator: Coordinator, edit tx: Tx, year: Year, kind: Kind, draft
     }
   }
 
-  // If another yearly matching has won, this one is refused, and doesn't start over.
-  if kind is :yearly { rounds.check_unmatched(edit tx, year) }
+  // If another matching has overtaken this one, it's refused, and doesn't start over.
+  match kind {
+    :yearly => rounds.check_unmatched(edit tx, year)
+    :top_up(_) => rounds.check_takes_top_ups(edit tx, year)
+  }
 
   standings = load_standings(coordinator, edit tx, year)
   if not draft.still_holds(standings, pairs.load_running(coordinator, edit tx, year)) {

@@ -360,12 +360,11 @@ test "on every route, nothing that a member sends makes a matching start over" {
 
     if each(false, true) { _ = exclude(ann, mo.id) }
     route = each("matching", "top-ups")
-    if route == "top-ups" {
-      for year in [2026, 2027] { _ = match_now(year) }
-    }
-
     (method, path) = each(each_route().filter(served => served.0 != "GET"))
+    if route == "top-ups" { _ = match_now(2026) }
     undisturbed = seconds_to_match("/rounds/2026/{route}", _ => {})
+
+    if route == "top-ups" { _ = match_now(2027) }
     disturbed = seconds_to_match("/rounds/2027/{route}", _ => {
       for body in member_bodies { _ = ann.client.call(method, path, body) }
     })

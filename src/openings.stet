@@ -15,7 +15,7 @@ pub fn add_routes(edit router: http.Router<Identity>) {
 // A top-up honors every exclusion, but this only goes by those that the caller can list. Anyone can
 // see who the mentors are, so leaving one out for any other would give it away.
 fn list_openings(me: Member, edit tx: Tx, year: Year, paging: Paging) -> Page<Entrant> {
-  rounds.check_matched(edit tx, year)
+  rounds.check_takes_top_ups(edit tx, year)
   check_is_waiting(me, edit tx, year)
 
   openings = access.mentors_with_a_place(year).where("""

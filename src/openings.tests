@@ -75,18 +75,20 @@ test "someone's own running mentee can be an opening, since two people may mento
   })
 }
 
-test "another round's pairs and entries make no difference to openings" {
+test "other rounds make no difference to openings, unless a later one has a running pair" {
   with_server(() => {
     (Cast { mo, nia, cat, .. }, pat) = match_seven()
-    start_round(2028)
-    _ = seek(cat, ["sql"], year: 2028)
-    for mentor in [nia, pat] { _ = offer(mentor, ["sql"], 1, year: 2028) }
-    _ = offer(mo, ["sql"], 9, year: 2028)
-    expect pairs_in(match_now(2028)) == ["Cat with Nia"]
-    expect openings_of(cat) == ["Nia", "Pat"]
+    year = each(2026, 2028)
+    start_round(year)
+    _ = seek(cat, ["sql"], year: year)
+    for mentor in [nia, pat] { _ = offer(mentor, ["sql"], 1, year: year) }
+    _ = offer(mo, ["sql"], 9, year: year)
+    expect pairs_in(match_now(year)) == ["Cat with Nia"]
+    if year == 2026 { expect openings_of(cat) == ["Nia", "Pat"] }
 
-    _ = end_pair(cat.client, cat, nia, year: 2028)
-    expect openings_of(cat) == ["Nia", "Pat"] and openings_of(cat, 2028) == ["Mo", "Pat"]
+    _ = end_pair(cat.client, cat, nia, year: year)
+    expect openings_of(cat) == ["Nia", "Pat"]
+    if year == 2028 { expect openings_of(cat, 2028) == ["Mo", "Pat"] }
   })
 }
 

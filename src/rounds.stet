@@ -74,9 +74,14 @@ pub fn check_unmatched(edit tx: Tx, year: Year) {
   }
 }
 
-pub fn check_matched(edit tx: Tx, year: Year) {
+// Fails unless the round has been matched, and no later one has a running pair.
+pub fn check_takes_top_ups(edit tx: Tx, year: Year) {
   if find(edit tx, year).matched_at is none {
     fail error.conflict("That round hasn't been matched yet.", code: "not_matched")
+  }
+
+  if access.latest_year_with_a_running_pair(edit tx) is some(latest) and latest > year {
+    fail error.conflict("The round of {latest} has running pairs.", code: "later_round")
   }
 }
 
@@ -85,7 +90,7 @@ pub fn check_matched(edit tx: Tx, year: Year) {
 // Returns the top-up's id. Several may run at once, and each keeps the round still until it's
 // saved.
 pub fn begin_top_up(coordinator: Coordinator, edit tx: Tx, year: Year) -> Int {
-  check_matched(edit tx, year)
+  check_takes_top_ups(edit tx, year)
   row.required(tx.execute_one<Int>("""
     insert into {access.all_top_ups(coordinator)} (year, deadline)
     values ({year}, now() + {matching_time_limit}) returning id
@@ -93,6 +98,10 @@ pub fn begin_top_up(coordinator: Coordinator, edit tx: Tx, year: Year) -> Int {
 }
 
 pub fn finish_top_up(coordinator: Coordinator, edit tx: Tx, id: Int) {
+  tx.execute("delete from {access.all_top_ups(coordinator)} where id = {id}")
+}
+
+pub fn abandon_top_up(coordinator: Coordinator, edit tx: Tx, id: Int) {
   tx.execute("delete from {access.all_top_ups(coordinator)} where id = {id}")
 }
 
