@@ -154,6 +154,9 @@ const spellings: Map<Text, Text> = Map.of_pairs([
   ("go", "go"),
   (" GO", "go"),
   ("SQL", "sql"),
+  ("\u{feff}s\u{ad}ql", "sql"),
+  ("it's on", "it's on"),
+  ("İT’S \u{200b}\tON", "it's on"),
   ("sql\u{a0}", "sql"),
   ("Été", "été"),
   ("E\u{301}TE\u{301}", "été"),
