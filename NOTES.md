@@ -31,7 +31,8 @@ A pair is *running* until it ends. An employee is *waiting* if they have an entr
 - Nobody mentors someone above them in their reporting line either.
 - Free hours are hours of the week. A mentor may state some too, and otherwise counts as always free.
 - Ranked people come first, and the rest follow by how many topics they share. A tie goes to whoever entered first, and changing an entry keeps its place.
-- Topics are the same if they differ only in case or in spaces at their ends.
+- README.md says which topics are the same. An `İ` counts as `i` even if it's typed as a letter and a dot above. A topic's 60 characters are counted as typed.
+- A stored topic with nothing left is still shown in its entry, but matches nothing and is never a shortage.
 
 ### Entries
 - A person may be both an employee and a mentor, and may rank people who haven't entered.

@@ -49,6 +49,14 @@ Of the employees who wanted a topic, `unserved` have no mentor who knows it, and
 
 A matched round still takes entries. While a top-up runs, people's changes to its round's entries and pairs get 409. While a later year's round has a running pair, a round's top-ups and openings get 409 `later_round`, and so does a top-up that was already under way.
 
+Topics are the same if they differ only in these ways:
+- In case, or in whether an accented letter is one character or two.
+- In the invisible U+00AD, U+200B, U+2060 and U+FEFF, which are left out.
+- In whitespace. Any run of it then counts as one space, or none at the ends.
+- In `‘` or `’` for `'`, and `İ` for `i`.
+
+**Nothing else is merged,** so `café` and `cafe` are two topics, as are `data base` and `database`, or `IŞIK` and `ışık`. A topic with nothing left gets 400. Entries show topics as typed, and shortages show them as compared, in lower case.
+
 Openings are the mentors who have a place free, whatever their topics and hours. They leave out the caller's reporting line, anyone whose pair with the caller has ended in that round, and those in `GET /me/exclusions`. They reserve nothing. **A listed mentor may still be out of reach,** since leaving one out for any other exclusion would give it away.
 
 A list has up to 500 `items`. If it has a `next`, pass that as `?after=` for more.
@@ -67,7 +75,7 @@ A matching, whether yearly or a top-up, first works out a *draft* of its pairs a
 - A matching only asks for the entries of the year that was requested, and only succeeds once it has sent a draft to be saved under that year.
 - Deferred acceptance can't loop forever.
 
-**Where the proofs stop.** They don't see SQL. They take as given the entries that the draft gets, and the reporting lines, exclusions and pairs that are read just before saving. So reading all of those correctly, writing the outcome and showing it are only tested. An outcome that's read later gets its shortages from the same proved code. The standard library decides which spellings are one topic, and reads the stored hours. Nothing proves that a matching succeeds: it could panic, or start over until its time runs out. It then makes no pairs, and can be run again.
+**Where the proofs stop.** They don't see SQL. They take as given the entries that the draft gets, and the reporting lines, exclusions and pairs that are read just before saving. So reading all of those correctly, writing the outcome and showing it are only tested. An outcome that's read later gets its shortages from the same proved code. Which spellings are one topic is only tested, with every character and with drawn spellings. The standard library reads the stored hours. Nothing proves that a matching succeeds: it could panic, or start over until its time runs out. It then makes no pairs, and can be run again.
 
 **Checked on every matching:** nobody is loaded twice on one side, and no mentor is already over their capacity.
 

@@ -2,7 +2,6 @@
 import error
 import json { Json }
 import sql { Row }
-import unicode
 import server/db { Page, Tx }
 import server/http
 import server/row
@@ -11,6 +10,7 @@ import ./access { Entrant, Identity, Insider, Member, Paging, Side }
 import ./matching { max_employees, max_mentors }
 import ./pairs
 import ./rounds { Year }
+import ./spelling
 import ./week { Span }
 
 // Each write is safe to repeat, and storing its idempotency key would let anyone fill the database.
@@ -27,16 +27,17 @@ pub fn add_routes(edit router: http.Router<Identity>) {
 }
 
 type Topic = Text
-  where not unicode.trim(it).is_empty() and it.char_count() <= 60, "must have 1 to 60 characters"
+  where it.char_count() <= 60 and not spelling.key(it).is_empty(), "must have 1 to 60 characters"
 
 type Topics = List<Topic> where 1 <= it.size <= 20
 type FreeHours = List<Span> where 1 <= it.size <= 168
 type Ranking = List<Int> where it.size <= 100
 type Capacity = Int where 1 <= it <= max_employees
 
-// An entry as it's stored, for either side.
+// An entry as it's stored, for either side. An earlier build accepted topics that a form now
+// refuses, so those are read and shown as plain text.
 data Entry is Row {
-  topics: Topics,
+  topics: List<Text>,
   free_hours: json.AsText<FreeHours>,
   ranking: Ranking,
   capacity: Capacity?,
@@ -45,14 +46,15 @@ data Entry is Row {
 // ## Employees
 
 data EmployeeForm is Json { goals: Topics, free_hours: FreeHours, ranking: Ranking = [] }
+data ShownEmployee is Json { goals: List<Text>, free_hours: FreeHours, ranking: Ranking }
 
 fn list_employees(_: Insider, edit tx: Tx, year: Year, paging: Paging) -> Page<Entrant> {
   list(edit tx, year, :employee, paging)
 }
 
-fn show_employee(me: Member, edit tx: Tx, year: Year) -> EmployeeForm {
+fn show_employee(me: Member, edit tx: Tx, year: Year) -> ShownEmployee {
   entry = load(me, edit tx, year, :employee)
-  EmployeeForm { goals: entry.topics, free_hours: entry.free_hours.value, ranking: entry.ranking }
+  ShownEmployee { goals: entry.topics, free_hours: entry.free_hours.value, ranking: entry.ranking }
 }
 
 fn enter_employee(me: Member, edit tx: Tx, year: Year, form: EmployeeForm) {
@@ -75,13 +77,20 @@ data MentorForm is Json {
   ranking: Ranking = [],
 }
 
+data ShownMentor is Json {
+  expertise: List<Text>,
+  capacity: Capacity,
+  free_hours: FreeHours,
+  ranking: Ranking,
+}
+
 fn list_mentors(_: Insider, edit tx: Tx, year: Year, paging: Paging) -> Page<Entrant> {
   list(edit tx, year, :mentor, paging)
 }
 
-fn show_mentor(me: Member, edit tx: Tx, year: Year) -> MentorForm {
+fn show_mentor(me: Member, edit tx: Tx, year: Year) -> ShownMentor {
   entry = load(me, edit tx, year, :mentor)
-  MentorForm {
+  ShownMentor {
     expertise: entry.topics,
     capacity: entry.capacity else panic("a constraint gives every mentor a capacity"),
     free_hours: entry.free_hours.value,

@@ -1,11 +1,11 @@
 // A round as it's stored, and how that becomes the profiles that a matching takes.
 import json
 import sql { Row }
-import unicode
 import ./access { Side }
 import ./matching { Mentor }
 import ./preferences { Profile, TopicId }
 import ./rules
+import ./spelling
 import ./week { Span, Week }
 
 pub data EntryRow is Row {
@@ -30,12 +30,14 @@ pub fn EntryRow.parse(self) -> Entry {
   claim result.id == @id and result.ranking == @ranking and result.capacity == @capacity
   claim json.try_decode<List<Span>>(@free_hours) == result.free_hours
   claim every name: Text {
-    result.topics.has(name) == @topics.map(typed => unicode.name_key(typed)).has(name)
+    result.topics.has(name) == (name != "" and @topics.map(typed => spelling.key(typed)).has(name))
   }
 
+  // An earlier build stored topics that have nothing left.
+  keys = @topics.map(typed => spelling.key(typed)).filter(key => key != "")
   Entry {
     id: @id,
-    topics: Set.of(@topics.map(typed => unicode.name_key(typed))).keys(),
+    topics: Set.of(keys).keys(),
     free_hours: json.try_decode<List<Span>>(@free_hours)
       else panic("an entry saves its hours as spans"),
     ranking: @ranking,

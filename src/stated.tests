@@ -1,4 +1,5 @@
 import random
+import unicode
 
 fn compared(typed: Str) -> List<Text> {
   EntryRow { id: 1, topics: [typed], free_hours: "[]", ranking: [], capacity: none }.parse().topics
@@ -63,9 +64,9 @@ test "however a topic is typed, it's compared by its plain spelling" (seed: Int)
 // The limit on a matching's memory is tried with this character (slow/largest_outcome.sh).
 test "no character makes a topic longer than U+1D160 does" {
   set_time_limit(120s)
-  longest = unicode.name_key("\u{1d160}").size
+  longest = spelling.key("\u{1d160}").size
   for code in 0..=0x10ffff {
     char = Char.of(u32(code)) else continue
-    expect unicode.name_key("{char}").size <= longest
+    expect spelling.key("{char}").size <= longest
   }
 }
