@@ -5,7 +5,7 @@ import server/scenarios { Reply, kill, start, wait }
 import server/test_db
 import ./company { Company, Step }
 import ./scenes {
-  Cast, end_pair, match_six, new_pairs_in, read_outcome, top_up_now, dismiss, each_route,
+  Cast, Colleague, end_pair, match_six, new_pairs_in, read_outcome, top_up_now, dismiss, each_route,
   member_bodies, exclude, set_manager, colleague, coordinator, match_now, offer, pairs_in, seek,
   start_round, test_keys, with_server, openings_of, read_openings, refusal_in,
 }
@@ -552,5 +552,88 @@ test "a top-up that crashes makes no pairs, and stops changes for three minutes"
     expect try_each_change(cast).keys() == ["409 matching_runs"]
     wait(10s)
     expect try_each_change(cast).keys() == ["204"]
+  })
+}
+
+// ## A round that keeps changing
+
+// The coordinator's changes that spoil a draft. Only a top-up's round has pairs to end.
+type Spoiler = leaving | moving | ending
+
+// Each of Mo's would-be employees reports to Oz, who is a mentor too. Cat is left waiting for Pat.
+data Crowd { route: Text, mo: Colleague, cat: Colleague, employees: List<Colleague> }
+
+fn gather_crowd(size: Int, is_top_up: Bool) -> Crowd {
+  start_round()
+  (mo, oz) = (colleague("Mo"), colleague("Oz"))
+  for mentor in [mo, oz] { _ = offer(mentor, ["Go"], size) }
+  employees = List.filled_by(size, at => colleague("Employee {at}", oz.id))
+  for employee in employees { _ = seek(employee, ["Go"]) }
+  if is_top_up { _ = match_now() }
+
+  cat = colleague("Cat")
+  _ = seek(cat, ["Art"])
+  _ = offer(colleague("Pat"), ["Art"], 1)
+  Crowd {
+    route: "/rounds/2027/{if is_top_up { "top-ups" } else { "matching" }}",
+    mo,
+    cat,
+    employees,
+  }
+}
+
+fn Crowd.spoil(self, spoiler: Spoiler, turn: Int) {
+  employee = @employees[turn]
+  reply = match spoiler {
+    :leaving => dismiss(employee.id)
+    :moving => set_manager(employee.id, none)
+    :ending => end_pair(coordinator(), employee, @mo)
+  }
+
+  expect reply.status() == 204
+}
+
+fn each_spoiler(is_top_up: Bool) -> Spoiler {
+  each(Spoiler.all.filter(spoiler => is_top_up or spoiler != :ending))
+}
+
+test "any run of the coordinator's changes soon makes a matching give up, and refuse no more" {
+  set_time_limit(5m)
+  with_server(() => {
+    is_top_up = each(false, true)
+    (crowd, spoiler) = (gather_crowd(40, is_top_up), each_spoiler(is_top_up))
+    began = Clock.now()
+    reply = match_slowly(crowd.route, turn => if turn < 40 { crowd.spoil(spoiler, turn) })
+    expect refusal_in(reply) == "409 round_changing" and Clock.now() < began + 30s
+
+    expect exclude(crowd.cat, crowd.mo.id).status() == 204
+    expect refusal_in(seek(crowd.cat, ["Art"]))
+      == if is_top_up { "204" } else { "409 round_closed" }
+    expect not read_outcome().contains("Pat")
+    expect pairs_in(coordinator().post(crowd.route, "")).has("Cat with Pat")
+  })
+}
+
+// The statement stands for a change of Cat's that was on its way when the matching began.
+test "two of the coordinator's changes never make a matching give up, even after someone else's" {
+  set_time_limit(5m)
+  with_server(() => {
+    is_top_up = each(false, true)
+    (crowd, spoiler) = (gather_crowd(2, is_top_up), each_spoiler(is_top_up))
+    _ = exclude(crowd.cat, crowd.mo.id)
+    gap = each(1..=5)
+    reply = match_slowly(crowd.route, turn => {
+      if turn == 0 {
+        with db.Pool = db.new_pool(), db.Db = test_db.of_scene() {
+          _ = db.execute("delete from exclusion")
+        }
+      }
+
+      for at in 0..2 {
+        if turn == gap * (at + 1) { crowd.spoil(spoiler, at) }
+      }
+    })
+
+    expect pairs_in(reply).has("Cat with Pat")
   })
 }
