@@ -15,7 +15,7 @@ A pair is *running* until it ends. An employee is *waiting* if they have an entr
 6. A year's yearly matching is saved once, and no matching overlooks an entry that was accepted before it was saved.
 7. The shortages agree with the running pairs and with the list of the unmatched.
 8. A token that has ended can neither read nor change anything.
-9. Only the coordinator's changes can make a matching start over again and again.
+9. Only the coordinator's changes can make a matching start over again and again, or give up.
 10. A top-up never ends or changes an existing pair, and one that fails makes no pairs.
 11. Nobody has two running mentors in a round.
 12. Two people whose pair has ended get no new pair together in that round, in either role.
@@ -37,7 +37,7 @@ A pair is *running* until it ends. An employee is *waiting* if they have an entr
 ### Entries
 - A person may be both an employee and a mentor, and may rank people who haven't entered.
 - An entry's hours, ranking and capacity are shown only to its author. Openings show that a mentor has a place free, but not how many.
-- A round refuses entries from when its yearly matching begins until that's saved. If it fails, the round stays closed and the coordinator runs it again.
+- A round refuses entries from when its yearly matching begins until that's saved. If it fails or gives up, the round stays closed and the coordinator runs it again.
 - Changing an entry never ends a pair. Withdrawing one that has a running pair on its own side, or setting a capacity below one's running pairs, gets 409 `has_pairs`.
 - The routes for entries, exclusions and pairs ignore an `idempotency-key`, and run each time. So a withdrawal that's repeated gets 404.
 
@@ -66,7 +66,7 @@ A pair is *running* until it ends. An employee is *waiting* if they have an entr
 ### While a matching runs
 - While any matching runs, adding or lifting an exclusion gets 409 `matching_runs`. During a top-up, so do people's changes to that round's entries and running pairs. Ending a pair that has already ended still gets 204.
 - The coordinator may end a pair while a top-up runs, which then starts over.
-- The refusals last until each matching is saved or refused. One that fails in another way counts until three minutes after it began, even if another top-up is saved meanwhile.
+- The refusals last until each matching is saved, is refused or gives up. One that fails in another way counts until three minutes after it began, even if another top-up is saved meanwhile.
 - A matching starts over if, while it runs, an entrant leaves, a change to an entry that was already on its way lands, one of the round's pairs starts or ends, two entrants stop being kept apart by a reporting line or an exclusion, or two whom it paired start to be.
 - If writes to other rounds keep a large matching from being saved, all writes wait for it, for up to 15 seconds.
 

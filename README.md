@@ -49,6 +49,8 @@ Of the employees who wanted a topic, `unserved` have no mentor who knows it, and
 
 A matched round still takes entries. While a top-up runs, people's changes to its round's entries and pairs get 409. While a later year's round has a running pair, a round's top-ups and openings get 409 `later_round`, and so does a top-up that was already under way.
 
+A matching or a top-up starts over if the round changes under it, as when the coordinator records an entrant as a leaver, ends one of its pairs or moves an entrant. **It gives up if that happens on four tries in a row,** with 409 `round_changing` and no pairs made. That takes at least three changes by the coordinator, each during a different try, since other people's can only spoil the first. Run it again once the changes have stopped. A round stays closed if its yearly matching gives up.
+
 Topics are the same if they differ only in these ways:
 - In case, or in whether an accented letter is one character or two.
 - In the invisible U+00AD, U+200B, U+2060 and U+FEFF, which are left out.
@@ -75,7 +77,7 @@ A matching, whether yearly or a top-up, first works out a *draft* of its pairs a
 - A matching only asks for the entries of the year that was requested, and only succeeds once it has sent a draft to be saved under that year.
 - Deferred acceptance can't loop forever.
 
-**Where the proofs stop.** They don't see SQL. They take as given the entries that the draft gets, and the reporting lines, exclusions and pairs that are read just before saving. So reading all of those correctly, writing the outcome and showing it are only tested. An outcome that's read later gets its shortages from the same proved code. Which spellings are one topic is only tested, with every character and with drawn spellings. The standard library reads the stored hours. Nothing proves that a matching succeeds: it could panic, or start over until its time runs out. It then makes no pairs, and can be run again.
+**Where the proofs stop.** They don't see SQL. They take as given the entries that the draft gets, and the reporting lines, exclusions and pairs that are read just before saving. So reading all of those correctly, writing the outcome and showing it are only tested. An outcome that's read later gets its shortages from the same proved code. Which spellings are one topic is only tested, with every character and with drawn spellings. The standard library reads the stored hours. Nothing proves that a matching succeeds: it could panic, give up or run out of time. It then makes no pairs, and can be run again.
 
 **Checked on every matching:** nobody is loaded twice on one side, and no mentor is already over their capacity.
 
@@ -96,7 +98,8 @@ A matching, whether yearly or a top-up, first works out a *draft* of its pairs a
 - That exclusions stay hidden. Scenes are played with and without one that's plain, mutual, sealed, lifted or the reason why someone is unmatched, and outsiders' replies have to be the same (src/main.tests). How long a reply takes isn't compared. **Someone can still work an exclusion out from its effect,** as when they rank one of their openings, offer every hour, and a top-up leaves them waiting and that place free. **Exclusions aren't hidden from a coordinator who uses people's tokens,** and the coordinator is trusted not to.
 - On every route, that a token which has just ended is refused, that a person's repeated write stores nothing more, and that nothing which they send during a matching or a top-up makes it start over.
 - Which mentors are someone's openings, including that each has a place free and is outside their reporting line. The plain model judges those too. That reading them doesn't make a top-up start over is also tested, and the compiler checks that their route saves nothing.
+- When a matching gives up, and that people's own changes can't make it.
 - Who may end a pair, what a top-up refuses while it runs, and what an upgrade does for those who had left.
 - Who may see and do everything else, and races and crashes.
 
-The largest round, of 10,000 employees and 2,000 mentors with every list full, takes 12 to 20 seconds and about 650 MB in the program that `stet build` makes (test/largest_round.py). A top-up of everyone takes about as long, and reading the outcome takes half a second. If nearly all of their topics are different and as long as can be, matching or topping up takes 25 to 40 seconds and 1.5 GB, and reading takes 10 seconds (slow/largest_outcome.sh). An ordinary top-up of a full round, after 200 of its mentors have left, takes about a second (test/large_top_up.py). A page of openings takes under a tenth of a second, and under a second during a top-up (test/large_openings.py).
+The largest round, of 10,000 employees and 2,000 mentors with every list full, takes 12 to 20 seconds and about 650 MB in the program that `stet build` makes (test/largest_round.py). A top-up of everyone takes about as long, and reading the outcome takes half a second. If nearly all of their topics are different and as long as can be, matching or topping up takes 25 to 40 seconds and 1.5 GB, and reading takes 10 seconds (slow/largest_outcome.sh). An ordinary top-up of a full round, after 200 of its mentors have left, takes about a second (test/large_top_up.py). Amid five leavers a second, a full round's matching or top-up gives up in a few seconds (test/changing_round.py). A page of openings takes under a tenth of a second, and under a second during a top-up (test/large_openings.py).

@@ -128,12 +128,13 @@ pub fn lock_round_shared(edit tx: Tx, year: Int) -> Round? {
   tx.one<Round>("select * from {Round.rows()} where year = {year} for share")
 }
 
-pub type TopUps {}
-TopUps is tables.Shared { name = "top_up" }
+// Despite its name, the table has yearly matchings' holds too.
+pub type Holds {}
+Holds is tables.Shared { name = "top_up" }
 
-pub fn top_ups() -> sql.Rows<TopUps> { TopUps.rows().read_only() }
+pub fn holds() -> sql.Rows<Holds> { Holds.rows().read_only() }
 
-pub fn all_top_ups(_: Coordinator) -> sql.Writable<TopUps, sql.Everyone> { TopUps.rows() }
+pub fn all_holds(_: Coordinator) -> sql.Writable<Holds, sql.Everyone> { Holds.rows() }
 
 // ## Entries
 

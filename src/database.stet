@@ -190,7 +190,7 @@ pub Migrations is db.Schema {
       "exists (select 1 from round where round.year = old.year and matched_at is null)",
     ),
 
-    // When the round's latest matching runs out of time.
+    // This is no longer used, since a yearly matching now has a row in `top_up`.
     db.step("add_matching_deadline", "alter table round add matching_deadline timestamptz"),
 
     // Each pair so far was made by its round's yearly matching.
@@ -283,7 +283,7 @@ pub Migrations is db.Schema {
         """,
     ),
 
-    // Each top-up that has begun and hasn't been saved, with when it runs out of time.
+    // Each matching's hold on its round, with when it runs out of time (src/holds.stet).
     db.step(
       "create_top_up",
       """

@@ -7,7 +7,7 @@ import server/http
 import server/row
 import server/verbs { Verbs }
 import ./access { Identity, Member, Paging, Person }
-import ./rounds
+import ./holds
 
 pub fn add_routes(edit router: http.Router<Identity>) {
   router.query("GET /me/exclusions", list_excluded)
@@ -32,7 +32,7 @@ pub fn listed(me: Member) -> sql.Rows<Person> {
 
 // Neither write's reply depends on a sealed exclusion, or a new token could probe for one.
 fn add_exclusion(me: Member, edit tx: Tx, id: Int) {
-  check_no_matching_runs(edit tx)
+  holds.check_no_matching_runs(edit tx)
   if id == me.id { fail error.bad_request("You can't exclude yourself.") }
   _ = error.found(tx.find<Person>(access.directory(), id))
 
@@ -49,13 +49,6 @@ fn add_exclusion(me: Member, edit tx: Tx, id: Int) {
 }
 
 fn lift_exclusion(me: Member, edit tx: Tx, id: Int) {
-  check_no_matching_runs(edit tx)
+  holds.check_no_matching_runs(edit tx)
   tx.execute("delete from {access.own_exclusions(me)} where excluded_id = {id}")
-}
-
-// A change can spoil a draft, so anyone could otherwise keep a matching from ever ending.
-fn check_no_matching_runs(edit tx: Tx) {
-  if rounds.is_any_being_matched(edit tx) {
-    fail error.conflict("A matching is running. Try again in a few minutes.", code: "matching_runs")
-  }
 }

@@ -9,6 +9,7 @@ import server/http { Created }
 import server/verbs { Verbs }
 import ./access { Coordinator, Identity, Side }
 import ./drafts { Draft }
+import ./holds { Hold }
 import ./outcomes { NamedPair, Outcome }
 import ./pairs
 import ./rounds { Year }
@@ -21,7 +22,9 @@ pub fn add_routes(edit router: http.Router<Identity>) {
   })
 }
 
-type Kind = yearly | top_up(id: Int)
+type Kind = yearly | top_up
+
+data Attempt { kind: Kind, hold: Hold }
 
 fn match_round(coordinator: Coordinator, year: Year, request: http.Request) -> Created<Outcome> {
   // It only succeeds once an outcome has been handed over to be saved, under this year.
@@ -32,8 +35,8 @@ fn match_round(coordinator: Coordinator, year: Year, request: http.Request) -> C
     loaded_year == year and rounds.begin_matching(year: year) returned _
   }
 
-  db.transaction(tx => rounds.begin_matching(coordinator, edit tx, year))
-  Created(run(coordinator, request, year, :yearly).outcome.value)
+  hold = db.transaction(tx => rounds.begin_matching(coordinator, edit tx, year))
+  Created(run(coordinator, request, year, Attempt { kind: :yearly, hold }).outcome.value)
 }
 
 data Matched is Json { outcome: format.Flat<Outcome>, new_pairs: List<NamedPair> }
@@ -45,24 +48,35 @@ fn top_up(coordinator: Coordinator, year: Year, request: http.Request) -> Create
     loaded_year == year and rounds.begin_top_up(year: year) returned _
   }
 
-  id = db.transaction(tx => rounds.begin_top_up(coordinator, edit tx, year))
-  matched = run(coordinator, request, year, :top_up(id)) catch error.Error(e) {
-    // One that's refused has saved nothing, and has no more need to keep the round still.
+  hold = db.transaction(tx => rounds.begin_top_up(coordinator, edit tx, year))
+  Created(run(coordinator, request, year, Attempt { kind: :top_up, hold }))
+}
+
+fn run(coordinator: Coordinator, request: http.Request, year: Year, attempt: Attempt) -> Matched {
+  draft_and_save(coordinator, request, year, attempt) catch error.Error(e) {
+    // One that's refused has saved nothing, and has no more need to hold the round.
     if e.status == 409 {
-      db.transaction(tx => rounds.abandon_top_up(coordinator, edit tx, id))
+      db.transaction(tx => attempt.hold.release(coordinator, edit tx))
     }
 
     fail e
   }
-
-  Created(matched)
 }
+
+// People's changes that were already on their way can spoil the first draft. They can't spoil a
+// later one, since the database refuses them once `try_save` has read what they would change. That
+// leaves room for two of the coordinator's changes.
+const max_drafts = 4
 
 // A large round takes too long to match inside a transaction. So people's changes are first
 // stopped, and a draft is only saved if nothing else has spoiled it meanwhile.
-fn run(coordinator: Coordinator, request: http.Request, year: Year, kind: Kind) -> Matched {
-  // This ends at the request's time limit, if every draft is spoiled until then.
-  loop {
+fn draft_and_save(
+  coordinator: Coordinator,
+  request: http.Request,
+  year: Year,
+  attempt: Attempt,
+) -> Matched {
+  for _ in 0..max_drafts {
     (employees, mentors, standings, running) = db.snapshot(
       tx => (
         load_entries(coordinator, edit tx, year, :employee),
@@ -77,7 +91,7 @@ fn run(coordinator: Coordinator, request: http.Request, year: Year, kind: Kind) 
 
     // The reply is read before the commit, so that no pairs are made if reading it fails.
     (listed, unmatched) = db.transaction(tx => {
-      if not try_save(coordinator, edit tx, year, kind, draft) { return none }
+      if not try_save(coordinator, edit tx, year, attempt, draft) { return none }
       some(outcomes.load_lists(coordinator, edit tx, year))
     }) else continue
 
@@ -90,12 +104,20 @@ fn run(coordinator: Coordinator, request: http.Request, year: Year, kind: Kind) 
     outcome = Outcome { pairs: listed, unmatched, shortages: draft.shortages }
     return Matched { outcome: format.Flat(outcome), new_pairs }
   }
+
+  fail error.conflict("That round kept changing, so no pairs were made.", code: "round_changing")
 }
 
 data NewPair is Row { year: Int, pair: Pair }
 
 // Returns false, and saves nothing, if the draft is spoiled.
-fn try_save(coordinator: Coordinator, edit tx: Tx, year: Year, kind: Kind, draft: Draft) -> Bool {
+fn try_save(
+  coordinator: Coordinator,
+  edit tx: Tx,
+  year: Year,
+  attempt: Attempt,
+  draft: Draft,
+) -> Bool {
   // What's saved follows every rule, for people as this transaction finds them.
   claim before save(_, _, saved_year, _, saved) {
     last load_standings(_, _, loaded_year) returned now
@@ -127,9 +149,9 @@ fn try_save(coordinator: Coordinator, edit tx: Tx, year: Year, kind: Kind, draft
   }
 
   // If another matching has overtaken this one, it's refused, and doesn't start over.
-  match kind {
+  match attempt.kind {
     :yearly => rounds.check_unmatched(edit tx, year)
-    :top_up(_) => rounds.check_takes_top_ups(edit tx, year)
+    :top_up => rounds.check_takes_top_ups(edit tx, year)
   }
 
   standings = load_standings(coordinator, edit tx, year)
@@ -137,14 +159,14 @@ fn try_save(coordinator: Coordinator, edit tx: Tx, year: Year, kind: Kind, draft
     return false
   }
 
-  save(coordinator, edit tx, year, kind, draft)
+  save(coordinator, edit tx, year, attempt, draft)
   true
 }
 
-fn save(coordinator: Coordinator, edit tx: Tx, year: Year, kind: Kind, draft: Draft) {
-  match kind {
+fn save(coordinator: Coordinator, edit tx: Tx, year: Year, attempt: Attempt, draft: Draft) {
+  match attempt.kind {
     :yearly => rounds.mark_matched(coordinator, edit tx, year)
-    :top_up(id) => rounds.finish_top_up(coordinator, edit tx, id)
+    :top_up => rounds.finish_top_up(coordinator, edit tx, attempt.hold)
   }
 
   _ = tx.insert_all(access.all_pairs(coordinator), draft.pairs.map(pair => NewPair { year, pair }))

@@ -110,7 +110,16 @@ fn hold_lock(lock: sql.Statement, from: Duration, until: Duration) {
   with db.Pool = db.new_pool(), db.Db = test_db.of_scene() {
     db.transaction_no_retry(tx => {
       _ = tx.execute_and_count(lock)
-      _ = tasks.sleep(until - from)
+
+      // A transaction that's idle for three seconds is ended.
+      var left = until - from
+      while left > 2500ms {
+        _ = tasks.sleep(2s)
+        _ = tx.one<Int>("select 1")
+        left -= 2s
+      }
+
+      _ = tasks.sleep(left)
     })
   }
 }
@@ -134,7 +143,6 @@ fn match_during<T: Copy + Owned>(
     () => {
       _ = tasks.sleep(1s)
       with db.Pool = db.new_pool(), db.Db = test_db.of_scene() {
-        _ = db.execute("update round set matching_deadline = null")
         _ = db.execute("update top_up set deadline = now()")
       }
 
@@ -635,5 +643,37 @@ test "two of the coordinator's changes never make a matching give up, even after
     })
 
     expect pairs_in(reply).has("Cat with Pat")
+  })
+}
+
+// Each of them is let in before the matching begins, and then waits for a lock of its own.
+test "people's changes that land one after another can't make a matching give up" {
+  set_time_limit(5m)
+  with_server(() => {
+    crowd = gather_crowd(6, each(false, true))
+    for employee in crowd.employees { _ = exclude(employee, crowd.mo.id) }
+    gap = each(2s, 3s, 4s)
+
+    (_, lifts, reply) = tasks.all(
+      () => tasks.map_index(
+        6,
+        at => hold_lock(
+          "select 1 from exclusion where person_id = {crowd.employees[at].id} for update",
+          0s,
+          2s + gap * at,
+        ),
+      ),
+      () => tasks.map(crowd.employees, employee => {
+        _ = tasks.sleep(500ms)
+        employee.client.with_timeout(1m).delete("/me/exclusions/{crowd.mo.id}")
+      }),
+      () => {
+        _ = tasks.sleep(1s)
+        match_slowly(crowd.route, _ => {})
+      },
+    )
+
+    expect pairs_in(reply).has("Cat with Pat")
+    expect lifts[0].status() == 204 and lifts.any(lift => refusal_in(lift) == "409 matching_runs")
   })
 }

@@ -6,17 +6,14 @@ import server/db { Tx }
 import server/http
 import server/verbs { Verbs }
 import ./access { Coordinator, Identity, Member, Pairs, Side }
+import ./holds
 import ./pairs
 import ./rounds { Year }
 import ./shortages { Shortage }
 import ./stated { Entries, EntryRow }
 
 // An outcome can have 200,000 shortages, which is 150 MB of JSON.
-pub const limits = http.Options {
-  cpu: 60s,
-  time_limit: rounds.matching_time_limit,
-  memory: 2 << 30,
-}
+pub const limits = http.Options { cpu: 60s, time_limit: holds.time_limit, memory: 2 << 30 }
 
 pub fn add_routes(edit router: http.Router<Identity>) {
   router.with(limits, group => group.read("GET /rounds/:year/matching", show_outcome))

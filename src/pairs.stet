@@ -5,6 +5,7 @@ import server/http
 import server/row
 import server/verbs { Verbs }
 import ./access { Coordinator, Identity, Insider, Member, Side }
+import ./holds
 import ./rounds { Year }
 import ./stated { Pair }
 
@@ -20,7 +21,7 @@ fn end(caller: Insider, edit tx: Tx, year: Year, employee_id: Int, mentor_id: In
   is_running = error.found(tx.one<Bool>("select ended_at is null from {pair}"))
   if not is_running { return }
 
-  if caller.member_id is not none { rounds.check_no_top_up_runs(edit tx, year) }
+  if caller.member_id is not none { holds.check_no_top_up_runs(edit tx, year) }
   tx.execute("update {pair} set ended_at = now()")
 }
 

@@ -4,9 +4,9 @@ import error
 import json { Json }
 import server/db { Page, Tx }
 import server/http { Created }
-import server/row
 import server/verbs { Verbs }
 import ./access { Coordinator, Identity, Insider, Paging, Round }
+import ./holds { Hold }
 
 pub fn add_routes(edit router: http.Router<Identity>) {
   router.query("GET /rounds", list_rounds)
@@ -38,34 +38,24 @@ pub fn keep_open(edit tx: Tx, year: Year) {
     fail error.conflict("That round has closed.", code: "round_closed")
   }
 
-  check_no_top_up_runs(edit tx, year)
+  holds.check_no_top_up_runs(edit tx, year)
 }
-
-pub const matching_time_limit = 3m
 
 // Closes the round. It may be closed already, so that a matching that failed can be retried.
-pub fn begin_matching(coordinator: Coordinator, edit tx: Tx, year: Year) {
+pub fn begin_matching(coordinator: Coordinator, edit tx: Tx, year: Year) -> Hold {
   check_unmatched(edit tx, year)
   tx.execute("""
-    update {access.all_rounds(coordinator)}
-    set closed_at = coalesce(closed_at, now()), matching_deadline = now() + {matching_time_limit}
+    update {access.all_rounds(coordinator)} set closed_at = coalesce(closed_at, now())
     where year = {year}
     """)
+  holds.begin(coordinator, edit tx, year)
 }
 
-// A matching that failed may have had no chance to say so, and so counts until its time is up.
-pub fn is_any_being_matched(edit tx: Tx) -> Bool {
-  tx.one<Int>("""
-    select year from {access.rounds()}
-    where matched_at is null and matching_deadline > now()
-    union all select year from {access.top_ups()} where deadline > now() limit 1
-    """)
-    is not none
-}
-
+// Any other yearly matching of the round can only be refused now, so its hold goes too.
 pub fn mark_matched(coordinator: Coordinator, edit tx: Tx, year: Year) {
   check_unmatched(edit tx, year)
   tx.execute("update {access.all_rounds(coordinator)} set matched_at = now() where year = {year}")
+  holds.release_all(coordinator, edit tx, year)
 }
 
 pub fn check_unmatched(edit tx: Tx, year: Year) {
@@ -85,33 +75,11 @@ pub fn check_takes_top_ups(edit tx: Tx, year: Year) {
   }
 }
 
-// ## Top-ups
-
-// Returns the top-up's id. Several may run at once, and each keeps the round still until it's
-// saved.
-pub fn begin_top_up(coordinator: Coordinator, edit tx: Tx, year: Year) -> Int {
+pub fn begin_top_up(coordinator: Coordinator, edit tx: Tx, year: Year) -> Hold {
   check_takes_top_ups(edit tx, year)
-  row.required(tx.execute_one<Int>("""
-    insert into {access.all_top_ups(coordinator)} (year, deadline)
-    values ({year}, now() + {matching_time_limit}) returning id
-    """))
+  holds.begin(coordinator, edit tx, year)
 }
 
-pub fn finish_top_up(coordinator: Coordinator, edit tx: Tx, id: Int) {
-  tx.execute("delete from {access.all_top_ups(coordinator)} where id = {id}")
-}
-
-pub fn abandon_top_up(coordinator: Coordinator, edit tx: Tx, id: Int) {
-  tx.execute("delete from {access.all_top_ups(coordinator)} where id = {id}")
-}
-
-// A change to an entry or a pair spoils a draft, so anyone could otherwise keep it from being
-// saved.
-pub fn check_no_top_up_runs(edit tx: Tx, year: Year) {
-  running = tx.one<Int>(
-    "select id from {access.top_ups()} where year = {year} and deadline > now() limit 1"
-  )
-  if running is not none {
-    fail error.conflict("A top-up is running. Try again in a few minutes.", code: "matching_runs")
-  }
+pub fn finish_top_up(coordinator: Coordinator, edit tx: Tx, hold: Hold) {
+  hold.release(coordinator, edit tx)
 }

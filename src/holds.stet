@@ -1,0 +1,42 @@
+// A matching holds its round while it runs. People's changes could spoil its drafts, so anyone
+// could otherwise keep it from being saved. Several matchings may hold a round at once.
+import error
+import server/db { Tx }
+import server/row
+import ./access { Coordinator }
+
+// A matching that failed may have had no chance to say so, and so holds on until its time is up.
+pub const time_limit = 3m
+
+pub type Hold { id: Int }
+
+pub fn begin(coordinator: Coordinator, edit tx: Tx, year: Int) -> Hold {
+  id = tx.execute_one<Int>("""
+    insert into {access.all_holds(coordinator)} (year, deadline)
+    values ({year}, now() + {time_limit}) returning id
+    """)
+  Hold { id: row.required(id) }
+}
+
+pub fn Hold.release(self, coordinator: Coordinator, edit tx: Tx) {
+  tx.execute("delete from {access.all_holds(coordinator)} where id = {@id}")
+}
+
+pub fn release_all(coordinator: Coordinator, edit tx: Tx, year: Int) {
+  tx.execute("delete from {access.all_holds(coordinator)} where year = {year}")
+}
+
+pub fn check_no_matching_runs(edit tx: Tx) {
+  if tx.one<Int>("select id from {access.holds()} where deadline > now() limit 1") is not none {
+    fail error.conflict("A matching is running. Try again in a few minutes.", code: "matching_runs")
+  }
+}
+
+// Only a top-up can hold a round that takes entries or has pairs.
+pub fn check_no_top_up_runs(edit tx: Tx, year: Int) {
+  running =
+    tx.one<Int>("select id from {access.holds()} where year = {year} and deadline > now() limit 1")
+  if running is not none {
+    fail error.conflict("A top-up is running. Try again in a few minutes.", code: "matching_runs")
+  }
+}
