@@ -545,7 +545,7 @@ test "reading openings doesn't make a top-up start over" {
   })
 }
 
-test "a top-up that crashes makes no pairs, and stops changes for three minutes" {
+test "a top-up that crashes makes no pairs, and stops changes for three minutes or until the next" {
   with_server(() => {
     cast = match_six()
     _ = offer(colleague("Pat"), ["sql"], 1)
@@ -554,11 +554,14 @@ test "a top-up that crashes makes no pairs, and stops changes for three minutes"
     start([])
     expect read_outcome().body == before.body
 
-    // Another top-up can't know that the first one isn't still running.
-    if each(false, true) { expect new_pairs_in(top_up_now()) == ["Cat with Pat"] }
     wait(170s)
     expect try_each_change(cast).keys() == ["409 matching_runs"]
-    wait(10s)
+    if each(false, true) {
+      wait(10s)
+    } else {
+      expect new_pairs_in(top_up_now()) == ["Cat with Pat"]
+    }
+
     expect try_each_change(cast).keys() == ["204"]
   })
 }

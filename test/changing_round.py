@@ -1,6 +1,10 @@
 #!/usr/bin/env python3
-"""Matches and tops up a full round while the coordinator makes five changes a second."""
+"""Matches and tops up a full round while the coordinator makes five changes a second.
+
+The server is then killed during a top-up, and started again.
+"""
 import time
+from concurrent.futures import ThreadPoolExecutor
 
 from harness import (
     COORDINATOR, EMPLOYEES, MENTORS, amid, as_coordinator, call, new_token, run_sql, serving, timed,
@@ -8,6 +12,7 @@ from harness import (
 
 LAST = EMPLOYEES + MENTORS
 ROUND = "/rounds/2027"
+HOURS = [{"day": "mon", "from": 9, "to": 12}]
 
 # Everyone has two topics, and there are places for four employees in five.
 SEED = f"""
@@ -25,6 +30,10 @@ leavers = iter(range(MENTORS + 1, LAST))
 
 def record_a_leaver():
     return call(COORDINATOR, "PATCH", f"/people/{next(leavers)}", {"is_active": False})[0]
+
+
+def end_pair(token, pair):
+    return call(token, "DELETE", f"{ROUND}/pairs/{pair['employee_id']}/{pair['mentor_id']}")[0]
 
 
 def pairs_made():
@@ -50,7 +59,7 @@ def check_answers_amid(change, route, token):
     return status
 
 
-def main():
+def match_amid_changes():
     as_coordinator("POST", "/rounds", {"year": 2027})
     timed("seeding", lambda: run_sql(SEED))
     token = new_token(LAST)
@@ -58,11 +67,7 @@ def main():
         timed("matching", lambda: as_coordinator("POST", f"{ROUND}/matching"))
 
     pairs = reversed(pairs_made())
-
-    def end_a_pair():
-        return call(COORDINATOR, "DELETE", ROUND + "/pairs/{employee_id}/{mentor_id}".format(**next(pairs)))[0]
-
-    for change in [record_a_leaver, end_a_pair]:
+    for change in [record_a_leaver, lambda: end_pair(COORDINATOR, next(pairs))]:
         check_answers_amid(change, "top-ups", token)
         as_coordinator("POST", f"{ROUND}/top-ups")
 
@@ -74,5 +79,43 @@ def main():
     assert set(statuses) == {204}
 
 
+def top_up():
+    return call(COORDINATOR, "POST", f"{ROUND}/top-ups")[0]
+
+
+def kill_during_a_top_up(server):
+    token = new_token(LAST)
+    with ThreadPoolExecutor(1) as pool:
+        cut_short = pool.submit(top_up)
+        while call(token, "PUT", "/me/exclusions/1")[0] == 204:
+            assert not cut_short.done()
+        server.kill()
+        assert cut_short.exception() is not None
+
+
+def go_on_after_the_crash():
+    assert top_up() == 201
+    token = new_token(LAST)
+    changes = [
+        ("PUT", "/me/exclusions/2"),
+        ("PUT", f"{ROUND}/employees/me", {"goals": ["art"], "free_hours": HOURS}),
+        ("DELETE", "/me/exclusions/2"),
+        ("PUT", f"{ROUND}/employees/me", {"goals": ["zen"], "free_hours": HOURS}),
+    ]
+    assert [call(token, *change)[0] for change in changes] == [204] * 4
+    pair = next(pair for pair in pairs_made() if "ended_at" not in pair)
+    assert end_pair(new_token(pair["employee_id"]), pair) == 204
+
+    with ThreadPoolExecutor(2) as pool:
+        statuses, _ = amid(
+            [lambda turn: call(token, *changes[turn % 4])],
+            lambda: list(pool.map(lambda _: top_up(), range(2))),
+        )
+    assert statuses == [201, 201], statuses
+
+
+with serving() as server:
+    match_amid_changes()
+    kill_during_a_top_up(server)
 with serving():
-    main()
+    go_on_after_the_crash()

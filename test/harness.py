@@ -57,7 +57,7 @@ def serving():
     )
     try:
         wait_for_server()
-        yield
+        yield server
     finally:
         server.terminate()
         server.wait()
