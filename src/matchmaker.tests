@@ -1,7 +1,7 @@
 import keys
 import random
 import tasks
-import server/scenarios { Reply, kill, start, wait }
+import server/scenarios { Reply, kill, power_loss, set_peer, start, wait }
 import server/test_db
 import ./company { Company, Step }
 import ./scenes {
@@ -678,5 +678,79 @@ test "people's changes that land one after another can't make a matching give up
 
     expect pairs_in(reply).has("Cat with Pat")
     expect lifts[0].status() == 204 and lifts.any(lift => refusal_in(lift) == "409 matching_runs")
+  })
+}
+
+// ## Matchings that never finish
+
+type Mishap = kill | power_loss | outage
+
+// Begins a matching, and ends it during its first draft.
+fn cut_short(route: Str, mishap: Mishap) {
+  (_, _, reply) = tasks.all(
+    () => hold_lock("lock table entry", 0s, 2s) catch _ {},
+    () => {
+      _ = tasks.sleep(1s)
+      match mishap {
+        :kill => kill()
+        :power_loss => power_loss()
+        :outage => set_peer("sql", :down)
+      }
+    },
+    () => {
+      _ = tasks.sleep(500ms)
+      coordinator().with_timeout(1m).post(route, "")
+    },
+  )
+
+  expect reply.end is not :status(201)
+  if mishap == :outage { set_peer("sql", :ok) } else { start([]) }
+}
+
+test "however a round's matchings were cut short, their refusals end once a later one is saved" {
+  set_time_limit(5m)
+  with_server(() => {
+    crowd = gather_crowd(1, each(false, true))
+    for _ in 0..each(1, 2) { cut_short(crowd.route, each(Mishap.all)) }
+
+    // Another round's matchings say nothing of this one's.
+    start_round(2028)
+    expect match_now(2028).status() == 201 and top_up_now(2028).status() == 201
+    expect refusal_in(exclude(crowd.cat, crowd.mo.id)) == "409 matching_runs"
+
+    expect coordinator().post(crowd.route, "").status() == 201
+    for reply in [
+      exclude(crowd.cat, crowd.mo.id),
+      seek(crowd.cat, ["Zen"]),
+      end_pair(crowd.mo.client, crowd.employees[0], crowd.mo),
+    ] {
+      expect reply.status() == 204
+    }
+  })
+}
+
+// The leaver spoils the first top-up's draft, so that a later one is saved while it's still
+// running.
+test "a top-up that later ones overtake still can't be stopped by someone who keeps changing" {
+  set_time_limit(5m)
+  with_server(() => {
+    crowd = gather_crowd(1, true)
+    eve = colleague("Eve")
+    _ = seek(eve, ["Zen"])
+    (count, gap) = (each(1, 4), each(1s, 2s, 3s))
+    (first, later) = tasks.all(
+      () => match_slowly(crowd.route, turn => {
+        if turn == 0 { crowd.spoil(:leaving, 0) }
+        _ = seek(eve, ["Zen {turn}"])
+        _ = eve.client.call(["PUT", "DELETE"][turn % 2], "/me/exclusions/{crowd.mo.id}", "")
+      }),
+      () => tasks.map_index(count, at => {
+        _ = tasks.sleep(gap * (at + 1))
+        coordinator().with_timeout(5m).post(crowd.route, "")
+      }),
+    )
+
+    expect ([first] + later).flat_map(reply => new_pairs_in(reply)) == ["Cat with Pat"]
+    expect seek(eve, ["Zen"]).status() == 204
   })
 }
