@@ -677,7 +677,12 @@ test "people's changes that land one after another can't make a matching give up
     )
 
     expect pairs_in(reply).has("Cat with Pat")
-    expect lifts[0].status() == 204 and lifts.any(lift => refusal_in(lift) == "409 matching_runs")
+
+    // The database decides which of them to run again, and those may then be refused.
+    for at, lift in lifts {
+      is_lifted = crowd.employees[at].client.get("/me/exclusions").int_at("items.size") == 0
+      expect refusal_in(lift) == if is_lifted { "204" } else { "409 matching_runs" }
+    }
   })
 }
 
