@@ -66,7 +66,8 @@ A pair is *running* until it ends. An employee is *waiting* if they have an entr
 ### While a matching runs
 - While any matching runs, adding or lifting an exclusion gets 409 `matching_runs`. During a top-up, so do people's changes to that round's entries and running pairs. Ending a pair that has already ended still gets 204.
 - The coordinator may end a pair while a top-up runs, which then starts over.
-- The refusals last until each matching is saved, is refused or gives up. One that fails in another way counts until three minutes after it began, even if another top-up is saved meanwhile.
+- The refusals last until each matching is saved, is refused or gives up. One that fails in another way counts until three minutes after it began, or until a later matching of its round is saved.
+- If a top-up is saved while an earlier one is still running, people's changes are accepted until that one next starts over. Its count of tries then begins again.
 - A matching starts over if, while it runs, an entrant leaves, a change to an entry that was already on its way lands, one of the round's pairs starts or ends, two entrants stop being kept apart by a reporting line or an exclusion, or two whom it paired start to be.
 - If writes to other rounds keep a large matching from being saved, all writes wait for it, for up to 15 seconds.
 

@@ -49,7 +49,7 @@ Of the employees who wanted a topic, `unserved` have no mentor who knows it, and
 
 A matched round still takes entries. While a top-up runs, people's changes to its round's entries and pairs get 409. While a later year's round has a running pair, a round's top-ups and openings get 409 `later_round`, and so does a top-up that was already under way.
 
-A matching or a top-up starts over if the round changes under it, as when the coordinator records an entrant as a leaver, ends one of its pairs or moves an entrant. **It gives up if that happens on four tries in a row,** with 409 `round_changing` and no pairs made. That takes at least three changes by the coordinator, each during a different try, since other people's can only spoil the first. Run it again once the changes have stopped. A round stays closed if its yearly matching gives up.
+A matching or a top-up starts over if the round changes under it, as when the coordinator records an entrant as a leaver, ends one of its pairs or moves an entrant. **It gives up if that happens on four tries in a row,** with 409 `round_changing` and no pairs made. That takes at least three changes by the coordinator, each during a different try, since other people's can only spoil the first. If a later top-up is saved meanwhile, the count begins again. Run it again once the changes have stopped. A round stays closed if its yearly matching gives up.
 
 Topics are the same if they differ only in these ways:
 - In case, or in whether an accented letter is one character or two.
@@ -98,7 +98,7 @@ A matching, whether yearly or a top-up, first works out a *draft* of its pairs a
 - That exclusions stay hidden. Scenes are played with and without one that's plain, mutual, sealed, lifted or the reason why someone is unmatched, and outsiders' replies have to be the same (src/main.tests). How long a reply takes isn't compared. **Someone can still work an exclusion out from its effect,** as when they rank one of their openings, offer every hour, and a top-up leaves them waiting and that place free. **Exclusions aren't hidden from a coordinator who uses people's tokens,** and the coordinator is trusted not to.
 - On every route, that a token which has just ended is refused, that a person's repeated write stores nothing more, and that nothing which they send during a matching or a top-up makes it start over.
 - Which mentors are someone's openings, including that each has a place free and is outside their reporting line. The plain model judges those too. That reading them doesn't make a top-up start over is also tested, and the compiler checks that their route saves nothing.
-- When a matching gives up, and that people's own changes can't make it.
+- When a matching gives up, and that people's own changes can't make it. That one which has given up refuses no more changes, and nor does one that crashed once a later one is saved.
 - Who may end a pair, what a top-up refuses while it runs, and what an upgrade does for those who had left.
 - Who may see and do everything else, and races and crashes.
 

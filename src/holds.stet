@@ -1,25 +1,42 @@
 // A matching holds its round while it runs. People's changes could spoil its drafts, so anyone
 // could otherwise keep it from being saved. Several matchings may hold a round at once.
 import error
+import sql { Row }
 import server/db { Tx }
 import server/row
 import ./access { Coordinator }
 
-// A matching that failed may have had no chance to say so, and so holds on until its time is up.
+// A matching that failed may have had no chance to say so, and so holds on until its time is up, or
+// until a later one is saved.
 pub const time_limit = 3m
 
-pub type Hold { id: Int }
+// Ids are in the order that the matchings began.
+pub type Hold { id: Int, year: Int, deadline: Moment }
+Hold is Row
 
 pub fn begin(coordinator: Coordinator, edit tx: Tx, year: Int) -> Hold {
-  id = tx.execute_one<Int>("""
+  row.required(tx.execute_one<Hold>("""
     insert into {access.all_holds(coordinator)} (year, deadline)
-    values ({year}, now() + {time_limit}) returning id
-    """)
-  Hold { id: row.required(id) }
+    values ({year}, now() + {time_limit}) returning *
+    """))
 }
 
 pub fn Hold.release(self, coordinator: Coordinator, edit tx: Tx) {
   tx.execute("delete from {access.all_holds(coordinator)} where id = {@id}")
+}
+
+// The earlier matchings may have crashed. One that's still running will restore its hold.
+pub fn Hold.release_with_earlier(self, coordinator: Coordinator, edit tx: Tx) {
+  tx.execute("delete from {access.all_holds(coordinator)} where year = {@year} and id <= {@id}")
+}
+
+// Returns true if a later matching had released it.
+pub fn Hold.restore(self, coordinator: Coordinator, edit tx: Tx) -> Bool {
+  added = tx.execute_and_count("""
+    insert into {access.all_holds(coordinator)} (id, year, deadline)
+    values ({@id}, {@year}, {@deadline}) on conflict (id) do nothing
+    """)
+  added > 0
 }
 
 pub fn release_all(coordinator: Coordinator, edit tx: Tx, year: Int) {

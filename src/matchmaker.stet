@@ -76,7 +76,8 @@ fn draft_and_save(
   year: Year,
   attempt: Attempt,
 ) -> Matched {
-  for _ in 0..max_drafts {
+  var spoiled = 0
+  while spoiled < max_drafts {
     (employees, mentors, standings, running) = db.snapshot(
       tx => (
         load_entries(coordinator, edit tx, year, :employee),
@@ -93,7 +94,12 @@ fn draft_and_save(
     (listed, unmatched) = db.transaction(tx => {
       if not try_save(coordinator, edit tx, year, attempt, draft) { return none }
       some(outcomes.load_lists(coordinator, edit tx, year))
-    }) else continue
+    }) else {
+      // Anyone could have spoiled it while the round wasn't held, so the count then begins again.
+      was_released = db.transaction(tx => attempt.hold.restore(coordinator, edit tx))
+      spoiled = if was_released { 0 } else { spoiled + 1 }
+      continue
+    }
 
     made = Set.of(draft.pairs)
     new_pairs = listed.filter(pair => made.has(Pair {

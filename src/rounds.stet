@@ -81,5 +81,5 @@ pub fn begin_top_up(coordinator: Coordinator, edit tx: Tx, year: Year) -> Hold {
 }
 
 pub fn finish_top_up(coordinator: Coordinator, edit tx: Tx, hold: Hold) {
-  hold.release(coordinator, edit tx)
+  hold.release_with_earlier(coordinator, edit tx)
 }
