@@ -92,6 +92,10 @@ pub fn match_now(year: Int = 2027) -> Reply { coordinator().post("/rounds/{year}
 
 pub fn top_up_now(year: Int = 2027) -> Reply { coordinator().post("/rounds/{year}/top-ups", "") }
 
+pub fn top_up_under(key: Str, year: Int = 2027) -> Reply {
+  coordinator().with_header("idempotency-key", key).post("/rounds/{year}/top-ups", "")
+}
+
 // Returns the status, and its code if it's a refusal.
 pub fn refusal_in(reply: Reply) -> Text {
   if reply.status() < 400 { "{reply.status()}" } else { "{reply.status()} {reply.text_at("code")}" }

@@ -1,0 +1,94 @@
+// Top-ups that are repeated under an idempotency key.
+import keys
+import tasks
+import server/scenarios { Reply, kill, move_clock, start }
+import ./scenes {
+  Trio, colleague, coordinator, end_pair, exclude, match_now, match_three, new_pairs_in, offer,
+  pairs_in, read_outcome, refusal_in, running_in, seek, start_round, test_keys, top_up_now,
+  top_up_under, unmatched_in, with_server,
+}
+
+with scenarios
+with Keys, keys.KeyChecks = test_keys()
+
+// Mo has three places, and a top-up under k1 gives Bob the second. Cat has entered since.
+fn top_up_once() -> Trio {
+  trio = match_three()
+  _ = offer(trio.mo, ["sql"], 3)
+  expect new_pairs_in(top_up_under("k1")) == ["Bob with Mo"]
+  _ = seek(colleague("Cat"), ["sql"])
+  trio
+}
+
+test "a repeat under a key makes no pairs, and shows the first one's, even after a restart" {
+  with_server(() => {
+    _ = top_up_once()
+    for _ in 0..2 {
+      repeat = top_up_under("k1")
+      expect new_pairs_in(repeat) == ["Bob with Mo"] and unmatched_in(repeat) == ["Cat"]
+      kill()
+      start([])
+    }
+
+    for reply in tasks.map_index(2, _ => top_up_under("k2")) {
+      expect new_pairs_in(reply) == ["Cat with Mo"]
+    }
+
+    start_round(2028)
+    _ = match_now(2028)
+    expect refusal_in(top_up_under("k1", 2028)) == "409 key_reused"
+  })
+}
+
+test "a repeat under a key shows the round as it stands, even if it could no longer be topped up" {
+  with_server(() => {
+    Trio { mo, bob, .. } = top_up_once()
+    _ = end_pair(bob.client, bob, mo)
+    start_round(2028)
+    _ = offer(mo, ["sql"], 1, year: 2028)
+    _ = seek(bob, ["sql"], year: 2028)
+    _ = match_now(2028)
+
+    repeat = top_up_under("k1")
+    expect new_pairs_in(repeat) == ["Bob with Mo"] and running_in(repeat) == ["Ann with Mo"]
+    expect repeat.json_at("new_pairs.0") == repeat.json_at("pairs.1")
+    for field in ["pairs", "unmatched", "shortages"] {
+      expect repeat.json_at(field) == read_outcome().json_at(field)
+    }
+  })
+}
+
+test "a key lasts a day, and a repeat doesn't extend that" {
+  with_server(() => {
+    _ = top_up_once()
+    move_clock(24h - 1m)
+    expect new_pairs_in(top_up_under("k1")) == ["Bob with Mo"]
+    move_clock(1m)
+    for _ in 0..2 { expect new_pairs_in(top_up_under("k1")) == ["Cat with Mo"] }
+  })
+}
+
+test "only a saved top-up uses its key up, and a yearly matching under one is still refused" {
+  with_server(() => {
+    start_round()
+    _ = offer(colleague("Mo"), ["sql"], 1)
+    expect refusal_in(top_up_under("k1")) == "409 not_matched"
+
+    keyed = coordinator().with_header("idempotency-key", "k1")
+    for expected in ["201", "409 already_matched"] {
+      expect refusal_in(keyed.post("/rounds/2027/matching", "")) == expected
+    }
+
+    _ = seek(colleague("Ann"), ["sql"])
+    expect new_pairs_in(top_up_under("k1")) == ["Ann with Mo"]
+  })
+}
+
+test "a top-up takes the same keys as the other routes" {
+  with_server(() => {
+    _ = match_three()
+    key = each("", "a b", "é", "x".repeat(255), "x".repeat(256), "x".repeat(9000))
+    hired = coordinator().with_header("idempotency-key", key).post("/people", `{"name":"Eve"}`)
+    expect refusal_in(top_up_under(key)) == refusal_in(hired)
+  })
+}
