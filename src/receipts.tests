@@ -1,7 +1,9 @@
 // Top-ups that are repeated under an idempotency key.
 import keys
+import random
 import tasks
 import server/scenarios { Reply, kill, move_clock, start }
+import ./company { Company }
 import ./scenes {
   Trio, colleague, coordinator, end_pair, exclude, match_now, match_three, new_pairs_in, offer,
   pairs_in, read_outcome, refusal_in, running_in, seek, start_round, test_keys, top_up_now,
@@ -90,5 +92,71 @@ test "a top-up takes the same keys as the other routes" {
     key = each("", "a b", "é", "x".repeat(255), "x".repeat(256), "x".repeat(9000))
     hired = coordinator().with_header("idempotency-key", key).post("/people", `{"name":"Eve"}`)
     expect refusal_in(top_up_under(key)) == refusal_in(hired)
+  })
+}
+
+// What a key was first used for.
+data Use { hour: Int, first: Reply }
+
+test "in drawn rounds, each key makes pairs at most once a day, and its repeats show those" (
+  seed: Int,
+) {
+  set_time_limit(5m)
+  with_server(() => {
+    var rng = random.new(seed), firm = Company.found(6, [2027])
+    firm.judge_matching(2027, match_now())
+    var used = Map<Text, Use>(), hour = 0
+    for _ in 0..6 {
+      for _ in 0..7 { firm.perform(firm.draw_step(edit rng)) }
+      key = "k{rng.below(2)}"
+      replies = tasks.map_index(1 + rng.below(3), _ => top_up_under(key))
+      if not (used.get(key) is some(earlier) and hour < earlier.hour + 24) {
+        firm.judge_top_up(2027, replies[0])
+        used[key] = Use { hour, first: replies[0] }
+      }
+
+      for reply in replies {
+        expect new_pairs_in(reply) == new_pairs_in(used[key].first)
+        firm.judge_outcome(2027, reply)
+      }
+
+      move_clock(10h)
+      hour += 10
+    }
+  })
+}
+
+test "whatever fails, a repeat under a key shows the pairs, and nothing is refused afterwards" {
+  set_time_limit(5m)
+  with_server(() => {
+    Trio { mo, bob, .. } = match_three()
+    _ = offer(mo, ["sql"], 3)
+    _ = simulate(() => top_up_under("k1"))
+    expect new_pairs_in(top_up_under("k1")) == ["Bob with Mo"]
+    expect exclude(bob, mo.id).status() == 204
+  })
+}
+
+test "of top-ups that overlap under one key, just one is saved, in whichever year" {
+  set_time_limit(5m)
+  with_server(() => {
+    Trio { mo, bob, .. } = match_three()
+    _ = offer(mo, ["sql"], 3)
+    start_round(2028)
+    _ = match_now(2028)
+
+    years = [2027, each(2027, 2028)]
+    replies = simulate(only: [], () => tasks.map(years, year => top_up_under("k1", year)))
+    expect replies.map(reply => refusal_in(reply)).sorted()
+      == ["201", if years[1] == 2027 { "201" } else { "409 key_reused" }]
+
+    is_paired = running_in(read_outcome()).has("Bob with Mo")
+    for at, reply in replies {
+      if years[at] != 2027 { continue }
+      expect (reply.status() == 201) == is_paired
+      if is_paired { expect new_pairs_in(reply) == ["Bob with Mo"] }
+    }
+
+    expect exclude(bob, mo.id).status() == 204
   })
 }
