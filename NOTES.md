@@ -24,6 +24,7 @@ A pair is *running* until it ends. An employee is *waiting* if they have an entr
 15. Every mentor among someone's openings has a place free, and is neither above nor below them in a reporting line.
 16. Reading openings changes nothing, and never makes a top-up start over.
 17. No top-up makes a pair while a later year's round has a running pair.
+18. Under one idempotency key, pairs are made once at most in a day, however requests overlap.
 
 ## Other rules
 ### Suitable pairs and preferences
@@ -62,6 +63,12 @@ A pair is *running* until it ends. An employee is *waiting* if they have an entr
 ### Later rounds
 - `later_round` names the latest year that has a running pair. It comes after `not_matched` and before `not_waiting`, and a top-up gets it even if it has no pairs to make.
 - Yearly matchings, entries, endings and outcomes take no notice of other rounds.
+
+### Repeated top-ups
+- A key's day runs from when its top-up was saved, even if that made no pairs. Repeats don't extend it.
+- The key is looked at first. So a repeat gets 201 even once a later round has a running pair, and `key_reused` comes before a 404 or `not_matched`.
+- A repeat's `new_pairs` are as they stand, so one that has since ended has its `ended_at`.
+- Top-ups' keys are kept apart from those of the other routes. A yearly matching ignores its key.
 
 ### While a matching runs
 - While any matching runs, adding or lifting an exclusion gets 409 `matching_runs`. During a top-up, so do people's changes to that round's entries and running pairs. Ending a pair that has already ended still gets 204.

@@ -49,6 +49,8 @@ Of the employees who wanted a topic, `unserved` have no mentor who knows it, and
 
 A matched round still takes entries. While a top-up runs, people's changes to its round's entries and pairs get 409. While a later year's round has a running pair, a round's top-ups and openings get 409 `later_round`, and so does a top-up that was already under way.
 
+Send a top-up with an `idempotency-key` header, so that it's safe to repeat after a lost reply. For a day, a repeat makes no pairs and gets 201, with the outcome as it stands and the first one's pairs as `new_pairs`. That key on another year's top-up gets 409 `key_reused`. A repeat of one that wasn't saved runs afresh.
+
 A matching or a top-up starts over if the round changes under it, as when the coordinator records an entrant as a leaver, ends one of its pairs or moves an entrant. **It gives up if that happens on four tries in a row,** with 409 `round_changing` and no pairs made. That takes at least three changes by the coordinator, each during a different try, since other people's can only spoil the first. If a later top-up is saved meanwhile, the count begins again. Run it again once the changes have stopped. A round stays closed if its yearly matching gives up.
 
 Topics are the same if they differ only in these ways:
@@ -74,7 +76,7 @@ A matching, whether yearly or a top-up, first works out a *draft* of its pairs a
 
 **Also proved:**
 - The check before saving fails if an entry has been added or withdrawn since the draft began, or has a new revision, which the database requires of every change. It passes if nothing has changed.
-- A matching only asks for the entries of the year that was requested, and only succeeds once it has sent a draft to be saved under that year.
+- A matching only asks for the entries of the year that was requested, and only succeeds once it has sent a draft to be saved under that year. The exception is a repeated top-up, which has to have found the first one's pairs under that year.
 - Deferred acceptance can't loop forever.
 
 **Where the proofs stop.** They don't see SQL. They take as given the entries that the draft gets, and the reporting lines, exclusions and pairs that are read just before saving. So reading all of those correctly, writing the outcome and showing it are only tested. An outcome that's read later gets its shortages from the same proved code. Which spellings are one topic is only tested, with every character and with drawn spellings. The standard library reads the stored hours. Nothing proves that a matching succeeds: it could panic, give up or run out of time. It then makes no pairs, and can be run again.
@@ -93,7 +95,8 @@ A matching, whether yearly or a top-up, first works out a *draft* of its pairs a
 
 **Only tested:**
 - The whole way from people's requests to the coordinator's reply, on drawn rounds and top-ups that a plain model judges (src/company.tests). Some of them change while the matching runs.
-- That a top-up ends no pair, and is saved whole or not at all. If the reply to its commit is lost, it can get a 500 though it was saved. The outcome then shows its pairs.
+- That a top-up ends no pair, and is saved whole or not at all. If the reply to its commit is lost, it can get a 500 though it was saved. The outcome then shows its pairs, and so does a repeat under its key.
+- That one key makes pairs at most once a day, when top-ups overlap, fail or are drawn.
 - How ties are broken, that the employees get the stable matching that they like best, and the order of the pairs and the shortages.
 - That exclusions stay hidden. Scenes are played with and without one that's plain, mutual, sealed, lifted or the reason why someone is unmatched, and outsiders' replies have to be the same (src/main.tests). How long a reply takes isn't compared. **Someone can still work an exclusion out from its effect,** as when they rank one of their openings, offer every hour, and a top-up leaves them waiting and that place free. **Exclusions aren't hidden from a coordinator who uses people's tokens,** and the coordinator is trusted not to.
 - On every route, that a token which has just ended is refused, that a person's repeated write stores nothing more, and that nothing which they send during a matching or a top-up makes it start over.

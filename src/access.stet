@@ -136,6 +136,11 @@ pub fn holds() -> sql.Rows<Holds> { Holds.rows().read_only() }
 
 pub fn all_holds(_: Coordinator) -> sql.Writable<Holds, sql.Everyone> { Holds.rows() }
 
+pub type Receipts {}
+Receipts is tables.Shared { name = "receipt" }
+
+pub fn all_receipts(_: Coordinator) -> sql.Writable<Receipts, sql.Everyone> { Receipts.rows() }
+
 // ## Entries
 
 pub type Side = employee | mentor

@@ -315,5 +315,17 @@ pub Migrations is db.Schema {
           or new.started_at = (select matched_at from round where round.year = new.year)
         """,
     ),
+
+    // The pairs that a top-up made under an idempotency key.
+    db.step(
+      "create_receipt",
+      """
+        create table receipt (
+          key_hash bytea primary key,
+          year bigint not null references round,
+          pairs jsonb not null,
+          saved_at timestamptz not null default now())
+        """,
+    ),
   ]
 }

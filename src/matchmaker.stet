@@ -12,6 +12,7 @@ import ./drafts { Draft }
 import ./holds { Hold }
 import ./outcomes { NamedPair, Outcome }
 import ./pairs
+import ./receipts
 import ./rounds { Year }
 import ./stated { Entries, EntryRow, Pair, Standing, Standings }
 
@@ -22,7 +23,7 @@ pub fn add_routes(edit router: http.Router<Identity>) {
   })
 }
 
-type Kind = yearly | top_up
+type Kind = yearly | top_up(key: Text?)
 
 data Attempt { kind: Kind, hold: Hold }
 
@@ -41,15 +42,52 @@ fn match_round(coordinator: Coordinator, year: Year, request: http.Request) -> C
 
 data Matched is Json { outcome: format.Flat<Outcome>, new_pairs: List<NamedPair> }
 
+fn Matched.of(take outcome: Outcome, made: [Pair]) -> Matched {
+  new = Set.of(made)
+  new_pairs = outcome.pairs.filter(pair => new.has(Pair {
+    employee_id: pair.employee_id,
+    mentor_id: pair.mentor_id,
+  }))
+
+  Matched { outcome: format.Flat(outcome), new_pairs }
+}
+
+// A top-up is refused if its key has been used, even by one that was saved while it ran. If that
+// was a top-up of the same year, this one is its repeat.
 fn top_up(coordinator: Coordinator, year: Year, request: http.Request) -> Created<Matched> {
-  // The same goes for a top-up.
+  claim if succeeds {
+    save(year: year) returned _ or receipts.pairs_made(year: year) returned some(_)
+  }
+
+  key = request.header("idempotency-key")
+  matched = top_up_afresh(coordinator, request, year, key) catch error.Error(e) {
+    if e.code != "key_reused" { fail e }
+    used = key else panic("only a request with a key can reuse one")
+    made = db.snapshot(tx => receipts.pairs_made(coordinator, edit tx, used, year)) else fail e
+    Matched.of(outcomes.show_outcome(coordinator, year, request), made)
+  }
+
+  Created(matched)
+}
+
+fn top_up_afresh(
+  coordinator: Coordinator,
+  request: http.Request,
+  year: Year,
+  key: Str?,
+) -> Matched {
+  // What's claimed of a yearly matching goes for a top-up too.
   claim if succeeds { save(year: year) returned _ }
   claim before load_entries(_, _, loaded_year, _) {
     loaded_year == year and rounds.begin_top_up(year: year) returned _
   }
 
-  hold = db.transaction(tx => rounds.begin_top_up(coordinator, edit tx, year))
-  Created(run(coordinator, request, year, Attempt { kind: :top_up, hold }))
+  hold = db.transaction(tx => {
+    if key is some(sent) { receipts.check_unused(coordinator, edit tx, sent) }
+    rounds.begin_top_up(coordinator, edit tx, year)
+  })
+
+  run(coordinator, request, year, Attempt { kind: :top_up(key), hold })
 }
 
 fn run(coordinator: Coordinator, request: http.Request, year: Year, attempt: Attempt) -> Matched {
@@ -101,14 +139,7 @@ fn draft_and_save(
       continue
     }
 
-    made = Set.of(draft.pairs)
-    new_pairs = listed.filter(pair => made.has(Pair {
-      employee_id: pair.employee_id,
-      mentor_id: pair.mentor_id,
-    }))
-
-    outcome = Outcome { pairs: listed, unmatched, shortages: draft.shortages }
-    return Matched { outcome: format.Flat(outcome), new_pairs }
+    return Matched.of(Outcome { pairs: listed, unmatched, shortages: draft.shortages }, draft.pairs)
   }
 
   fail error.conflict("That round kept changing, so no pairs were made.", code: "round_changing")
@@ -157,7 +188,10 @@ fn try_save(
   // If another matching has overtaken this one, it's refused, and doesn't start over.
   match attempt.kind {
     :yearly => rounds.check_unmatched(edit tx, year)
-    :top_up => rounds.check_takes_top_ups(edit tx, year)
+    :top_up(key) => {
+      if key is some(sent) { receipts.check_unused(coordinator, edit tx, sent) }
+      rounds.check_takes_top_ups(edit tx, year)
+    }
   }
 
   standings = load_standings(coordinator, edit tx, year)
@@ -172,7 +206,10 @@ fn try_save(
 fn save(coordinator: Coordinator, edit tx: Tx, year: Year, attempt: Attempt, draft: Draft) {
   match attempt.kind {
     :yearly => rounds.mark_matched(coordinator, edit tx, year)
-    :top_up => rounds.finish_top_up(coordinator, edit tx, attempt.hold)
+    :top_up(key) => {
+      rounds.finish_top_up(coordinator, edit tx, attempt.hold)
+      if key is some(sent) { receipts.add(coordinator, edit tx, sent, year, draft.pairs) }
+    }
   }
 
   _ = tx.insert_all(access.all_pairs(coordinator), draft.pairs.map(pair => NewPair { year, pair }))

@@ -39,7 +39,7 @@ pub data Outcome is Json {
   shortages: List<Shortage>,
 }
 
-fn show_outcome(coordinator: Coordinator, year: Year, request: http.Request) -> Outcome {
+pub fn show_outcome(coordinator: Coordinator, year: Year, request: http.Request) -> Outcome {
   ((listed, unmatched), employees, mentors, running) = db.snapshot(tx => {
     check_matched(edit tx, year)
     (

@@ -1,5 +1,5 @@
 // A round as it's stored, and how that becomes the profiles that a matching takes.
-import json
+import json { Json }
 import sql { Row }
 import ./access { Side }
 import ./matching { Mentor }
@@ -101,7 +101,7 @@ pub data Standing is Row {
 // Each entrant's standing, by their id.
 pub type Standings = Map<Int, Standing>
 
-pub data Pair is Row { employee_id: Int, mentor_id: Int }
+pub data Pair is Json, Row { employee_id: Int, mentor_id: Int }
 
 // ## Profiles
 
