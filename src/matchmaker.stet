@@ -25,6 +25,7 @@ pub fn add_routes(edit router: http.Router<Identity>) {
 
 type Kind = yearly | top_up(key: Text?)
 
+// One request's matching, which may take several drafts.
 data Attempt { kind: Kind, hold: Hold }
 
 fn match_round(coordinator: Coordinator, year: Year, request: http.Request) -> Created<Outcome> {
@@ -55,8 +56,13 @@ fn Matched.of(take outcome: Outcome, made: [Pair]) -> Matched {
 // A top-up is refused if its key has been used, even by one that was saved while it ran. If that
 // was a top-up of the same year, this one is its repeat.
 fn top_up(coordinator: Coordinator, year: Year, request: http.Request) -> Created<Matched> {
+  // What's claimed of a yearly matching goes for a top-up too, except that a repeat saves nothing.
   claim if succeeds {
     save(year: year) returned _ or receipts.pairs_made(year: year) returned some(_)
+  }
+
+  claim before load_entries(_, _, loaded_year, _) {
+    loaded_year == year and rounds.begin_top_up(year: year) returned _
   }
 
   key = request.header("idempotency-key")
@@ -76,12 +82,6 @@ fn top_up_afresh(
   year: Year,
   key: Str?,
 ) -> Matched {
-  // What's claimed of a yearly matching goes for a top-up too.
-  claim if succeeds { save(year: year) returned _ }
-  claim before load_entries(_, _, loaded_year, _) {
-    loaded_year == year and rounds.begin_top_up(year: year) returned _
-  }
-
   hold = db.transaction(tx => {
     if key is some(sent) { receipts.check_unused(coordinator, edit tx, sent) }
     rounds.begin_top_up(coordinator, edit tx, year)
