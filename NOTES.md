@@ -1,8 +1,7 @@
 # Notes
 
 ## Open questions
-- **May someone's openings include a mentor who has excluded them?** The ticket asks for those whom a top-up would be allowed to pair with the caller, which leaves that mentor out. But anyone can list all the mentors, so the gap would show the exclusion, as soon as a colleague's list or the outcome showed that the mentor has a place free. Rule 5 comes first, so that mentor is listed, and a top-up still never pairs the two. The cost is that the caller may ask in vain, and may guess why if the place stays free. The alternative is to give up rule 5.
-- **Should openings leave out those whom the caller excluded before their token was replaced?** Here they don't, since the new token could then read those exclusions from the gaps. Excluding the mentor again takes them off the list. The alternative is to rely on the coordinator never using that token.
+- **Does the largest round also have to give up within 30 seconds?** A full round with two topics each does so in under ten. With every list full, one draft takes 15 to 20 seconds, so a matching can't both outlast two changes and answer that soon. Here it outlasts them, and gives up after 60 to 80 seconds. The alternative is to give up by the clock, even after one change.
 
 ## Rules that must always hold
 A pair is *running* until it ends. An employee is *waiting* if they have an entry in a matched round and no running pair as its employee. A *matching* is the yearly one or a top-up. A waiting employee's *openings* are the mentors whom `GET /rounds/:year/openings/me` lists.
@@ -56,7 +55,8 @@ A pair is *running* until it ends. An employee is *waiting* if they have an entr
 - A topic ran short if someone who wants it has no mentor, or has one who doesn't know it while no mentor who does has a place left. That's by today's entries and the running pairs. Shortages with the most unmatched people come first, then those with the most unserved, and then by the topic's bytes.
 
 ### Openings
-- They're the round's mentors who have a place free, apart from the caller, anyone in the caller's reporting line, anyone whose pair with the caller has ended in that round, in either role, and anyone on the caller's list of exclusions. No other exclusion makes a difference.
+- They're the round's mentors who have a place free, apart from the caller, anyone in the caller's reporting line, anyone whose pair with the caller has ended in that round, in either role, and anyone on the caller's list of exclusions.
+- No other exclusion makes a difference, though a top-up honors them all. So a mentor who has excluded the caller is listed, since the gap would break rule 5. So is one whom the caller excluded before their token was replaced, until they do so again, since the new token could read those exclusions from the gaps.
 - Topics, free hours, rankings and who else is waiting make no difference either.
 - Each page is the round as it stands when it's read, even while a top-up runs. So a caller who gets a mentor between two pages gets 409 `not_waiting` for the second.
 

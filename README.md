@@ -51,7 +51,7 @@ A matched round still takes entries. While a top-up runs, people's changes to it
 
 Send a top-up with an `idempotency-key` header, so that it's safe to repeat after a lost reply. For a day, a repeat makes no pairs and gets 201, with the outcome as it stands and the first one's pairs as `new_pairs`. That key on another year's top-up gets 409 `key_reused`. A repeat of one that wasn't saved runs afresh.
 
-A matching or a top-up starts over if the round changes under it, as when the coordinator records an entrant as a leaver, ends one of its pairs or moves an entrant. **It gives up if that happens on four tries in a row,** with 409 `round_changing` and no pairs made. That takes at least three changes by the coordinator, each during a different try, since other people's can only spoil the first. If a later top-up is saved meanwhile, the count begins again. Run it again once the changes have stopped. A round stays closed if its yearly matching gives up.
+A matching or a top-up starts over if the round changes under it, as when the coordinator records an entrant as a leaver, ends one of its pairs, moves an entrant or makes pairs in another top-up. **It gives up if that happens on four tries in a row,** with 409 `round_changing` and no pairs made. That takes at least three changes by the coordinator, each during a different try, since other people's can only spoil the first. If a later top-up is saved meanwhile, the count begins again. Run it again once the changes have stopped. A round stays closed if its yearly matching gives up.
 
 Topics are the same if they differ only in these ways:
 - In case, or in whether an accented letter is one character or two.
@@ -60,6 +60,11 @@ Topics are the same if they differ only in these ways:
 - In `‘` or `’` for `'`, and `İ` for `i`.
 
 **Nothing else is merged,** so `café` and `cafe` are two topics, as are `data base` and `database`, or `IŞIK` and `ışık`. A topic with nothing left gets 400. Entries show topics as typed, and shortages show them as compared, in lower case.
+
+Three things may surprise people:
+- **Excluding one's mentor doesn't end the pair.** It has to be ended as well.
+- **Only an exclusion keeps two people apart in later years.** A pair that has ended can be made again in another round.
+- **Undoing a move or a leaving restores no pair,** and a top-up of that round won't make it again.
 
 Openings are the mentors who have a place free, whatever their topics and hours. They leave out the caller's reporting line, anyone whose pair with the caller has ended in that round, and those in `GET /me/exclusions`. They reserve nothing. **A listed mentor may still be out of reach,** since leaving one out for any other exclusion would give it away.
 
@@ -102,7 +107,8 @@ A matching, whether yearly or a top-up, first works out a *draft* of its pairs a
 - On every route, that a token which has just ended is refused, that a person's repeated write stores nothing more, and that nothing which they send during a matching or a top-up makes it start over.
 - Which mentors are someone's openings, including that each has a place free and is outside their reporting line. The plain model judges those too. That reading them doesn't make a top-up start over is also tested, and the compiler checks that their route saves nothing.
 - When a matching gives up, and that people's own changes can't make it. That one which has given up refuses no more changes, and nor does one that crashed once a later one is saved.
+- That a later round's running pair gets a round's top-ups and openings refused.
 - Who may end a pair, what a top-up refuses while it runs, and what an upgrade does for those who had left.
 - Who may see and do everything else, and races and crashes.
 
-The largest round, of 10,000 employees and 2,000 mentors with every list full, takes 12 to 20 seconds and about 650 MB in the program that `stet build` makes (test/largest_round.py). A top-up of everyone takes about as long, and reading the outcome takes half a second. If nearly all of their topics are different and as long as can be, matching or topping up takes 25 to 40 seconds and 1.5 GB, and reading takes 10 seconds (slow/largest_outcome.sh). An ordinary top-up of a full round, after 200 of its mentors have left, takes about a second (test/large_top_up.py). Amid five leavers a second, a full round's matching or top-up gives up in a few seconds (test/changing_round.py). A page of openings takes under a tenth of a second, and under a second during a top-up (test/large_openings.py).
+The largest round, of 10,000 employees and 2,000 mentors with every list full, takes 12 to 20 seconds and about 650 MB in the program that `stet build` makes (test/largest_round.py). A top-up of everyone takes about as long, and reading the outcome takes half a second. If nearly all of their topics are different and as long as can be, matching or topping up takes 25 to 40 seconds and 1.5 GB, and reading takes 10 seconds (slow/largest_outcome.sh). An ordinary top-up of a full round, after 200 of its mentors have left, takes about a second (test/large_top_up.py). Amid five leavers a second, a full round's matching or top-up gives up in a few seconds (test/changing_round.py), and the largest round's in 60 to 80. A page of openings takes under a tenth of a second, and under a second during a top-up (test/large_openings.py).
