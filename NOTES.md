@@ -1,8 +1,5 @@
 # Notes
 
-## Open questions
-- **Does the largest round also have to give up within 30 seconds?** A full round with two topics each does so in under ten. With every list full, one draft takes 15 to 20 seconds, so a matching can't both outlast two changes and answer that soon. Here it outlasts them, and gives up after 60 to 80 seconds. The alternative is to give up by the clock, even after one change.
-
 ## Rules that must always hold
 A pair is *running* until it ends. An employee is *waiting* if they have an entry in a matched round and no running pair as its employee. A *matching* is the yearly one or a top-up. A waiting employee's *openings* are the mentors whom `GET /rounds/:year/openings/me` lists.
 
@@ -76,6 +73,7 @@ A pair is *running* until it ends. An employee is *waiting* if they have an entr
 - The refusals last until each matching is saved, is refused or gives up. One that fails in another way counts until three minutes after it began, or until a later matching of its round is saved.
 - If a top-up is saved while an earlier one is still running, people's changes are accepted until that one next starts over. Its count of tries then begins again.
 - A matching starts over if, while it runs, an entrant leaves, a change to an entry that was already on its way lands, one of the round's pairs starts or ends, two entrants stop being kept apart by a reporting line or an exclusion, or two whom it paired start to be.
+- Outlasting two of the coordinator's changes comes before giving up soon, so the largest round may take more than 30 seconds to give up.
 - If writes to other rounds keep a large matching from being saved, all writes wait for it, for up to 15 seconds.
 
 ### People
