@@ -3,7 +3,8 @@ import server/scenarios
 import server/test_db
 import ./scenes {
   colleague, start_round, seek, offer, test_keys, with_server, coordinator, dismiss, Cast, end_pair,
-  match_six, pairs_in, read_outcome, running_in, shortages_in, unmatched_in,
+  match_six, match_three, Trio, hire, pairs_in, read_outcome, running_in, shortages_in,
+  unmatched_in,
 }
 
 with scenarios
@@ -61,6 +62,32 @@ test "an entry that makes no sense is refused" {
     ] {
       expect ann.client.put("/rounds/2027/employees/me", body).status() == 400
     }
+  })
+}
+
+test "an entry may reach each of its limits, but not pass it" {
+  with_server(() => {
+    Trio { mo, bob, .. } = match_three()
+    others = List.filled_by(101, _ => hire("Other"))
+    for (extra, status) in [(0, 204), (1, 400)] {
+      hours = List.filled(168 + extra, Span { day: :mon, from: 9, to: 12 })
+      form = json.object().put("goals", ["sql"]).put("free_hours", hours).finish()
+      expect bob.client.put("/rounds/2027/employees/me", form).status() == status
+      expect seek(bob, List.filled_by(20 + extra, at => "goal {at}")).status() == status
+      expect seek(bob, ["é".repeat(60 + extra)]).status() == status
+      expect seek(bob, ["é".repeat(60) + "\u{200b}".repeat(extra)]).status() == status
+      expect seek(bob, ["sql"], ranking: others[..100 + extra]).status() == status
+      expect offer(mo, ["sql"], 10_000 + extra).status() == status
+    }
+  })
+}
+
+test "a mentor who gives no hours is shown as free all week" {
+  with_server(() => {
+    days = ["mon", "tue", "wed", "thu", "fri", "sat", "sun"]
+    hours = days.map(day => json.object().put("day", day).put("from", 0).put("to", 24).finish())
+    expect match_three().mo.client.get("/rounds/2027/mentors/me").body
+      == `{"expertise":["sql"],"capacity":1,"free_hours":[` + hours.join(",") + `],"ranking":[]}`
   })
 }
 

@@ -5,7 +5,7 @@ import server/test_db
 import ./scenes {
   Colleague, colleague, coordinator, dismiss, exclude, hire, match_now, offer, pairs_in, seek,
   read_outcome, running_in, shortages_in, unmatched_in, set_manager, start_round, test_keys,
-  with_new_token, with_server,
+  with_new_token, with_server, Trio, match_three, read_openings, refusal_in,
 }
 
 with scenarios
@@ -40,6 +40,27 @@ test "the coordinator gets the pairs and the shortages, and others only their ow
   })
 }
 
+test "an outcome has people's names as they are now" {
+  with_server(() => {
+    Trio { mo, ann, bob } = match_three()
+    _ = coordinator().patch("/people/{mo.id}", `{"name":"Maureen"}`)
+    _ = coordinator().patch("/people/{bob.id}", `{"name":"Rob"}`)
+    outcome = read_outcome()
+    expect running_in(outcome) == ["Ann with Maureen"] and unmatched_in(outcome) == ["Rob"]
+    expect pairs_in(ann.client.get("/rounds/2027/matching/me")) == ["Ann with Maureen"]
+  })
+}
+
+test "a round has no outcome until it's matched, even if an earlier one has" {
+  with_server(() => {
+    ann = match_three().ann
+    start_round(2028)
+    expect read_outcome(2028).status() == 404
+    expect ann.client.get("/rounds/2028/matching/me").status() == 404
+    expect refusal_in(read_openings(ann, 2028)) == "409 not_matched"
+  })
+}
+
 test "each kind of unsuitable mentor is passed over, even if they were ranked" {
   with_server(() => {
     start_round()
@@ -71,6 +92,22 @@ test "a tie goes to whoever entered first, even if they've changed their entry" 
     _ = offer(colleague("Mo"), ["Go"], 1)
     for employee in [bo, ann, bo] { _ = seek(employee, ["Go"]) }
     expect pairs_in(match_now()) == ["Bo with Mo"]
+  })
+}
+
+test "someone who withdraws loses their place in a tie, and a yearly reply has no new_pairs" {
+  with_server(() => {
+    Trio { mo, ann, bob } = match_three()
+    start_round(2028)
+    _ = offer(mo, ["sql"], 1, year: 2028)
+    for employee in [ann, bob] { _ = seek(employee, ["sql"], year: 2028) }
+    _ = ann.client.delete("/rounds/2028/employees/me")
+    _ = seek(ann, ["sql"], year: 2028)
+
+    outcome = match_now(2028)
+    expect pairs_in(outcome) == ["Bob with Mo"]
+    expect json.decode<Map<Text, json.RawJson>>(outcome.body).keys()
+      == ["pairs", "unmatched", "shortages"]
   })
 }
 

@@ -19,6 +19,15 @@ test "the coordinator adds people, and a stranger can't" {
   })
 }
 
+test "a name has at most 200 characters" {
+  with_server(() => {
+    for (size, status) in [(200, 201), (201, 400)] {
+      form = json.object().put("name", "é".repeat(size)).finish()
+      expect coordinator().post("/people", form).status() == status
+    }
+  })
+}
+
 fn lines() -> Text {
   test_db.rows("select managers::text from person order by id")
     .map(cells => cells[0] else "null")

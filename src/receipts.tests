@@ -60,6 +60,42 @@ test "a repeat under a key shows the round as it stands, even if it could no lon
   })
 }
 
+test "a top-up that makes no pairs still uses its key up" {
+  with_server(() => {
+    mo = match_three().mo
+    expect new_pairs_in(top_up_under("k1")) == []
+    _ = offer(mo, ["sql"], 2)
+    repeat = top_up_under("k1")
+    expect new_pairs_in(repeat) == [] and unmatched_in(repeat) == ["Bob"]
+    expect new_pairs_in(top_up_under("k2")) == ["Bob with Mo"]
+  })
+}
+
+test "a key that was used for another year is refused before the round is looked at" {
+  with_server(() => {
+    _ = top_up_once()
+    start_round(2028)
+    for year in [2028, 2030] {
+      expect refusal_in(top_up_under("k1", year)) == "409 key_reused"
+    }
+
+    expect refusal_in(top_up_under("k2", 2028)) == "409 not_matched"
+    expect top_up_under("k2", 2030).status() == 404
+  })
+}
+
+test "top-ups' keys are kept apart from those of the other routes" {
+  with_server(() => {
+    _ = offer(match_three().mo, ["sql"], 2)
+    keyed = coordinator().with_header("idempotency-key", "k1")
+    added = keyed.post("/people", `{"name":"Cat"}`)
+    expect new_pairs_in(top_up_under("k1")) == ["Bob with Mo"]
+
+    again = keyed.post("/people", `{"name":"Cat"}`)
+    expect again.status() == 201 and again.int_at("id") == added.int_at("id")
+  })
+}
+
 test "a key lasts a day, and a repeat doesn't extend that" {
   with_server(() => {
     _ = top_up_once()
