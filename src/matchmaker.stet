@@ -1,5 +1,5 @@
-// Matches a round: loads what people stated, has a draft made and saves that. This is the only
-// module that reads everyone's exclusions, and it only returns outcomes.
+// Matches a round: has a draft made from what people stated, and saves that. It sees everyone's
+// exclusions, but only returns outcomes.
 import error
 import format
 import json { Json }
@@ -15,6 +15,7 @@ import ./pairs
 import ./receipts
 import ./rounds { Year }
 import ./stated { Entries, EntryRow, Pair, Standing, Standings }
+import ./loading
 
 pub fn add_routes(edit router: http.Router<Identity>) {
   router.with(outcomes.limits, group => {
@@ -33,7 +34,7 @@ fn match_round(coordinator: Coordinator, year: Year, request: http.Request) -> C
   claim if succeeds { save(year: year) returned _ }
 
   // Only this year's entries are loaded, and not until its round has been told to close.
-  claim before load_entries(_, _, loaded_year, _) {
+  claim before loading.entries(_, _, loaded_year, _) {
     loaded_year == year and rounds.begin_matching(year: year) returned _
   }
 
@@ -61,7 +62,7 @@ fn top_up(coordinator: Coordinator, year: Year, request: http.Request) -> Create
     save(year: year) returned _ or receipts.pairs_made(year: year) returned some(_)
   }
 
-  claim before load_entries(_, _, loaded_year, _) {
+  claim before loading.entries(_, _, loaded_year, _) {
     loaded_year == year and rounds.begin_top_up(year: year) returned _
   }
 
@@ -118,9 +119,9 @@ fn draft_and_save(
   while spoiled < max_drafts {
     (employees, mentors, standings, running) = db.snapshot(
       tx => (
-        load_entries(coordinator, edit tx, year, :employee),
-        load_entries(coordinator, edit tx, year, :mentor),
-        Frozen.of(load_standings(coordinator, edit tx, year)),
+        loading.entries(coordinator, edit tx, year, :employee),
+        loading.entries(coordinator, edit tx, year, :mentor),
+        Frozen.of(loading.standings(coordinator, edit tx, year)),
         pairs.load_running(coordinator, edit tx, year),
       )
     )
@@ -157,7 +158,7 @@ fn try_save(
 ) -> Bool {
   // What's saved follows every rule, for people as this transaction finds them.
   claim before save(_, _, saved_year, _, saved) {
-    last load_standings(_, _, loaded_year) returned now
+    last loading.standings(_, _, loaded_year) returned now
       and loaded_year == saved_year
       and last pairs.load_running(_, _, running_year) returned running
       and running_year == saved_year
@@ -167,7 +168,7 @@ fn try_save(
   // Whatever the rules call suitable, nobody gets a mentor who is now above them, or anyone across
   // an exclusion or an ended pair.
   claim before save(_, _, _, _, saved) {
-    last load_standings returned now and every pair in saved.pairs {
+    last loading.standings returned now and every pair in saved.pairs {
       now.get(pair.employee_id) is some(employee)
         and now.get(pair.mentor_id) is some(mentor)
         and not employee.managers.has(pair.mentor_id)
@@ -194,7 +195,7 @@ fn try_save(
     }
   }
 
-  standings = load_standings(coordinator, edit tx, year)
+  standings = loading.standings(coordinator, edit tx, year)
   if not draft.still_holds(standings, pairs.load_running(coordinator, edit tx, year)) {
     return false
   }
@@ -213,33 +214,4 @@ fn save(coordinator: Coordinator, edit tx: Tx, year: Year, attempt: Attempt, dra
   }
 
   _ = tx.insert_all(access.all_pairs(coordinator), draft.pairs.map(pair => NewPair { year, pair }))
-}
-
-// Returns one side in the order that they entered.
-fn load_entries(coordinator: Coordinator, edit tx: Tx, year: Year, side: Side) -> List<EntryRow> {
-  tx.all<EntryRow>("""
-    select person_id as id, topics, free_hours, ranking, capacity
-    from {access.all_entries(coordinator)} where year = {year} and side = {side} order by number
-    """)
-}
-
-fn load_standings(coordinator: Coordinator, edit tx: Tx, year: Year) -> Standings {
-  rows = tx.all<Standing>("""
-    select person.id, person.managers, array_agg(entry.side order by entry.side) as sides,
-      array_agg(entry.revision order by entry.side) as revisions,
-      array(
-        select exclusion.excluded_id from {access.exclusions_for_matching(coordinator)}
-        where exclusion.person_id = person.id) as excluded,
-      array(
-        select pair.mentor_id from {access.all_pairs(coordinator)}
-        where pair.year = {year} and pair.employee_id = person.id and pair.ended_at is not null
-      ) as former_mentors
-    from {access.all_entries(coordinator)}
-      join {access.all_people(coordinator)} on person.id = entry.person_id
-    where entry.year = {year} group by person.id, person.managers
-    """)
-
-  var standings = Standings()
-  for standing in take rows { standings.put(standing.id, standing) }
-  standings
 }
