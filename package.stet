@@ -10,7 +10,7 @@ limits src/main.stet
   only src/exclusions may use src/access.own_exclusions
   only src/people may use src/access.seal_exclusions
   only src/loading may use src/access.exclusions_for_matching
-  only src/matchmaker may use src/loading.standings
+  only src/matchmaker, src/saving may use src/loading.standings
   nobody may use db.unchecked
 
   // A route takes one of that file's callers, which refuse a token that has ended.

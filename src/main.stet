@@ -13,24 +13,31 @@ import ./access { Identity, Role }
 import ./database
 import ./entries
 import ./exclusions
-import ./matchmaker
+import ./holds
 import ./openings
 import ./outcomes
 import ./pairs
 import ./people
+import ./receipts
 import ./rounds
+import ./saving
+import ./top_ups
+import ./yearly
 
 // An outcome is only saved after the check that its draft still holds.
-claim never uses matchmaker.save except [matchmaker.try_save]
-claim never uses rounds.mark_matched except [matchmaker.save]
-claim never uses rounds.finish_top_up except [matchmaker.save]
+claim never uses saving.save except [saving.try_save]
+claim before rounds.mark_matched inside saving.try_save { saving.has_checked_draft() }
+claim before holds.release_all inside saving.try_save { saving.has_checked_draft() }
+claim before holds.Hold.release_with_earlier inside saving.try_save { saving.has_checked_draft() }
+claim before receipts.add inside saving.try_save { saving.has_checked_draft() }
 
 fn add_routes(edit router: http.Router<Identity>) {
   people.add_routes(edit router)
   rounds.add_routes(edit router)
   entries.add_routes(edit router)
   exclusions.add_routes(edit router)
-  matchmaker.add_routes(edit router)
+  yearly.add_routes(edit router)
+  top_ups.add_routes(edit router)
   outcomes.add_routes(edit router)
   pairs.add_routes(edit router)
   openings.add_routes(edit router)

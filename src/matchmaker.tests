@@ -1,5 +1,6 @@
 import keys
 import random
+import sql
 import tasks
 import server/scenarios { Reply, kill, power_loss, set_peer, start, wait }
 import server/test_db

@@ -39,8 +39,16 @@ pub data Outcome is Json {
   shortages: List<Shortage>,
 }
 
+// The part of an outcome that's read from the database: all of the round's pairs, and the employees
+// who are waiting.
+pub type Lists { pairs: List<NamedPair>, unmatched: List<Unmatched> }
+
+pub fn Outcome.of(take lists: Lists, take shortages: List<Shortage>) -> Outcome {
+  Outcome { pairs: lists.pairs, unmatched: lists.unmatched, shortages }
+}
+
 pub fn show_outcome(coordinator: Coordinator, year: Year, request: http.Request) -> Outcome {
-  ((listed, unmatched), employees, mentors, running) = db.snapshot(tx => {
+  (lists, employees, mentors, running) = db.snapshot(tx => {
     check_matched(edit tx, year)
     (
       load_lists(coordinator, edit tx, year),
@@ -51,15 +59,10 @@ pub fn show_outcome(coordinator: Coordinator, year: Year, request: http.Request)
   })
 
   short = request.compute(() => shortages.find(Entries.parse(employees, mentors), running))
-  Outcome { pairs: listed, unmatched, shortages: short }
+  Outcome.of(lists, short)
 }
 
-// Returns all of the round's pairs, and the employees who are waiting.
-pub fn load_lists(
-  coordinator: Coordinator,
-  edit tx: Tx,
-  year: Year,
-) -> (List<NamedPair>, List<Unmatched>) {
+pub fn load_lists(coordinator: Coordinator, edit tx: Tx, year: Year) -> Lists {
   all = access.all_pairs(coordinator).read_only()
   unmatched = tx.all<Unmatched>("""
     select id, name from {access.entrants(year, :employee)} entrant
@@ -67,7 +70,7 @@ pub fn load_lists(
       select pair.employee_id from {all} where pair.year = {year} and pair.ended_at is null)
     order by id
     """)
-  (with_names(edit tx, all, year), unmatched)
+  Lists { pairs: with_names(edit tx, all, year), unmatched }
 }
 
 // Shortages don't depend on hours or rankings, so those are left empty. They're most of an entry.

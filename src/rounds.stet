@@ -6,7 +6,7 @@ import server/db { Page, Tx }
 import server/http { Created }
 import server/verbs { Verbs }
 import ./access { Coordinator, Identity, Insider, Paging, Round }
-import ./holds { Hold }
+import ./holds
 
 pub fn add_routes(edit router: http.Router<Identity>) {
   router.query("GET /rounds", list_rounds)
@@ -41,21 +41,18 @@ pub fn keep_open(edit tx: Tx, year: Year) {
   holds.check_no_top_up_runs(edit tx, year)
 }
 
-// Closes the round. It may be closed already, so that a matching that failed can be retried.
-pub fn begin_matching(coordinator: Coordinator, edit tx: Tx, year: Year) -> Hold {
+// It may be closed already, so that a matching that failed can be retried.
+pub fn close(coordinator: Coordinator, edit tx: Tx, year: Year) {
   check_unmatched(edit tx, year)
   tx.execute("""
     update {access.all_rounds(coordinator)} set closed_at = coalesce(closed_at, now())
     where year = {year}
     """)
-  holds.begin(coordinator, edit tx, year)
 }
 
-// Any other yearly matching of the round can only be refused now, so its hold goes too.
 pub fn mark_matched(coordinator: Coordinator, edit tx: Tx, year: Year) {
   check_unmatched(edit tx, year)
   tx.execute("update {access.all_rounds(coordinator)} set matched_at = now() where year = {year}")
-  holds.release_all(coordinator, edit tx, year)
 }
 
 pub fn check_unmatched(edit tx: Tx, year: Year) {
@@ -73,13 +70,4 @@ pub fn check_takes_top_ups(edit tx: Tx, year: Year) {
   if access.latest_year_with_a_running_pair(edit tx) is some(latest) and latest > year {
     fail error.conflict("The round of {latest} has running pairs.", code: "later_round")
   }
-}
-
-pub fn begin_top_up(coordinator: Coordinator, edit tx: Tx, year: Year) -> Hold {
-  check_takes_top_ups(edit tx, year)
-  holds.begin(coordinator, edit tx, year)
-}
-
-pub fn finish_top_up(coordinator: Coordinator, edit tx: Tx, hold: Hold) {
-  hold.release_with_earlier(coordinator, edit tx)
 }
