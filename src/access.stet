@@ -60,7 +60,7 @@ pub Insider is verbs.Caller<Identity> {
 // request's transaction. The coordinator's can't end while the server runs.
 fn check_token_is_current(caller: Identity, edit tx: Tx) {
   hash = caller.token_hash else return
-  owner = tx.one<Int>("select id from {People.rows()} where token_hash = {hash}")
+  owner = tx.one<Int>("select id from {PersonTable.rows()} where token_hash = {hash}")
   if owner is none { fail error.new(401) }
 }
 
@@ -83,7 +83,7 @@ pub fn sign_in(request: http.SignInRequest, coordinator_token: keys.Key) -> auth
   auth.by_hash_with_id(
     request.bearer(),
     hash => {
-      owner = People.whole().find_by_token<TokenOwner>("token_hash", hash) else return :unknown
+      owner = PersonTable.whole().find_by_token<TokenOwner>("token_hash", hash) else return :unknown
       :found(Identity { account: "{owner.id}", token_hash: hash }, Int(Role.member))
     },
     who => who.account,
@@ -92,25 +92,25 @@ pub fn sign_in(request: http.SignInRequest, coordinator_token: keys.Key) -> auth
 
 // ## People
 
-pub type People {}
+pub type PersonTable {}
 
-People is tables.Shared { name = "person" }
+PersonTable is tables.Shared { name = "person" }
 
-pub fn all_people(_: Coordinator) -> sql.Writable<People, sql.Everyone> { People.rows() }
+pub fn all_people(_: Coordinator) -> sql.Writable<PersonTable, sql.Everyone> { PersonTable.rows() }
 
 // What anyone who has signed in may know about a person.
 pub data Person is Json, Row { id: Int, name: Text, manager_id: Int?, is_active: Bool }
 
 pub fn directory() -> sql.Rows<Person> {
-  "select id, name, manager_id, is_active from {People.rows()}"
+  "select id, name, manager_id, is_active from {PersonTable.rows()}"
 }
 
 // The caller, and everyone above or below them.
 pub fn reporting_line(me: Member) -> sql.Rows<Person> {
   directory().where("""
     id = {me.id}
-      or id in (select unnest(own.managers) from {People.rows()} own where own.id = {me.id})
-      or id in (select report.id from {People.rows()} report where {me.id} = any(report.managers))
+      or id in (select unnest(own.managers) from {PersonTable.rows()} own where own.id = {me.id})
+      or id in (select report.id from {PersonTable.rows()} report where {me.id} = any(report.managers))
     """)
 }
 
@@ -129,34 +129,36 @@ pub fn lock_round_shared(edit tx: Tx, year: Int) -> Round? {
 }
 
 // Despite its name, the table has yearly matchings' holds too.
-pub type Holds {}
-Holds is tables.Shared { name = "top_up" }
+pub type HoldTable {}
+HoldTable is tables.Shared { name = "top_up" }
 
-pub fn holds() -> sql.Rows<Holds> { Holds.rows().read_only() }
+pub fn holds() -> sql.Rows<HoldTable> { HoldTable.rows().read_only() }
 
-pub fn all_holds(_: Coordinator) -> sql.Writable<Holds, sql.Everyone> { Holds.rows() }
+pub fn all_holds(_: Coordinator) -> sql.Writable<HoldTable, sql.Everyone> { HoldTable.rows() }
 
-pub type Receipts {}
-Receipts is tables.Shared { name = "receipt" }
+pub type ReceiptTable {}
+ReceiptTable is tables.Shared { name = "receipt" }
 
-pub fn all_receipts(_: Coordinator) -> sql.Writable<Receipts, sql.Everyone> { Receipts.rows() }
+pub fn all_receipts(_: Coordinator) -> sql.Writable<ReceiptTable, sql.Everyone> {
+  ReceiptTable.rows()
+}
 
 // ## Entries
 
 pub type Side = employee | mentor
 pub Side is Row
 
-pub type Entries {}
+pub type EntryTable {}
 
-Entries is tables.OfMember {
+EntryTable is tables.OfMember {
   name = "entry"
   member_column = "person_id"
 }
 
-pub fn own_entries(me: Member) -> sql.Writable<Entries> { Entries.writable(me.owner) }
+pub fn own_entries(me: Member) -> sql.Writable<EntryTable> { EntryTable.writable(me.owner) }
 
-pub fn all_entries(coordinator: Coordinator) -> sql.Writable<Entries, sql.Everyone> {
-  Entries.whole().for_staff(coordinator)
+pub fn all_entries(coordinator: Coordinator) -> sql.Writable<EntryTable, sql.Everyone> {
+  EntryTable.whole().for_staff(coordinator)
 }
 
 // Hours, rankings and capacities stay private. Someone who knew them all could work out the
@@ -164,7 +166,7 @@ pub fn all_entries(coordinator: Coordinator) -> sql.Writable<Entries, sql.Everyo
 data PublicEntry is Row { person_id: Int, topics: List<Text> }
 
 fn public_entries(year: Int, side: Side) -> sql.Rows<PublicEntry> {
-  Entries.whole().any_owner_read<PublicEntry>("year = {year} and side = {side}")
+  EntryTable.whole().any_owner_read<PublicEntry>("year = {year} and side = {side}")
 }
 
 pub data Entrant is Json, Row { id: Int, name: Text, topics: List<Text> }
@@ -172,7 +174,7 @@ pub data Entrant is Json, Row { id: Int, name: Text, topics: List<Text> }
 pub fn entrants(year: Int, side: Side) -> sql.Rows<Entrant> {
   """
     select person.id, person.name, stated.topics
-    from {public_entries(year, side)} stated join {People.rows()} on person.id = stated.person_id
+    from {public_entries(year, side)} stated join {PersonTable.rows()} on person.id = stated.person_id
     """
 }
 
@@ -180,7 +182,7 @@ data Places is Row { person_id: Int, capacity: Int? }
 
 // It doesn't say how many places, or who has the others.
 pub fn mentors_with_a_place(year: Int) -> sql.Rows<Entrant> {
-  offered = Entries.whole().any_owner_read<Places>("year = {year} and side = 'mentor'")
+  offered = EntryTable.whole().any_owner_read<Places>("year = {year} and side = 'mentor'")
 
   // This finds the full mentors in one pass. Just after a matching, Postgres expects few pairs, so
   // for a join or a count for each mentor it would read them all again and again.
@@ -189,7 +191,7 @@ pub fn mentors_with_a_place(year: Int) -> sql.Rows<Entrant> {
       select tally.person_id from (
         select offered.person_id, offered.capacity as places from {offered} offered
         union all
-        select pair.mentor_id, -1 from {Pairs.rows()}
+        select pair.mentor_id, -1 from {PairTable.rows()}
         where pair.year = {year} and pair.ended_at is null
       ) tally
       group by tally.person_id having sum(tally.places) <= 0)
@@ -203,46 +205,48 @@ pub fn count_entrants(edit tx: Tx, year: Int, side: Side) -> Int {
 // ## Exclusions
 // package.stet says which module may call each of these.
 
-pub type Exclusions {}
+pub type ExclusionTable {}
 
-Exclusions is tables.OfMember {
+ExclusionTable is tables.OfMember {
   name = "exclusion"
   member_column = "person_id"
 }
 
-pub fn own_exclusions(me: Member) -> sql.Writable<Exclusions> { Exclusions.writable(me.owner) }
+pub fn own_exclusions(me: Member) -> sql.Writable<ExclusionTable> {
+  ExclusionTable.writable(me.owner)
+}
 
 pub fn seal_exclusions(coordinator: Coordinator, edit tx: Tx, author_id: Int) {
-  all = Exclusions.whole().for_staff(coordinator)
+  all = ExclusionTable.whole().for_staff(coordinator)
   tx.execute("update {all} set is_sealed = true where person_id = {author_id}")
 }
 
-pub fn exclusions_for_matching(coordinator: Coordinator) -> sql.Rows<Exclusions> {
-  Exclusions.whole().for_staff(coordinator).read_only()
+pub fn exclusions_for_matching(coordinator: Coordinator) -> sql.Rows<ExclusionTable> {
+  ExclusionTable.whole().for_staff(coordinator).read_only()
 }
 
 // ## Pairs
 
-pub type Pairs {}
+pub type PairTable {}
 
-Pairs is tables.Shared {
+PairTable is tables.Shared {
   name = "pair"
   fixed = ["year", "employee_id", "mentor_id"]
 }
 
-pub fn all_pairs(_: Coordinator) -> sql.Writable<Pairs, sql.Everyone> { Pairs.rows() }
+pub fn all_pairs(_: Coordinator) -> sql.Writable<PairTable, sql.Everyone> { PairTable.rows() }
 
 pub fn latest_year_with_a_running_pair(edit tx: Tx) -> Int? {
-  row.required(tx.one<Int?>("select max(year) from {Pairs.rows()} where ended_at is null"))
+  row.required(tx.one<Int?>("select max(year) from {PairTable.rows()} where ended_at is null"))
 }
 
-pub fn own_pairs(me: Member) -> sql.Rows<Pairs> { pairs_of(me.id).read_only() }
+pub fn own_pairs(me: Member) -> sql.Rows<PairTable> { pairs_of(me.id).read_only() }
 
 // A person may end their own pairs, and the coordinator anyone's.
-pub fn pairs_to_end(caller: Insider) -> sql.Writable<Pairs, sql.Everyone> {
-  if caller.member_id is some(id) { pairs_of(id) } else { Pairs.rows() }
+pub fn pairs_to_end(caller: Insider) -> sql.Writable<PairTable, sql.Everyone> {
+  if caller.member_id is some(id) { pairs_of(id) } else { PairTable.rows() }
 }
 
-fn pairs_of(id: Int) -> sql.Writable<Pairs, sql.Everyone> {
-  Pairs.rows().where_any(["employee_id = {id}", "mentor_id = {id}"])
+fn pairs_of(id: Int) -> sql.Writable<PairTable, sql.Everyone> {
+  PairTable.rows().where_any(["employee_id = {id}", "mentor_id = {id}"])
 }

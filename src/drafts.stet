@@ -5,7 +5,7 @@ import ./matching { Mentor, taken }
 import ./preferences { Profile }
 import ./rules
 import ./shortages { Shortage }
-import ./stated { Entries, Entry, Pair, Standing, Standings, Topics, describes }
+import ./stated { Entries, Entry, Pair, Standing, Standings, TopicNumbers, describes }
 import ./week
 
 // The pairs that a matching would add and the shortages that it would leave, with what those were
@@ -48,7 +48,7 @@ fn match_all(entries: Entries, standings: Standings, running: [Pair]) -> List<Pa
 
   claim rules.is_a_matching(entries, standings, running, result)
 
-  topics = Topics.of(entries)
+  topics = TopicNumbers.of(entries)
   employees = entries.employees.map(entry => entry.profile(standings, topics))
   mentors = entries.mentors.map(entry => entry.mentor(standings, topics, running))
   given = matching.run(employees, mentors)

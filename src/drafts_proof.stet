@@ -31,13 +31,13 @@ proof fn same_view(
   other: Profile,
   other_entry: Entry,
   standings: Standings,
-  topics: Topics,
+  topics: TopicNumbers,
 ) {
   require describes(one, one_entry, standings, topics)
   require describes(other, other_entry, standings, topics)
 
   claim preferences.topics_in_common(one, other) == rules.shared_topics(one_entry, other_entry)
-  claim preferences.is_eligible(one, other) == rules.is_suitable(one_entry, other_entry, standings)
+  claim preferences.is_suitable(one, other) == rules.is_suitable(one_entry, other_entry, standings)
 
   week.overlap_is_meeting(
     one.free_hours, one_entry.free_hours, other.free_hours, other_entry.free_hours,
@@ -50,7 +50,7 @@ spec fn describe_all(
   entries: Entries,
   standings: Standings,
   running: [Pair],
-  topics: Topics,
+  topics: TopicNumbers,
 ) -> Bool {
   employees.size == entries.employees.size
     and mentors.size == entries.mentors.size
@@ -78,7 +78,7 @@ proof fn pairs_carry_over(
   entries: Entries,
   standings: Standings,
   running: [Pair],
-  topics: Topics,
+  topics: TopicNumbers,
   employees: [Profile],
   mentors: [Mentor],
   given: [Size?],
@@ -95,7 +95,7 @@ proof fn pairs_carry_over(
   same_pairs(pairs, entries, given)
   prove every e in 0..employees.size {
     every m in 0..mentors.size {
-      preferences.is_eligible(employees[e], mentors[m].profile)
+      preferences.is_suitable(employees[e], mentors[m].profile)
           == rules.is_suitable(entries.employees[e], entries.mentors[m], standings)
         and preferences.topics_in_common(employees[e], mentors[m].profile)
           == rules.shared_topics(entries.employees[e], entries.mentors[m])

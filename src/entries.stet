@@ -36,7 +36,7 @@ type Capacity = Int where 1 <= it <= max_employees
 
 // An entry as it's stored, for either side. An earlier build accepted topics that a form now
 // refuses, so those are read and shown as plain text.
-data Entry is Row {
+data StoredEntry is Row {
   topics: List<Text>,
   free_hours: json.AsText<FreeHours>,
   ranking: Ranking,
@@ -58,7 +58,7 @@ fn show_employee(me: Member, edit tx: Tx, year: Year) -> ShownEmployee {
 }
 
 fn enter_employee(me: Member, edit tx: Tx, year: Year, form: EmployeeForm) {
-  save(me, edit tx, year, :employee, Entry {
+  save(me, edit tx, year, :employee, StoredEntry {
     topics: form.goals,
     free_hours: json.AsText(form.free_hours),
     ranking: form.ranking,
@@ -99,7 +99,7 @@ fn show_mentor(me: Member, edit tx: Tx, year: Year) -> ShownMentor {
 }
 
 fn enter_mentor(me: Member, edit tx: Tx, year: Year, form: MentorForm) {
-  save(me, edit tx, year, :mentor, Entry {
+  save(me, edit tx, year, :mentor, StoredEntry {
     topics: form.expertise,
     free_hours: json.AsText(form.free_hours),
     ranking: form.ranking,
@@ -116,14 +116,14 @@ fn list(edit tx: Tx, year: Year, side: Side, paging: Paging) -> Page<Entrant> {
   tx.page<Entrant>(access.entrants(year, side), "id", paging.page())
 }
 
-fn load(me: Member, edit tx: Tx, year: Year, side: Side) -> Entry {
-  error.found(tx.one<Entry>("""
+fn load(me: Member, edit tx: Tx, year: Year, side: Side) -> StoredEntry {
+  error.found(tx.one<StoredEntry>("""
     select topics, free_hours, ranking, capacity from {access.own_entries(me)}
     where year = {year} and side = {side}
     """))
 }
 
-fn save(me: Member, edit tx: Tx, year: Year, side: Side, entry: Entry) {
+fn save(me: Member, edit tx: Tx, year: Year, side: Side, entry: StoredEntry) {
   rounds.keep_open(edit tx, year)
   check_ranking(me, edit tx, entry.ranking)
   if entry.capacity is some(places) and places < pairs.count_running(me, edit tx, year, side) {

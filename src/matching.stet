@@ -1,6 +1,6 @@
 // Matches employees with mentors, from their profiles. The rules of a matching are claimed here.
 import ./deferred_acceptance { Choice }
-import ./preferences { Profile, is_eligible, prefers }
+import ./preferences { Profile, is_suitable, prefers }
 
 // A round's quotas. A matching's time and memory grow with their product.
 pub const max_employees = 10_000
@@ -16,30 +16,30 @@ pub fn run(employees: [Profile], mentors: [Mentor]) -> List<Size?> {
   claim terminates
   claim result.size == employees.size
 
-  // Only eligible people are paired.
+  // Only suitable people are paired.
   claim every at, given in result {
     if given is some(mentor) {
-      mentor < mentors.size and is_eligible(employees[at], mentors[mentor].profile)
+      mentor < mentors.size and is_suitable(employees[at], mentors[mentor].profile)
     }
   }
 
-  // Whatever makes a pair eligible, nobody gets a mentor who is above them, or anyone across an
-  // exclusion.
+  // Whatever makes a pair suitable, nobody gets a mentor who is above them, or anyone across an
+  // exclusion or an ended pair.
   claim every at, employee in employees {
     if result[at] is some(mentor) {
       not employee.managers.has(mentors[mentor].profile.id)
-        and not employee.excluded.has(mentors[mentor].profile.id)
-        and not mentors[mentor].profile.excluded.has(employee.id)
+        and not employee.avoided.has(mentors[mentor].profile.id)
+        and not mentors[mentor].profile.avoided.has(employee.id)
     }
   }
 
   // No mentor exceeds their capacity.
   claim every at, mentor in mentors { taken(result, at) <= mentor.capacity }
 
-  // No eligible employee and mentor would both prefer each other to what they were given.
+  // No suitable employee and mentor would both prefer each other to what they were given.
   claim every at, employee in employees {
     every other, mentor in mentors {
-      if is_eligible(employee, mentor.profile)
+      if is_suitable(employee, mentor.profile)
           and would_move(employee, result[at], mentor, mentors) {
         taken(result, other) == mentor.capacity and every rival, given in result {
           if given == other { not prefers(mentor.profile, employee, employees[rival]) }
@@ -57,7 +57,7 @@ pub spec fn taken(matching: [Size?], mentor: Int) -> Int {
   matching.count(given => given is some(at) and at == mentor)
 }
 
-// An employee would rather have any eligible mentor than none.
+// An employee would rather have any suitable mentor than none.
 pub spec fn would_move(employee: Profile, given: Size?, other: Mentor, mentors: [Mentor]) -> Bool {
   at = given else return true
   current = mentors.get(at) else return true
@@ -70,12 +70,12 @@ fn choices_of(employee: Profile, position: Size, mentors: [Mentor]) -> List<Choi
 
   claim every choice in result {
     choice.mentor < mentors.size
-      and is_eligible(employee, mentors[choice.mentor].profile)
+      and is_suitable(employee, mentors[choice.mentor].profile)
       and choice.score / max_employees == mentors[choice.mentor].profile.interest_in(employee)
   }
 
   claim every at, mentor in mentors {
-    if is_eligible(employee, mentor.profile) {
+    if is_suitable(employee, mentor.profile) {
       any choice in result { choice.mentor == at }
     }
   }
@@ -91,19 +91,19 @@ fn choices_of(employee: Profile, position: Size, mentors: [Mentor]) -> List<Choi
   for at, mentor in mentors {
     invariant every candidate in candidates {
       candidate.choice.mentor < at
-        and is_eligible(employee, mentors[candidate.choice.mentor].profile)
+        and is_suitable(employee, mentors[candidate.choice.mentor].profile)
         and candidate.choice.score / max_employees
           == mentors[candidate.choice.mentor].profile.interest_in(employee)
         and candidate.interest == employee.interest_in(mentors[candidate.choice.mentor].profile)
     }
 
     invariant every done in 0..at {
-      if is_eligible(employee, mentors[done].profile) {
+      if is_suitable(employee, mentors[done].profile) {
         any candidate in candidates { candidate.choice.mentor == done }
       }
     }
 
-    if not preferences.is_suitable(employee, mentor.profile) { continue }
+    if not preferences.can_pair(employee, mentor.profile) { continue }
 
     // The second term is less than one step of interest, so it only breaks ties.
     score = mentor.profile.interest_in(employee) * max_employees + (max_employees - 1 - position)

@@ -48,7 +48,7 @@ fn random_side(edit rng: random.Rng, most: Size) -> List<Person> {
     facts = Profile {
       id,
       managers: Set.of(some_of(edit rng, ids, 2)),
-      excluded: Set.of(some_of(edit rng, ids, 1)),
+      avoided: Set.of(some_of(edit rng, ids, 1)),
       topics: some_of(edit rng, topics, 4),
       free_hours: Week.of(days.map(day => Span { day, from: 9, to: 10 })),
       ranking: some_of(edit rng, ids, 6),
@@ -67,8 +67,8 @@ fn shared_topics(one: Person, other: Person) -> Int {
 fn may_pair(employee: Person, adviser: Person) -> Bool {
   (ours, theirs) = (employee.facts, adviser.facts)
   if ours.id == theirs.id or not employee.days.any(day => adviser.days.has(day)) { return false }
-  if ours.managers.union(ours.excluded).has(theirs.id) { return false }
-  if theirs.managers.union(theirs.excluded).has(ours.id) { return false }
+  if ours.managers.union(ours.avoided).has(theirs.id) { return false }
+  if theirs.managers.union(theirs.avoided).has(ours.id) { return false }
   ours.ranking.has(theirs.id) or shared_topics(employee, adviser) > 0
 }
 

@@ -5,7 +5,7 @@ import sql { Row }
 import server/db { Tx }
 import server/http
 import server/verbs { Verbs }
-import ./access { Coordinator, Identity, Member, Pairs, Side }
+import ./access { Coordinator, Identity, Member, PairTable, Side }
 import ./holds
 import ./pairs
 import ./rounds { Year }
@@ -94,7 +94,7 @@ fn check_matched(edit tx: Tx, year: Year) {
   }
 }
 
-fn with_names(edit tx: Tx, rows: sql.Rows<Pairs>, year: Year) -> List<NamedPair> {
+fn with_names(edit tx: Tx, rows: sql.Rows<PairTable>, year: Year) -> List<NamedPair> {
   tx.all<NamedPair>("""
     select pair.employee_id, employee.name as employee, pair.mentor_id, mentor.name as mentor,
       pair.started_at, pair.ended_at

@@ -1,5 +1,5 @@
-// Which pairs are suitable, and whom each person prefers. The spec functions are the rules, and the
-// code is proved to follow them.
+// Which pairs are suitable, and whom each person prefers. The spec functions are the rules of
+// src/rules.stet in terms of profiles, and the code is proved to follow them.
 import ./week { Week }
 
 // A topic's number within one matching, which is far quicker to compare than its name.
@@ -9,7 +9,7 @@ pub type TopicId = u32
 pub data Profile {
   id: Int,
   managers: Set<Int>,     // Everyone above them in their reporting line.
-  excluded: Set<Int>,     // Those whom they exclude, and their former mentors in this round.
+  avoided: Set<Int>,      // Those whom they exclude, and their former mentors in this round.
   topics: List<TopicId>,  // An employee's goals or a mentor's expertise, with none twice.
   free_hours: Week,
   ranking: List<Int>,  // Their favorites, with the best first.
@@ -19,12 +19,12 @@ pub spec fn topics_in_common(chooser: Profile, other: Profile) -> Int {
   chooser.topics.count(topic => other.topics.has(topic))
 }
 
-pub spec fn is_eligible(employee: Profile, mentor: Profile) -> Bool {
+pub spec fn is_suitable(employee: Profile, mentor: Profile) -> Bool {
   employee.id != mentor.id
     and not employee.managers.has(mentor.id)
     and not mentor.managers.has(employee.id)
-    and not employee.excluded.has(mentor.id)
-    and not mentor.excluded.has(employee.id)
+    and not employee.avoided.has(mentor.id)
+    and not mentor.avoided.has(employee.id)
     and employee.free_hours.overlaps(mentor.free_hours)
     and (topics_in_common(employee, mentor) > 0 or employee.ranking.has(mentor.id))
 }
@@ -39,8 +39,8 @@ pub spec fn prefers(chooser: Profile, one: Profile, other: Profile) -> Bool {
   }
 }
 
-pub fn is_suitable(employee: Profile, mentor: Profile) -> Bool {
-  claim result == is_eligible(employee, mentor)
+pub fn can_pair(employee: Profile, mentor: Profile) -> Bool {
+  claim result == is_suitable(employee, mentor)
 
   employee.free_hours.overlaps(mentor.free_hours)
     and employee.interest_in(mentor) > 0
@@ -49,7 +49,7 @@ pub fn is_suitable(employee: Profile, mentor: Profile) -> Bool {
 }
 
 fn Profile.rules_out(self, other: Profile) -> Bool {
-  @id == other.id or @managers.has(other.id) or @excluded.has(other.id)
+  @id == other.id or @managers.has(other.id) or @avoided.has(other.id)
 }
 
 // Completes a ranking, by giving everyone a number that's higher for those who are preferred.

@@ -2,27 +2,27 @@ import ./profiles { profile }
 import ./week { Span }
 
 test "a pair needs a shared topic, unless the employee asked for that mentor" {
-  expect is_suitable(profile(1, ["sql", "go"]), profile(2, ["go"]))
-  expect not is_suitable(profile(1, ["sql"]), profile(2, ["go"]))
-  expect is_suitable(profile(1, ["sql"], ranking: [2]), profile(2, ["go"]))
-  expect not is_suitable(profile(1, ["sql"]), profile(2, ["go"], ranking: [1]))
+  expect can_pair(profile(1, ["sql", "go"]), profile(2, ["go"]))
+  expect not can_pair(profile(1, ["sql"]), profile(2, ["go"]))
+  expect can_pair(profile(1, ["sql"], ranking: [2]), profile(2, ["go"]))
+  expect not can_pair(profile(1, ["sql"]), profile(2, ["go"], ranking: [1]))
 }
 
 test "ranking each other overrides nothing else" {
   (ann, bo) = (profile(1, ["go"], ranking: [2, 1]), profile(2, ["go"], ranking: [1]))
-  expect not is_suitable(ann, ann)
-  expect not is_suitable(Profile { ..ann, managers: Set.of([7, 2]) }, bo)
-  expect not is_suitable(ann, Profile { ..bo, managers: Set.of([1]) })
-  expect not is_suitable(Profile { ..ann, excluded: Set.of([2]) }, bo)
-  expect not is_suitable(ann, Profile { ..bo, excluded: Set.of([1]) })
-  expect not is_suitable(
+  expect not can_pair(ann, ann)
+  expect not can_pair(Profile { ..ann, managers: Set.of([7, 2]) }, bo)
+  expect not can_pair(ann, Profile { ..bo, managers: Set.of([1]) })
+  expect not can_pair(Profile { ..ann, avoided: Set.of([2]) }, bo)
+  expect not can_pair(ann, Profile { ..bo, avoided: Set.of([1]) })
+  expect not can_pair(
     Profile { ..ann, free_hours: Week.of([Span { day: :mon, from: 9, to: 12 }]) },
     Profile { ..bo, free_hours: Week.of([Span { day: :tue, from: 9, to: 12 }]) },
   )
 }
 
 test "people with the same manager may be paired" {
-  expect is_suitable(
+  expect can_pair(
     Profile { ..profile(1, ["go"]), managers: Set.of([7]) },
     Profile { ..profile(2, ["go"]), managers: Set.of([7]) },
   )

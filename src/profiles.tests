@@ -14,7 +14,7 @@ pub fn profile(id: Int, topics: [Text], ranking: [Int] = []) -> Profile {
   Profile {
     id,
     managers: Set(),
-    excluded: Set(),
+    avoided: Set(),
     topics: topics.map(name => u32(topic_names.find(name) else panic("add it to topic_names"))),
     free_hours: Week.of(week.any_time),
     ranking,

@@ -106,18 +106,18 @@ pub data Pair is Json, Row { employee_id: Int, mentor_id: Int }
 // ## Profiles
 
 // A round's topics. A topic's number is its position in `names`.
-pub type Topics { pub readonly names: List<Text> = [], numbers: Map<Text, TopicId> = Map() }
+pub type TopicNumbers { pub readonly names: List<Text> = [], numbers: Map<Text, TopicId> = Map() }
   claim every number, name in @names { @numbers.get(name) is some(found) and found == number }
   claim every name, number in @numbers { @names.get(number) == name }
 
-pub fn Topics.of(entries: Entries) -> Topics {
-  var topics = Topics {}
+pub fn TopicNumbers.of(entries: Entries) -> TopicNumbers {
+  var topics = TopicNumbers {}
   for entry in entries.employees { topics.add_all(entry.topics) }
   for entry in entries.mentors { topics.add_all(entry.topics) }
   topics
 }
 
-fn Topics.add_all(edit self, names: [Text]) {
+fn TopicNumbers.add_all(edit self, names: [Text]) {
   for name in names {
     if @numbers.has(name) { continue }
     @numbers[name] = u32(@names.size)
@@ -125,14 +125,14 @@ fn Topics.add_all(edit self, names: [Text]) {
   }
 }
 
-pub fn Entry.profile(self, standings: Standings, topics: Topics) -> Profile {
+pub fn Entry.profile(self, standings: Standings, topics: TopicNumbers) -> Profile {
   claim describes(result, self, standings, topics)
 
   standing = standings.get(@id) else panic("entries and standings come from one snapshot")
   Profile {
     id: @id,
     managers: standing.managers,
-    excluded: standing.excluded.union(standing.former_mentors),
+    avoided: standing.excluded.union(standing.former_mentors),
     topics: @topics.map(name => topics.numbers.get(name) else panic("every topic has a number")),
     free_hours: Week.of(@free_hours),
     ranking: @ranking,
@@ -140,7 +140,7 @@ pub fn Entry.profile(self, standings: Standings, topics: Topics) -> Profile {
 }
 
 // A matching only has a mentor's free places to give.
-pub fn Entry.mentor(self, standings: Standings, topics: Topics, running: [Pair]) -> Mentor {
+pub fn Entry.mentor(self, standings: Standings, topics: TopicNumbers, running: [Pair]) -> Mentor {
   claim describes(result.profile, self, standings, topics)
   claim result.capacity == rules.places_left(self, running)
 
@@ -154,7 +154,7 @@ pub spec fn describes(
   profile: Profile,
   entry: Entry,
   standings: Standings,
-  topics: Topics,
+  topics: TopicNumbers,
 ) -> Bool {
   profile.id == entry.id
     and profile.ranking == entry.ranking
@@ -162,7 +162,7 @@ pub spec fn describes(
     and standings.get(entry.id) is some(standing)
     and identical(profile.managers, standing.managers)
     and (every other: Int {
-      profile.excluded.has(other)
+      profile.avoided.has(other)
         == (standing.excluded.has(other) or standing.former_mentors.has(other))
     })
     and profile.topics.size == entry.topics.size
