@@ -49,8 +49,8 @@ fn match_all(entries: Entries, standings: Standings, running: [Pair]) -> List<Pa
   claim rules.is_a_matching(entries, standings, running, result)
 
   topics = TopicNumbers.of(entries)
-  employees = entries.employees.map(entry => entry.profile(standings, topics))
-  mentors = entries.mentors.map(entry => entry.mentor(standings, topics, running))
+  employees = entries.employees.map(entry => stated.profile_of(entry, standings, topics))
+  mentors = entries.mentors.map(entry => stated.mentor_of(entry, standings, topics, running))
   given = matching.run(employees, mentors)
   pairs = pairs_of(entries, given)
 

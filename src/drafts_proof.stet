@@ -40,7 +40,7 @@ proof fn same_view(
   claim preferences.is_suitable(one, other) == rules.is_suitable(one_entry, other_entry, standings)
 
   week.overlap_is_meeting(
-    one.free_hours, one_entry.free_hours, other.free_hours, other_entry.free_hours,
+    one.free_hours, one_entry.wishes.free_hours, other.free_hours, other_entry.wishes.free_hours,
   )
 }
 

@@ -58,5 +58,12 @@ fn make_draft(coordinator: Coordinator, request: http.Request, year: Year) -> Dr
     )
   )
 
-  request.compute(() => drafts.make(Entries.parse(employees, mentors), standings, running))
+  request.compute(() => {
+    entries = Entries {
+      employees: employees.map(row => row.parse()),
+      mentors: mentors.map(row => row.parse()),
+    }
+
+    drafts.make(entries, standings, running)
+  })
 }

@@ -10,7 +10,7 @@ import ./holds
 import ./pairs
 import ./rounds { Year }
 import ./shortages { Shortage }
-import ./stated { Entries, EntryRow }
+import ./stated { Entries, TopicsRow }
 
 // An outcome can have 200,000 shortages, which is 150 MB of JSON.
 pub const limits = http.Options { cpu: 60s, time_limit: holds.time_limit, memory: 2 << 30 }
@@ -58,7 +58,15 @@ pub fn show_outcome(coordinator: Coordinator, year: Year, request: http.Request)
     )
   })
 
-  short = request.compute(() => shortages.find(Entries.parse(employees, mentors), running))
+  short = request.compute(() => {
+    entries = Entries {
+      employees: employees.map(row => row.parse()),
+      mentors: mentors.map(row => row.parse()),
+    }
+
+    shortages.find(entries, running)
+  })
+
   Outcome.of(lists, short)
 }
 
@@ -73,10 +81,9 @@ pub fn load_lists(coordinator: Coordinator, edit tx: Tx, year: Year) -> Lists {
   Lists { pairs: with_names(edit tx, all, year), unmatched }
 }
 
-// Shortages don't depend on hours or rankings, so those are left empty. They're most of an entry.
-fn load_topics(coordinator: Coordinator, edit tx: Tx, year: Year, side: Side) -> List<EntryRow> {
-  tx.all<EntryRow>("""
-    select person_id as id, topics, '[]' as free_hours, array[]::bigint[] as ranking, capacity
+fn load_topics(coordinator: Coordinator, edit tx: Tx, year: Year, side: Side) -> List<TopicsRow> {
+  tx.all<TopicsRow>("""
+    select person_id as id, topics, capacity
     from {access.all_entries(coordinator)} where year = {year} and side = {side}
     """)
 }

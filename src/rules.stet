@@ -48,8 +48,8 @@ pub spec fn is_suitable(employee: Entry, mentor: Entry, standings: Standings) ->
   employee.id != mentor.id
     and is_open_to(employee.id, mentor.id, standings)
     and is_open_to(mentor.id, employee.id, standings)
-    and can_meet(employee.free_hours, mentor.free_hours)
-    and (shared_topics(employee, mentor) > 0 or employee.ranking.has(mentor.id))
+    and can_meet(employee.wishes.free_hours, mentor.wishes.free_hours)
+    and (shared_topics(employee, mentor) > 0 or employee.wishes.ranking.has(mentor.id))
 }
 
 // The other person isn't above them, they haven't excluded the other person, and the other person
@@ -71,7 +71,7 @@ pub spec fn nobody_has_two_mentors(pairs: [Pair]) -> Bool {
   }
 }
 
-pub spec fn places_left(mentor: Entry, pairs: [Pair]) -> Int {
+pub spec fn places_left<W>(mentor: Entry<W>, pairs: [Pair]) -> Int {
   (mentor.capacity else 0) - pairs.count(pair => pair.mentor_id == mentor.id)
 }
 
@@ -114,7 +114,7 @@ pub spec fn would_take(
   }
 }
 
-pub spec fn are_paired(employee: Entry, mentor: Entry, pairs: [Pair]) -> Bool {
+pub spec fn are_paired<W>(employee: Entry<W>, mentor: Entry<W>, pairs: [Pair]) -> Bool {
   any pair in pairs {
     pair.employee_id == employee.id and pair.mentor_id == mentor.id
   }
@@ -122,7 +122,7 @@ pub spec fn are_paired(employee: Entry, mentor: Entry, pairs: [Pair]) -> Bool {
 
 // Those whom the chooser ranked come first, in that order. The rest follow by shared topics.
 pub spec fn prefers(chooser: Entry, one: Entry, other: Entry) -> Bool {
-  match (chooser.ranking.find(one.id), chooser.ranking.find(other.id)) {
+  match (chooser.wishes.ranking.find(one.id), chooser.wishes.ranking.find(other.id)) {
     (some(one_rank), some(other_rank)) => one_rank < other_rank
     (some(_), none) => true
     (none, some(_)) => false
@@ -131,9 +131,14 @@ pub spec fn prefers(chooser: Entry, one: Entry, other: Entry) -> Bool {
 }
 
 // ## Shortages
-// These take no standings, so a shortage says nothing of an exclusion that the pairs don't.
+// These take no standings, so a shortage says nothing of an exclusion that the pairs don't. Nor
+// can they read anyone's wishes.
 
-pub spec fn shortages_are_right(entries: Entries, pairs: [Pair], shortages: [Shortage]) -> Bool {
+pub spec fn shortages_are_right<W>(
+  entries: Entries<W>,
+  pairs: [Pair],
+  shortages: [Shortage],
+) -> Bool {
   (every shortage in shortages {
     ran_short(shortage.topic, entries, pairs) and has_right_numbers(shortage, entries, pairs)
   })
@@ -146,7 +151,7 @@ pub spec fn shortages_are_right(entries: Entries, pairs: [Pair], shortages: [Sho
     }
 }
 
-pub spec fn ran_short(topic: Text, entries: Entries, pairs: [Pair]) -> Bool {
+pub spec fn ran_short<W>(topic: Text, entries: Entries<W>, pairs: [Pair]) -> Bool {
   any employee in entries.employees {
     employee.topics.has(topic)
       and (is_unmatched(employee, pairs)
@@ -154,7 +159,7 @@ pub spec fn ran_short(topic: Text, entries: Entries, pairs: [Pair]) -> Bool {
   }
 }
 
-pub spec fn has_right_numbers(shortage: Shortage, entries: Entries, pairs: [Pair]) -> Bool {
+pub spec fn has_right_numbers<W>(shortage: Shortage, entries: Entries<W>, pairs: [Pair]) -> Bool {
   topic = shortage.topic
   shortage.wanted_by == entries.employees.count(employee => employee.topics.has(topic))
     and shortage.unserved == entries.employees.count(
@@ -165,16 +170,21 @@ pub spec fn has_right_numbers(shortage: Shortage, entries: Entries, pairs: [Pair
     )
 }
 
-pub spec fn is_unmatched(employee: Entry, pairs: [Pair]) -> Bool {
+pub spec fn is_unmatched<W>(employee: Entry<W>, pairs: [Pair]) -> Bool {
   every pair in pairs { pair.employee_id != employee.id }
 }
 
-pub spec fn is_served(employee: Entry, topic: Text, entries: Entries, pairs: [Pair]) -> Bool {
+pub spec fn is_served<W>(
+  employee: Entry<W>,
+  topic: Text,
+  entries: Entries<W>,
+  pairs: [Pair],
+) -> Bool {
   any mentor in entries.mentors {
     are_paired(employee, mentor, pairs) and mentor.topics.has(topic)
   }
 }
 
-pub spec fn is_on_offer(topic: Text, entries: Entries, pairs: [Pair]) -> Bool {
+pub spec fn is_on_offer<W>(topic: Text, entries: Entries<W>, pairs: [Pair]) -> Bool {
   any mentor in entries.mentors { mentor.topics.has(topic) and places_left(mentor, pairs) > 0 }
 }

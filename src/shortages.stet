@@ -12,7 +12,7 @@ pub data Shortage is Json {
 
 // A topic ran short if someone who wants it has no mentor. It also did if they had to settle for a
 // mentor who doesn't know it, and none who does has a place left. The worst shortage comes first.
-pub fn find(entries: Entries, running: [Pair]) -> List<Shortage> {
+pub fn find<W>(entries: Entries<W>, running: [Pair]) -> List<Shortage> {
   claim rules.shortages_are_right(entries, running, result)
 
   on_offer = topics_with_places_left(entries, running)
@@ -37,7 +37,7 @@ fn Shortage.is_short(self, on_offer: Set<Text>) -> Bool {
 }
 
 // Returns the numbers for every topic that's wanted, whether or not it ran short.
-fn count_demand(entries: Entries, running: [Pair]) -> Map<Text, Shortage> {
+fn count_demand<W>(entries: Entries<W>, running: [Pair]) -> Map<Text, Shortage> {
   claim tallies(result, entries.employees, entries, running)
 
   pairs_by_employee = running.group_by(pair => pair.employee_id)
@@ -74,7 +74,7 @@ fn count_demand(entries: Entries, running: [Pair]) -> Map<Text, Shortage> {
   demand
 }
 
-fn topics_with_places_left(entries: Entries, running: [Pair]) -> Set<Text> {
+fn topics_with_places_left<W>(entries: Entries<W>, running: [Pair]) -> Set<Text> {
   claim every topic: Text {
     result.has(topic) == rules.is_on_offer(topic, entries, running)
   }
@@ -88,10 +88,10 @@ fn topics_with_places_left(entries: Entries, running: [Pair]) -> Set<Text> {
 }
 
 // `demand` has the numbers for these employees.
-spec fn tallies(
+spec fn tallies<W>(
   demand: Map<Text, Shortage>,
-  employees: [Entry],
-  entries: Entries,
+  employees: [Entry<W>],
+  entries: Entries<W>,
   running: [Pair],
 ) -> Bool {
   every topic: Text {

@@ -16,32 +16,51 @@ pub data EntryRow is Row {
   capacity: Size?,
 }
 
-// What someone stated for one side of a round.
-pub type Entry {
+// All that shortages need of an entry. They leave out its wishes, which are most of it.
+pub data TopicsRow is Row { id: Int, topics: List<Text>, capacity: Size? }
+
+pub data Wishes { free_hours: List<Span>, ranking: List<Int> }
+
+// What someone stated for one side of a round. An `Entry<()>` was loaded without its wishes.
+pub type Entry<W = Wishes> {
   pub readonly id: Int,
   pub readonly topics: List<Text>,  // Each is in the one spelling that it's compared by.
-  pub readonly free_hours: List<Span>,
-  pub readonly ranking: List<Int>,
   pub readonly capacity: Size?,
+  pub readonly wishes: W,
 }
   claim are_distinct(@topics)
 
 pub fn EntryRow.parse(self) -> Entry {
-  claim result.id == @id and result.ranking == @ranking and result.capacity == @capacity
-  claim json.try_decode<List<Span>>(@free_hours) == result.free_hours
-  claim every name: Text {
-    result.topics.has(name) == (name != "" and @topics.map(typed => spelling.key(typed)).has(name))
-  }
+  claim result.id == @id and result.wishes.ranking == @ranking and result.capacity == @capacity
+  claim json.try_decode<List<Span>>(@free_hours) == result.wishes.free_hours
+  claim are_keys_of(result.topics, @topics)
 
-  // An earlier build stored topics that have nothing left.
-  keys = @topics.map(typed => spelling.key(typed)).filter(key => key != "")
+  free_hours =
+    json.try_decode<List<Span>>(@free_hours) else panic("an entry saves its hours as spans")
   Entry {
     id: @id,
-    topics: Set.of(keys).keys(),
-    free_hours: json.try_decode<List<Span>>(@free_hours)
-      else panic("an entry saves its hours as spans"),
-    ranking: @ranking,
+    topics: keys_of(@topics),
     capacity: @capacity,
+    wishes: Wishes { free_hours, ranking: @ranking },
+  }
+}
+
+pub fn TopicsRow.parse(self) -> Entry<()> {
+  claim result.id == @id and result.capacity == @capacity and are_keys_of(result.topics, @topics)
+
+  Entry { id: @id, topics: keys_of(@topics), capacity: @capacity, wishes: () }
+}
+
+fn keys_of(topics: [Text]) -> List<Text> {
+  claim are_keys_of(result, topics) and are_distinct(result)
+
+  // An earlier build stored topics that have nothing left.
+  Set.of(topics.map(typed => spelling.key(typed)).filter(key => key != "")).keys()
+}
+
+pub spec fn are_keys_of(names: [Text], topics: [Text]) -> Bool {
+  every name: Text {
+    names.has(name) == (name != "" and topics.map(typed => spelling.key(typed)).has(name))
   }
 }
 
@@ -51,15 +70,11 @@ pub fn Entry.free_places(self, running: [Pair]) -> Int {
 }
 
 // Each side is in the order that they entered, which is what breaks ties.
-pub data Entries { employees: List<Entry>, mentors: List<Entry> }
+pub data Entries<W = Wishes> { employees: List<Entry<W>>, mentors: List<Entry<W>> }
   where has_nobody_twice(employees) and has_nobody_twice(mentors)
 
-pub fn Entries.parse(employees: [EntryRow], mentors: [EntryRow]) -> Entries {
-  Entries { employees: employees.map(row => row.parse()), mentors: mentors.map(row => row.parse()) }
-}
-
 // Leaves out the employees who have a mentor, and the mentors who are full.
-pub fn Entries.still_open(self, running: [Pair]) -> Entries {
+pub fn Entries.still_open<W: Copy + Equal>(self, running: [Pair]) -> Entries<W> {
   claim result.is_open_part_of(self, running)
 
   paired = Set.of(running.map(pair => pair.employee_id))
@@ -69,7 +84,7 @@ pub fn Entries.still_open(self, running: [Pair]) -> Entries {
   }
 }
 
-pub spec fn Entries.is_open_part_of(self, all: Entries, running: [Pair]) -> Bool {
+pub spec fn Entries.is_open_part_of<W: Equal>(self, all: Entries<W>, running: [Pair]) -> Bool {
   (every employee in @employees {
     all.employees.has(employee) and rules.is_unmatched(employee, running)
   })
@@ -82,7 +97,7 @@ pub spec fn Entries.is_open_part_of(self, all: Entries, running: [Pair]) -> Bool
     }
 }
 
-fn has_nobody_twice(side: [Entry]) -> Bool {
+fn has_nobody_twice<W>(side: [Entry<W>]) -> Bool {
   every j in 0..side.size {
     every i in 0..j { side[i].id != side[j].id }
   }
@@ -125,28 +140,35 @@ fn TopicNumbers.add_all(edit self, names: [Text]) {
   }
 }
 
-pub fn Entry.profile(self, standings: Standings, topics: TopicNumbers) -> Profile {
-  claim describes(result, self, standings, topics)
+pub fn profile_of(entry: Entry, standings: Standings, topics: TopicNumbers) -> Profile {
+  claim describes(result, entry, standings, topics)
 
-  standing = standings.get(@id) else panic("entries and standings come from one snapshot")
+  standing = standings.get(entry.id) else panic("entries and standings come from one snapshot")
   Profile {
-    id: @id,
+    id: entry.id,
     managers: standing.managers,
     avoided: standing.excluded.union(standing.former_mentors),
-    topics: @topics.map(name => topics.numbers.get(name) else panic("every topic has a number")),
-    free_hours: Week.of(@free_hours),
-    ranking: @ranking,
+    topics: entry.topics.map(
+      name => topics.numbers.get(name) else panic("every topic has a number")
+    ),
+    free_hours: Week.of(entry.wishes.free_hours),
+    ranking: entry.wishes.ranking,
   }
 }
 
 // A matching only has a mentor's free places to give.
-pub fn Entry.mentor(self, standings: Standings, topics: TopicNumbers, running: [Pair]) -> Mentor {
-  claim describes(result.profile, self, standings, topics)
-  claim result.capacity == rules.places_left(self, running)
+pub fn mentor_of(
+  entry: Entry,
+  standings: Standings,
+  topics: TopicNumbers,
+  running: [Pair],
+) -> Mentor {
+  claim describes(result.profile, entry, standings, topics)
+  claim result.capacity == rules.places_left(entry, running)
 
   capacity =
-    Size.of(@free_places(running)) else panic("a rule keeps a mentor within their capacity")
-  Mentor { profile: @profile(standings, topics), capacity }
+    Size.of(entry.free_places(running)) else panic("a rule keeps a mentor within their capacity")
+  Mentor { profile: profile_of(entry, standings, topics), capacity }
 }
 
 // The profile says just what the entry and its author's standing do.
@@ -157,8 +179,8 @@ pub spec fn describes(
   topics: TopicNumbers,
 ) -> Bool {
   profile.id == entry.id
-    and profile.ranking == entry.ranking
-    and profile.free_hours.stands_for(entry.free_hours)
+    and profile.ranking == entry.wishes.ranking
+    and profile.free_hours.stands_for(entry.wishes.free_hours)
     and standings.get(entry.id) is some(standing)
     and identical(profile.managers, standing.managers)
     and (every other: Int {
