@@ -5,8 +5,8 @@ import random
 import server/scenarios { Reply }
 import ./access { Side }
 import ./scenes {
-  Colleague, colleague, coordinator, dismiss, exclude, read_openings, set_manager, start_round,
-  with_new_token, refusal_in,
+  Colleague, colleague, coordinator, dismiss, exclude, read_openings, refusal_in, set_manager,
+  start_round, with_new_token,
 }
 import ./week { Day, Span }
 

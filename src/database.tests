@@ -5,8 +5,8 @@ import server/scenarios
 import server/test_db
 import ./main
 import ./scenes {
-  new_pairs_in, top_up_now, with_new_token, entrants, read_outcome, running_in, shortages_in,
-  unmatched_in, colleague, exclude, match_now, offer, pairs_in, seek, start_round, test_keys,
+  colleague, entrants, exclude, execute, match_now, new_pairs_in, offer, pairs_in, read_outcome,
+  running_in, seek, shortages_in, start_round, test_keys, top_up_now, unmatched_in, with_new_token,
   with_server,
 }
 
@@ -32,16 +32,14 @@ fn with_matched_round(scene: fn()) {
 }
 
 // Returns the failure's text, or none if the statement was committed.
-fn refusal_of(statement: sql.Statement) -> Text? {
-  with db.Pool = db.new_pool(), db.Db = test_db.of_scene() {
-    changed = db.execute(statement) catch e { return "{e}" }
-    expect changed > 0
-    none
-  }
+fn failure_of(statement: sql.Statement) -> Text? {
+  changed = execute(statement) catch e { return "{e}" }
+  expect changed > 0
+  none
 }
 
 fn breaks(rule: Str, statement: sql.Statement) -> Bool {
-  refusal_of(statement) is some(text) and text.contains(rule)
+  failure_of(statement) is some(text) and text.contains(rule)
 }
 
 test "the database refuses a pair that breaks a rule, and takes one that doesn't" {
@@ -53,7 +51,24 @@ test "the database refuses a pair that breaks a rule, and takes one that doesn't
     expect breaks("pair_crosses_no_exclusion", "insert into pair values (2027, 5, 2)")
     expect breaks("pair_crosses_no_exclusion", "insert into pair values (2027, 6, 2)")
     expect breaks("pair_keeps_its_people", "update pair set mentor_id = 7")
-    expect refusal_of("insert into pair values (2027, 4, 2)") is none
+    expect failure_of("insert into pair values (2027, 4, 2)") is none
+  })
+}
+
+test "the database refuses a wrong reporting line, and a mentor in one" {
+  with_matched_round(() => {
+    expect breaks("managers_follow_the_line", "update person set manager_id = 7 where id = 3")
+    expect breaks(
+      "mentor_is_not_above",
+      "update person set manager_id = 1, managers = array[1] where id = 3",
+    )
+
+    // Ed can't move without Ann, once she's below him.
+    expect execute("update person set manager_id = 7, managers = array[7] where id = 3") == 1
+    expect breaks(
+      "managers_follow_the_line",
+      "update person set manager_id = 1, managers = array[1] where id = 7",
+    )
   })
 }
 
@@ -62,26 +77,26 @@ test "the database refuses a mentor who is below their employee, until the pair 
     mo_under_ann: sql.Statement =
       "update person set manager_id = 3, managers = array[3] where id = 1"
     expect breaks("mentor_is_not_below", mo_under_ann)
-    expect refusal_of("update pair set ended_at = now()") is none
-    expect refusal_of(mo_under_ann) is none
+    expect failure_of("update pair set ended_at = now()") is none
+    expect failure_of(mo_under_ann) is none
     expect breaks("mentor_is_not_below", "update pair set ended_at = null")
   })
 }
 
 test "the database refuses a second running mentor, and a pair that has ended before" {
   with_matched_round(() => {
-    expect refusal_of("insert into pair values (2027, 3, 2)") == "it already exists"
-    expect refusal_of("update pair set ended_at = now()") is none
-    expect refusal_of("insert into pair values (2027, 3, 1)") == "it already exists"
+    expect failure_of("insert into pair values (2027, 3, 2)") == "it already exists"
+    expect failure_of("update pair set ended_at = now()") is none
+    expect failure_of("insert into pair values (2027, 3, 1)") == "it already exists"
 
-    expect refusal_of("insert into pair values (2027, 2, 1, now())") is none
-    expect refusal_of("""
+    expect failure_of("insert into pair values (2027, 2, 1, now())") is none
+    expect failure_of("""
       insert into entry (year, side, person_id, topics, free_hours, ranking)
       select year, side, 1, topics, free_hours, ranking from entry where person_id = 3
       """)
       is none
     expect breaks("ended_pair_is_not_reversed", "insert into pair values (2027, 1, 2)")
-    expect refusal_of("insert into pair values (2027, 3, 2), (2027, 4, 1)") is none
+    expect failure_of("insert into pair values (2027, 3, 2), (2027, 4, 1)") is none
 
     // The older rules see an employee's later pair too.
     expect breaks(
@@ -99,22 +114,22 @@ test "the database refuses a top-up's pair while a later round has one running" 
     _ = match_now(2028)
 
     expect breaks("top_up_is_of_the_latest_round", "insert into pair values (2027, 4, 2)")
-    expect refusal_of("update pair set ended_at = now() where year = 2028") is none
-    expect refusal_of("insert into pair values (2027, 4, 2)") is none
+    expect failure_of("update pair set ended_at = now() where year = 2028") is none
+    expect failure_of("insert into pair values (2027, 4, 2)") is none
   })
 }
 
 test "the database refuses a change to an entry that a draft wouldn't notice" {
   with_matched_round(() => {
     expect breaks("changed_entry_has_a_new_revision", "update entry set ranking = array[7]")
-    expect refusal_of("update entry set ranking = array[7], revision = default") is none
+    expect failure_of("update entry set ranking = array[7], revision = default") is none
   })
 }
 
 test "the database keeps when a pair started and ended" {
   with_matched_round(() => {
     expect breaks("pair_keeps_its_times", "update pair set started_at = now() + interval '1 day'")
-    expect refusal_of("update pair set ended_at = now()") is none
+    expect failure_of("update pair set ended_at = now()") is none
     expect breaks("pair_keeps_its_times", "update pair set ended_at = now() + interval '1 day'")
     expect breaks("pair_keeps_its_times", "update pair set ended_at = null")
   })
@@ -128,13 +143,13 @@ test "the database keeps a closed round's entries as they were, and never takes 
       select 2028, side, 1 + (select count(*) from entry where year = 2028), topics, free_hours, ranking
       from entry where person_id = 3
       """
-    expect refusal_of(copy_entry) is none
+    expect failure_of(copy_entry) is none
     expect breaks(
       "entry_is_changed_unless_closed",
       "update entry set year = 2028, revision = default where person_id = 4",
     )
 
-    expect refusal_of("update round set closed_at = now() where year = 2028") is none
+    expect failure_of("update round set closed_at = now() where year = 2028") is none
     expect breaks("entry_is_added_unless_closed", copy_entry)
     expect breaks(
       "entry_is_changed_unless_closed",
@@ -154,8 +169,8 @@ test "the database keeps an entry while it has a running pair, and none of a lea
       "update person set is_active = false, token_hash = null where id = 4",
     )
 
-    expect refusal_of("update pair set ended_at = now()") is none
-    expect refusal_of("delete from entry where person_id in (1, 3)") is none
+    expect failure_of("update pair set ended_at = now()") is none
+    expect failure_of("delete from entry where person_id in (1, 3)") is none
   })
 }
 

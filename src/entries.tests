@@ -2,9 +2,9 @@ import keys
 import server/scenarios
 import server/test_db
 import ./scenes {
-  colleague, start_round, seek, offer, test_keys, with_server, coordinator, dismiss, Cast, end_pair,
-  match_six, match_three, Trio, hire, pairs_in, read_outcome, running_in, shortages_in,
-  unmatched_in,
+  Cast, Trio, colleague, coordinator, dismiss, end_pair, hire, match_six, match_three, offer,
+  pairs_in, read_outcome, running_in, seek, shortages_in, start_round, test_keys, unmatched_in,
+  with_server,
 }
 
 with scenarios

@@ -2,14 +2,13 @@
 import keys
 import tasks
 import server/access_test { Customer }
-import server/db
 import server/scenarios { anonymous }
 import server/test_db
 import server/two_worlds
 import ./scenes {
-  Colleague, colleague, coordinator, dismiss, each_route, end_pair, exclude, hire, match_now,
-  member_bodies, offer, pairs_in, seek, start_round, test_keys, with_new_token, with_server,
-  with_token, openings_of, read_openings,
+  Colleague, colleague, coordinator, dismiss, each_route, end_pair, exclude, execute, hire,
+  match_now, member_bodies, offer, openings_of, pairs_in, read_openings, seek, start_round,
+  test_keys, with_new_token, with_server, with_token,
 }
 
 with scenarios
@@ -66,9 +65,7 @@ test "someone can't tell whether those whom they exclude have excluded them" {
 // Outsiders are named before a token is made, so this swaps Ann's new one for one that's known.
 fn renew_to_known_token(ann: Colleague) {
   _ = with_new_token("Ann", ann.id)
-  with db.Pool = db.new_pool(), db.Db = test_db.of_scene() {
-    _ = db.execute("update person set token_hash = sha256('known in advance') where id = {ann.id}")
-  }
+  _ = execute("update person set token_hash = sha256('known in advance') where id = {ann.id}")
 }
 
 // The coordinator has seen the new token, so whoever has that is an outsider.

@@ -6,9 +6,9 @@ import server/scenarios { Reply, kill, power_loss, set_peer, start, wait }
 import server/test_db
 import ./company { Company, Step }
 import ./scenes {
-  Cast, Colleague, end_pair, match_six, new_pairs_in, read_outcome, top_up_now, dismiss, each_route,
-  member_bodies, exclude, set_manager, colleague, coordinator, match_now, offer, pairs_in, seek,
-  start_round, test_keys, with_server, openings_of, read_openings, refusal_in,
+  Cast, Colleague, colleague, coordinator, dismiss, each_route, end_pair, exclude, execute,
+  match_now, match_six, member_bodies, new_pairs_in, offer, openings_of, pairs_in, read_openings,
+  read_outcome, refusal_in, seek, set_manager, start_round, test_keys, top_up_now, with_server,
 }
 
 with scenarios
@@ -143,9 +143,7 @@ fn match_during<T: Copy + Owned>(
     () => hold_lock("lock table exclusion", 1500ms, 4s),
     () => {
       _ = tasks.sleep(1s)
-      with db.Pool = db.new_pool(), db.Db = test_db.of_scene() {
-        _ = db.execute("update top_up set deadline = now()")
-      }
+      _ = execute("update top_up set deadline = now()")
 
       done = requests()
       expect Clock.now() < began + 4s  // Otherwise they weren't all made during the draft.
@@ -635,11 +633,7 @@ test "two of the coordinator's changes never make a matching give up, even after
     _ = exclude(crowd.cat, crowd.mo.id)
     gap = each(1..=5)
     reply = match_slowly(crowd.route, turn => {
-      if turn == 0 {
-        with db.Pool = db.new_pool(), db.Db = test_db.of_scene() {
-          _ = db.execute("delete from exclusion")
-        }
-      }
+      if turn == 0 { _ = execute("delete from exclusion") }
 
       for at in 0..2 {
         if turn == gap * (at + 1) { crowd.spoil(spoiler, at) }

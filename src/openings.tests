@@ -1,51 +1,45 @@
 import keys
 import server/scenarios { anonymous }
 import ./scenes {
-  Cast, Colleague, colleague, coordinator, dismiss, end_pair, exclude, match_now, new_pairs_in,
-  offer, openings_of, pairs_in, read_openings, seek, set_manager, start_round, test_keys,
-  top_up_now, with_new_token, with_server, refusal_in,
+  Cast, Colleague, colleague, coordinator, dismiss, end_pair, exclude, match_now, match_six,
+  new_pairs_in, offer, openings_of, pairs_in, read_openings, refusal_in, seek, set_manager,
+  start_round, test_keys, top_up_now, with_new_token, with_server,
 }
 
 with scenarios
 with Keys, keys.KeyChecks = test_keys()
 
-// Leaves Cat waiting. Nia has a place but not her topic, and Pat has one but not her hours.
-fn match_seven() -> (Cast, Colleague) {
-  start_round()
-  (mo, nia, pat) = (colleague("Mo"), colleague("Nia"), colleague("Pat"))
-  (ann, bob, cat, dan) = (colleague("Ann"), colleague("Bob"), colleague("Cat"), colleague("Dan"))
-  _ = offer(mo, ["sql"], 2)
-  _ = offer(nia, ["hiring"], 2)
+// Adds two openings for Cat to `match_six`. Nia has a place but not her topic, and Pat has one but
+// not her hours, so a top-up leaves her waiting.
+fn open_two_places() -> (Cast, Colleague) {
+  (cast, pat) = (match_six(), colleague("Pat"))
+  _ = offer(cast.nia, ["hiring"], 2)
   fridays = `{"expertise":["sql"],"capacity":1,"free_hours":[{"day":"fri","from":9,"to":12}]}`
   _ = pat.client.put("/rounds/2027/mentors/me", fridays)
-  for employee in [ann, bob, cat] { _ = seek(employee, ["sql"]) }
-  _ = seek(dan, ["hiring"])
-  expect pairs_in(match_now()) == ["Ann with Mo", "Bob with Mo", "Dan with Nia"]
-  (Cast { mo, nia, ann, bob, cat, dan }, pat)
+  expect new_pairs_in(top_up_now()) == []
+  (cast, pat)
 }
-
-fn refusal_of(who: Colleague, year: Int = 2027) -> Text { refusal_in(read_openings(who, year)) }
 
 test "openings are the mentors with a place free, whatever their topics and hours, in pages" {
   with_server(() => {
-    (Cast { cat, .. }, _) = match_seven()
+    (Cast { cat, .. }, _) = open_two_places()
     expect read_openings(cat).body
-      == `{"items":[{"id":2,"name":"Nia","topics":["hiring"]},{"id":3,"name":"Pat","topics":["sql"]}]}`
+      == `{"items":[{"id":2,"name":"Nia","topics":["hiring"]},{"id":7,"name":"Pat","topics":["sql"]}]}`
 
     path = "/rounds/2027/openings/me?limit=1"
     first = cat.client.get(path)
     expect first.json_at("items") == `[{"id":2,"name":"Nia","topics":["hiring"]}]`
     expect cat.client.get("{path}&after={first.text_at("next")}").body
-      == `{"items":[{"id":3,"name":"Pat","topics":["sql"]}]}`
+      == `{"items":[{"id":7,"name":"Pat","topics":["sql"]}]}`
   })
 }
 
 test "someone who ranks an opening gets it in a top-up, and it's then gone for a latecomer" {
   with_server(() => {
-    (Cast { nia, cat, .. }, _) = match_seven()
+    (Cast { nia, cat, .. }, _) = open_two_places()
     _ = seek(cat, ["sql"], ranking: [nia.id])
     expect new_pairs_in(top_up_now()) == ["Cat with Nia"]
-    expect refusal_of(cat) == "409 not_waiting"
+    expect refusal_in(read_openings(cat)) == "409 not_waiting"
 
     eve = colleague("Eve")
     _ = seek(eve, ["sql"])
@@ -55,7 +49,7 @@ test "someone who ranks an opening gets it in a top-up, and it's then gone for a
 
 test "an ended pair's place is open to others, but its people aren't to each other or themselves" {
   with_server(() => {
-    (Cast { mo, ann, cat, .. }, _) = match_seven()
+    (Cast { mo, ann, cat, .. }, _) = open_two_places()
     _ = end_pair(ann.client, ann, mo)
     expect openings_of(cat) == ["Mo", "Nia", "Pat"] and openings_of(ann) == ["Nia", "Pat"]
 
@@ -67,17 +61,17 @@ test "an ended pair's place is open to others, but its people aren't to each oth
 
 test "someone's own running mentee can be an opening, since two people may mentor each other" {
   with_server(() => {
-    (Cast { mo, ann, .. }, _) = match_seven()
+    (Cast { mo, ann, .. }, _) = open_two_places()
     _ = seek(mo, ["writing"])
     _ = offer(ann, ["writing"], 1)
-    expect openings_of(mo) == ["Nia", "Pat", "Ann"]
+    expect openings_of(mo) == ["Nia", "Ann", "Pat"]
     expect new_pairs_in(top_up_now()) == ["Mo with Ann"]
   })
 }
 
 test "other rounds make no difference to openings, unless a later one has a running pair" {
   with_server(() => {
-    (Cast { mo, nia, cat, .. }, pat) = match_seven()
+    (Cast { mo, nia, cat, .. }, pat) = open_two_places()
     year = each(2026, 2028)
     start_round(year)
     _ = seek(cat, ["sql"], year: year)
@@ -94,7 +88,7 @@ test "other rounds make no difference to openings, unless a later one has a runn
 
 test "nobody above or below the caller is an opening" {
   with_server(() => {
-    (Cast { nia, bob, cat, .. }, pat) = match_seven()
+    (Cast { nia, bob, cat, .. }, pat) = open_two_places()
     _ = set_manager(cat.id, bob.id)
     _ = set_manager(bob.id, pat.id)
     expect openings_of(cat) == ["Nia"]
@@ -112,7 +106,7 @@ test "nobody above or below the caller is an opening" {
 
 test "openings keep up with the caller's exclusions, with leavers and with capacities" {
   with_server(() => {
-    (Cast { mo, nia, cat, .. }, pat) = match_seven()
+    (Cast { mo, nia, cat, .. }, pat) = open_two_places()
     _ = exclude(cat, nia.id)
     expect openings_of(cat) == ["Pat"]
 
@@ -128,7 +122,7 @@ test "openings keep up with the caller's exclusions, with leavers and with capac
 
 test "a mentor who has excluded the caller is still listed, but a top-up doesn't pair them" {
   with_server(() => {
-    (Cast { nia, cat, .. }, _) = match_seven()
+    (Cast { nia, cat, .. }, _) = open_two_places()
     _ = exclude(nia, cat.id)
     expect openings_of(cat) == ["Nia", "Pat"]
 
@@ -139,7 +133,7 @@ test "a mentor who has excluded the caller is still listed, but a top-up doesn't
 
 test "a sealed exclusion leaves no gap in the openings, until it's made again" {
   with_server(() => {
-    (Cast { nia, cat, .. }, _) = match_seven()
+    (Cast { nia, cat, .. }, _) = open_two_places()
     _ = exclude(cat, nia.id)
     renewed = Colleague { id: cat.id, client: with_new_token("Cat", cat.id) }
     expect openings_of(renewed) == ["Nia", "Pat"]
@@ -151,17 +145,17 @@ test "a sealed exclusion leaves no gap in the openings, until it's made again" {
 
 test "only someone who is waiting in a matched round has openings" {
   with_server(() => {
-    (Cast { mo, ann, cat, .. }, _) = match_seven()
+    (Cast { mo, ann, cat, .. }, _) = open_two_places()
     path = "/rounds/2027/openings/me"
     expect coordinator().get(path).status() == 403 and anonymous().get(path).status() == 401
     expect read_openings(cat, 2030).status() == 404
 
     start_round(2028)
-    expect refusal_of(cat, 2028) == "409 not_matched"
+    expect refusal_in(read_openings(cat, 2028)) == "409 not_matched"
     for who in [cat, mo] { _ = seek(who, ["sql"], year: 2028) }
-    expect refusal_of(cat, 2028) == "409 not_matched"
+    expect refusal_in(read_openings(cat, 2028)) == "409 not_matched"
 
     _ = cat.client.delete("/rounds/2027/employees/me")
-    for who in [ann, mo, cat] { expect refusal_of(who) == "409 not_waiting" }
+    for who in [ann, mo, cat] { expect refusal_in(read_openings(who)) == "409 not_waiting" }
   })
 }

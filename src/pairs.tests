@@ -3,7 +3,7 @@ import keys
 import tasks
 import server/scenarios { anonymous, wait }
 import ./scenes {
-  Cast, dismiss, entrants, colleague, coordinator, end_pair, match_now, match_six, offer, pairs_in,
+  Cast, colleague, coordinator, dismiss, end_pair, entrants, match_now, match_six, offer, pairs_in,
   read_outcome, running_in, seek, shortages_in, start_round, test_keys, unmatched_in, with_server,
 }
 

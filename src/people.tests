@@ -3,7 +3,7 @@ import tasks
 import server/scenarios { anonymous }
 import server/test_db
 import ./scenes {
-  colleague, coordinator, dismiss, hire, with_new_token, set_manager, test_keys, with_server,
+  colleague, coordinator, dismiss, hire, set_manager, test_keys, with_new_token, with_server,
   with_token,
 }
 

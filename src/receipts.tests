@@ -6,8 +6,8 @@ import server/scenarios { Reply, kill, move_clock, start }
 import ./company { Company }
 import ./scenes {
   Trio, colleague, coordinator, end_pair, exclude, match_now, match_three, new_pairs_in, offer,
-  pairs_in, read_outcome, refusal_in, running_in, seek, start_round, test_keys, top_up_now,
-  top_up_under, unmatched_in, with_server,
+  read_outcome, refusal_in, running_in, seek, start_round, test_keys, top_up_under, unmatched_in,
+  with_server,
 }
 
 with scenarios

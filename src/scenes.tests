@@ -1,6 +1,7 @@
 // Steps for the tests that run the real server, beside an empty database.
 import json
 import keys { FakeKeys }
+import sql
 import server/db { Schema }
 import server/scenarios { Reply, TestClient, as_user, served_routes }
 import server/test_db
@@ -18,6 +19,11 @@ pub fn test_keys() -> FakeKeys {
 }
 
 pub fn with_server(scene: fn()) { test_db.run(main.main, database.Migrations.steps, scene) }
+
+// Commits a plain statement to the server's database, and returns how many rows it changed.
+pub fn execute(statement: sql.Statement) -> Int {
+  with db.Pool = db.new_pool(), db.Db = test_db.of_scene() { db.execute(statement) }
+}
 
 pub fn with_token(name: Str, token: Str) -> TestClient {
   as_user(name).with_header("authorization", "Bearer {token}")

@@ -1,11 +1,9 @@
 import json
 import keys
-import server/db
 import server/scenarios
-import server/test_db
 import ./scenes {
-  colleague, match_now, match_three, new_pairs_in, offer, pairs_in, read_outcome, running_in, seek,
-  shortages_in, start_round, test_keys, top_up_now, with_server,
+  colleague, execute, match_now, match_three, new_pairs_in, offer, pairs_in, read_outcome,
+  running_in, seek, shortages_in, start_round, test_keys, top_up_now, with_server,
 }
 
 with Keys, keys.KeyChecks = test_keys()
@@ -75,9 +73,7 @@ test "topics that were stored with nothing left are still shown, but match nothi
     pat = colleague("Pat")
     _ = offer(pat, ["sql"], 1)
     stored: List<Text> = ["\u{200b}"]
-    with db.Pool = db.new_pool(), db.Db = test_db.of_scene() {
-      _ = db.execute("update entry set topics = {stored}::text[], revision = default")
-    }
+    _ = execute("update entry set topics = {stored}::text[], revision = default")
 
     expect trio.bob.client.get("/rounds/2027/employees/me").json_at("goals") == json.encode(stored)
     expect pat.client.get("/rounds/2027/mentors/me").json_at("expertise") == json.encode(stored)
