@@ -3,13 +3,13 @@ import random
 import sql
 import tasks
 import server/scenarios { Reply, kill, power_loss, set_peer, start, wait }
-import server/test_db
 import ./company { Company, Step }
 import ./scenes {
   Cast, Colleague, colleague, coordinator, dismiss, each_route, end_pair, exclude, execute,
   match_now, match_six, member_bodies, new_pairs_in, offer, openings_of, pairs_in, read_openings,
   read_outcome, refusal_in, seek, set_manager, start_round, test_keys, top_up_now, with_server,
 }
+import ./stalls { Kind, hold_lock, pause, seconds_to_match, slow_down, stop_refusing_changes }
 
 with scenarios
 with Keys, keys.KeyChecks = test_keys()
@@ -67,17 +67,6 @@ test "drawn top-ups of several years only make pairs while no later round has on
   })
 }
 
-// The lock holds a matching up just after it takes its snapshot, so its draft misses the change.
-fn commit_during_draft(change: sql.Statement) {
-  with db.Pool = db.new_pool(), db.Db = test_db.of_scene() {
-    db.transaction_no_retry(tx => {
-      tx.execute("lock table entry")
-      expect tx.execute_and_count(change) == 1
-      _ = tasks.sleep(1s)
-    })
-  }
-}
-
 test "a draft is made again if someone in it leaves, moves or excludes the other meanwhile" {
   with_server(() => {
     start_round()
@@ -94,68 +83,9 @@ test "a draft is made again if someone in it leaves, moves or excludes the other
       "insert into exclusion values (2, 1)",
     )
 
-    (_, outcome) = tasks.all(
-      () => commit_during_draft(change),
-      () => {
-        _ = tasks.sleep(500ms)
-        match_now()
-      },
-    )
-
-    expect pairs_in(outcome) == ["Ann with Ny"]
+    (outcome, changed) = pause(:yearly, :drafting, () => execute(change))
+    expect changed == 1 and pairs_in(outcome) == ["Ann with Ny"]
   })
-}
-
-fn hold_lock(lock: sql.Statement, from: Duration, until: Duration) {
-  _ = tasks.sleep(from)
-  with db.Pool = db.new_pool(), db.Db = test_db.of_scene() {
-    db.transaction_no_retry(tx => {
-      _ = tx.execute_and_count(lock)
-
-      // A transaction that's idle for three seconds is ended.
-      var left = until - from
-      while left > 2500ms {
-        _ = tasks.sleep(2s)
-        _ = tx.one<Int>("select 1")
-        left -= 2s
-      }
-
-      _ = tasks.sleep(left)
-    })
-  }
-}
-
-// Like `commit_during_draft`, for requests. Returns the matching's reply, and what they returned.
-//
-// The draft waits first for the entries and then for the exclusions, all in one snapshot. A move,
-// a departure, a return or a change to the round needs the entries, so it waits for the second
-// lock, and after that no request can reach an exclusion.
-//
-// A change that was let in just before a matching began can commit during its draft. Clearing the
-// deadlines lets these requests do the same.
-fn match_during<T: Copy + Owned>(
-  route: Str = "matching",
-  requests: concurrent fn() -> T,
-) -> (Reply, T) {
-  began = Clock.now()
-  (_, _, result, outcome) = tasks.all(
-    () => hold_lock("lock table entry", 0s, 2s),
-    () => hold_lock("lock table exclusion", 1500ms, 4s),
-    () => {
-      _ = tasks.sleep(1s)
-      _ = execute("update top_up set deadline = now()")
-
-      done = requests()
-      expect Clock.now() < began + 4s  // Otherwise they weren't all made during the draft.
-      done
-    },
-    () => {
-      _ = tasks.sleep(500ms)
-      coordinator().post("/rounds/2027/{route}", "")
-    },
-  )
-
-  (outcome, result)
 }
 
 test "a pair that becomes suitable while a draft is made isn't overlooked" {
@@ -168,10 +98,13 @@ test "a pair that becomes suitable while a draft is made isn't overlooked" {
     (one, other) = each((ann, mo), (mo, ann))
     (outcome, change) = if each(false, true) {
       _ = exclude(one, other.id)
-      match_during(() => one.client.delete("/me/exclusions/{other.id}"))
+      pause(:yearly, :drafting, () => {
+        stop_refusing_changes()
+        one.client.delete("/me/exclusions/{other.id}")
+      })
     } else {
       _ = set_manager(one.id, other.id)
-      match_during(() => set_manager(one.id, none))
+      pause(:yearly, :drafting, () => set_manager(one.id, none))
     }
 
     expect change.status() == 204 and pairs_in(outcome) == ["Ann with Mo"]
@@ -183,7 +116,7 @@ test "an unmatched employee who leaves while a draft is made causes no shortage"
     start_round()
     ann = colleague("Ann")
     _ = seek(ann, ["Go"])
-    (outcome, _) = match_during(() => dismiss(ann.id))
+    (outcome, _) = pause(:yearly, :drafting, () => dismiss(ann.id))
     expect outcome.body == `{"pairs":[],"unmatched":[],"shortages":[]}`
   })
 }
@@ -195,7 +128,7 @@ test "a spare mentor who leaves while a draft is made hides no shortage" {
     _ = seek(ann, ["Go", "Art"])
     _ = offer(mo, ["Go"], 1)
     _ = offer(ny, ["Art"], 1)
-    (outcome, _) = match_during(() => dismiss(ny.id))
+    (outcome, _) = pause(:yearly, :drafting, () => dismiss(ny.id))
     expect outcome.json_at("shortages")
       == `[{"topic":"art","wanted_by":1,"unserved":1,"unmatched":0}]`
   })
@@ -208,7 +141,7 @@ test "someone who leaves and comes back while a draft is made has no entry to be
     _ = seek(ann, ["Go"])
     _ = offer(mo, ["Go"], 1)
     id = each(ann.id, mo.id)
-    (outcome, comeback) = match_during(() => {
+    (outcome, comeback) = pause(:yearly, :drafting, () => {
       _ = dismiss(id)
       coordinator().patch("/people/{id}", `{"is_active":true}`)
     })
@@ -217,7 +150,7 @@ test "someone who leaves and comes back while a draft is made has no entry to be
   })
 }
 
-// A step's turn in `match_during`, or none if a closed round refuses it.
+// A step's turn while a draft is paused, or none if a closed round refuses it.
 fn turn_of(step: Step, is_closed: Bool) -> Int? {
   match step {
     :enter(_) | :withdraw(_) | :end(_, _) => if is_closed { none } else { 2 }
@@ -231,18 +164,19 @@ test "whatever changes while a draft is made, the saved outcome follows every ru
   with_server(() => {
     var rng = random.new(seed), firm = Company.found(6, [2027])
     for _ in 0..30 { firm.perform(firm.draw_step(edit rng)) }
-    is_top_up = each(false, true)
-    if is_top_up {
+    kind = each(Kind.all)
+    if kind == :top_up {
       firm.judge_matching(2027, match_now())
       for _ in 0..15 { firm.perform(firm.draw_step(edit rng)) }
     }
 
-    (outcome, changed) = match_during(if is_top_up { "top-ups" } else { "matching" }, () => {
+    (outcome, changed) = pause(kind, :drafting, () => {
+      stop_refusing_changes()
       var changing = firm, draws = copy rng
       for turn in [1, 2] {
         for _ in 0..10 {
           step = changing.draw_step(edit draws)
-          if turn_of(step, is_closed: not is_top_up) != turn { continue }
+          if turn_of(step, is_closed: kind == :yearly) != turn { continue }
 
           // By the second turn it's too late for a new token, which seals exclusions.
           if step is :come_back(id) { company.readmit(id) } else { changing.perform(step) }
@@ -253,7 +187,10 @@ test "whatever changes while a draft is made, the saved outcome follows every ru
     })
 
     firm = changed
-    if is_top_up { firm.judge_top_up(2027, outcome) } else { firm.judge_matching(2027, outcome) }
+    match kind {
+      :yearly => firm.judge_matching(2027, outcome)
+      :top_up => firm.judge_top_up(2027, outcome)
+    }
   })
 }
 
@@ -265,14 +202,17 @@ test "a top-up honors a change to an entry or a pair that was on its way when it
     for mentor in [pat, rae] { _ = offer(mentor, ["sql"], 1) }
 
     case = each(0..5)
-    (outcome, change) = match_during("top-ups", () => match case {
-      0 => seek(cat, ["sql"], ranking: [rae.id])
-      1 => offer(mo, ["sql"], 3)
-      2 => seek(eve, ["sql"])
-      3 => end_pair(ann.client, ann, mo)
-      else => {
-        _ = pat.client.delete("/rounds/2027/mentors/me")
-        offer(pat, ["sql"], 1)  // It's the same entry, but now comes after Rae's.
+    (outcome, change) = pause(:top_up, :drafting, () => {
+      stop_refusing_changes()
+      match case {
+        0 => seek(cat, ["sql"], ranking: [rae.id])
+        1 => offer(mo, ["sql"], 3)
+        2 => seek(eve, ["sql"])
+        3 => end_pair(ann.client, ann, mo)
+        else => {
+          _ = pat.client.delete("/rounds/2027/mentors/me")
+          offer(pat, ["sql"], 1)  // It's the same entry, but now comes after Rae's.
+        }
       }
     })
 
@@ -287,46 +227,6 @@ test "a top-up honors a change to an entry or a pair that was on its way when it
   })
 }
 
-// ## Holding a matching up
-
-shared port Progress = Flag { end, is_running }
-
-type Flag { is_over: Bool = false }
-
-fn Flag.end(edit self) { @is_over = true }
-
-fn Flag.is_running(self) -> Bool { not @is_over }
-
-// Two tasks pass a lock between them, so each draft and each save takes a second or two, as in a
-// large round. `meanwhile` is called every second with the number of its turn, starting in the
-// first draft.
-fn match_slowly(path: Str, meanwhile: concurrent fn(Int)) -> Reply {
-  with Progress = Flag {} {
-    (outcome, _, _) = tasks.all(
-      () => {
-        _ = tasks.sleep(100ms)
-        reply = coordinator().with_timeout(5m).post(path, "")
-        Progress.end()
-        reply
-      },
-      () => tasks.map_index(2, _ => {
-        while Progress.is_running() { hold_lock("lock table entry", 0s, 1s) }
-      }),
-      () => {
-        _ = tasks.sleep(500ms)
-        var turn = 0
-        while Progress.is_running() {
-          meanwhile(turn)
-          turn += 1
-          _ = tasks.sleep(1s)
-        }
-      },
-    )
-
-    outcome
-  }
-}
-
 test "an entrant who keeps changing their exclusions can't stop a matching" {
   set_time_limit(5m)
   with_server(() => {
@@ -337,20 +237,13 @@ test "an entrant who keeps changing their exclusions can't stop a matching" {
     for mentor in mentors { _ = offer(mentor, ["Go"], 1) }
     _ = exclude(ann, mentors[0].id)
 
-    outcome = match_slowly("/rounds/2027/matching", turn => {
+    outcome = slow_down(:yearly, turn => {
       _ = ann.client.delete("/me/exclusions/{mentors[turn % 3].id}")
       _ = exclude(ann, mentors[(turn + 1) % 3].id)
     })
 
     expect outcome.status() == 201
   })
-}
-
-// Each whole second is a wait for the lock, so a second draft adds several.
-fn seconds_to_match(path: Str, meanwhile: concurrent fn(Int)) -> Int {
-  began = Clock.now()
-  expect match_slowly(path, meanwhile).status() == 201
-  (Clock.now() - began).seconds()
 }
 
 test "on every route, nothing that a member sends makes a matching start over" {
@@ -366,13 +259,13 @@ test "on every route, nothing that a member sends makes a matching start over" {
     }
 
     if each(false, true) { _ = exclude(ann, mo.id) }
-    route = each("matching", "top-ups")
+    kind = each(Kind.all)
     (method, path) = each(each_route().filter(served => served.0 != "GET"))
-    if route == "top-ups" { _ = match_now(2026) }
-    undisturbed = seconds_to_match("/rounds/2026/{route}", _ => {})
+    if kind == :top_up { _ = match_now(2026) }
+    undisturbed = seconds_to_match(kind, 2026, _ => {})
 
-    if route == "top-ups" { _ = match_now(2027) }
-    disturbed = seconds_to_match("/rounds/2027/{route}", _ => {
+    if kind == :top_up { _ = match_now(2027) }
+    disturbed = seconds_to_match(kind, 2027, _ => {
       for body in member_bodies { _ = ann.client.call(method, path, body) }
     })
 
@@ -384,17 +277,9 @@ test "exclusions can change again once a matching is saved, or one that crashed 
   with_server(() => {
     start_round()
     (ann, mo) = (colleague("Ann"), colleague("Mo"))
-    _ = tasks.all(
-      () => hold_lock("lock table entry", 0s, 2s),
-      () => match_now(),
-      () => {
-        _ = tasks.sleep(1s)
-        kill()
-      },
-    )
-
+    _ = pause(:yearly, :drafting, () => kill())
     start([])
-    wait(170s)
+    wait(168s)
     expect exclude(ann, mo.id).text_at("code") == "matching_runs"
     expect ann.client.delete("/me/exclusions/{mo.id}").status() == 409
     for refused in [seek(ann, ["Go"]), ann.client.delete("/rounds/2027/employees/me")] {
@@ -408,23 +293,6 @@ test "exclusions can change again once a matching is saved, or one that crashed 
 }
 
 // ## While a top-up runs
-
-// Holds a top-up in its first draft while the requests are made.
-fn top_up_around(requests: concurrent fn()) -> Reply {
-  (_, _, outcome) = tasks.all(
-    () => hold_lock("lock table exclusion", 0s, 2500ms),
-    () => {
-      _ = tasks.sleep(1s)
-      requests()
-    },
-    () => {
-      _ = tasks.sleep(500ms)
-      top_up_now()
-    },
-  )
-
-  outcome
-}
 
 // Makes each kind of change that a top-up refuses, and returns the statuses with any codes.
 fn try_each_change(cast: Cast) -> Set<Text> {
@@ -451,7 +319,7 @@ test "a top-up refuses people's changes to exclusions and to its round, until it
     _ = offer(mo, ["sql"], 1, year: 2026)
     _ = match_now(2026)
 
-    outcome = top_up_around(() => {
+    (outcome, _) = pause(:top_up, :drafting, () => {
       expect try_each_change(cast).keys() == ["409 matching_runs"]
 
       // These change nothing, or another round.
@@ -470,13 +338,13 @@ test "a top-up refuses people's changes to exclusions and to its round, until it
 test "the coordinator can end a pair while a top-up runs, which then fills that place" {
   with_server(() => {
     Cast { mo, ann, .. } = match_six()
-    outcome = top_up_around(() => { expect end_pair(coordinator(), ann, mo).status() == 204 })
+    (outcome, _) =
+      pause(:top_up, :drafting, () => { expect end_pair(coordinator(), ann, mo).status() == 204 })
 
     expect new_pairs_in(outcome) == ["Cat with Mo"]
   })
 }
 
-// The lock holds the top-up back as it inserts its pair, when all of its checks have passed.
 test "a top-up that's under way makes no pairs once a later round has one, and stops no changes" {
   with_server(() => {
     cast = match_six()
@@ -485,23 +353,12 @@ test "a top-up that's under way makes no pairs once a later round has one, and s
     before = read_outcome()
 
     start_round(2028)
-    is_yearly = each(false, true)
-    if not is_yearly { _ = match_now(2028) }
+    kind = each(Kind.all)
+    if kind == :top_up { _ = match_now(2028) }
     _ = offer(rae, ["sql"], 1, year: 2028)
     _ = seek(cast.cat, ["sql"], year: 2028)
 
-    (_, outcome, later) = tasks.all(
-      () => hold_lock("select 1 from person where id = {pat.id} for update", 0s, 2500ms),
-      () => {
-        _ = tasks.sleep(500ms)
-        top_up_now()
-      },
-      () => {
-        _ = tasks.sleep(1s)
-        if is_yearly { match_now(2028) } else { top_up_now(2028) }
-      },
-    )
-
+    (outcome, later) = pause(:top_up, :saving(pat.id), () => kind.run(2028))
     expect pairs_in(later) == ["Cat with Rae"] and refusal_in(outcome) == "409 later_round"
     expect read_outcome().body == before.body
     expect try_each_change(cast).keys() == ["204"]
@@ -511,23 +368,14 @@ test "a top-up that's under way makes no pairs once a later round has one, and s
 test "openings show none of a top-up's pairs until it's saved, and reserve nothing" {
   with_server(() => {
     Cast { cat, .. } = match_six()
-    eve = colleague("Eve")
+    (eve, pat) = (colleague("Eve"), colleague("Pat"))
     _ = seek(eve, ["sql"])
-    _ = offer(colleague("Pat"), ["sql"], 1)
+    _ = offer(pat, ["sql"], 1)
 
-    // This lock holds up saving the pairs, but not reading them.
-    (_, _, outcome) = tasks.all(
-      () => hold_lock("lock table pair in share mode", 0s, 2500ms),
-      () => {
-        _ = tasks.sleep(1s)
-        expect tasks.map([eve, cat], who => openings_of(who)) == [["Pat"], ["Pat"]]
-        expect seek(eve, ["sql"]).text_at("code") == "matching_runs"
-      },
-      () => {
-        _ = tasks.sleep(500ms)
-        top_up_now()
-      },
-    )
+    (outcome, _) = pause(:top_up, :saving(pat.id), () => {
+      expect tasks.map([eve, cat], who => openings_of(who)) == [["Pat"], ["Pat"]]
+      expect seek(eve, ["sql"]).text_at("code") == "matching_runs"
+    })
 
     expect new_pairs_in(outcome) == ["Cat with Pat"]
     expect read_openings(cat).text_at("code") == "not_waiting" and openings_of(eve) == []
@@ -538,9 +386,8 @@ test "reading openings doesn't make a top-up start over" {
   with_server(() => {
     Cast { cat, .. } = match_six()
     _ = offer(colleague("Pat"), ["art"], 1)
-    path = "/rounds/2027/top-ups"
-    undisturbed = seconds_to_match(path, _ => {})
-    expect seconds_to_match(path, _ => { expect openings_of(cat) == ["Pat"] }) == undisturbed
+    undisturbed = seconds_to_match(:top_up, _ => {})
+    expect seconds_to_match(:top_up, _ => { expect openings_of(cat) == ["Pat"] }) == undisturbed
   })
 }
 
@@ -549,11 +396,11 @@ test "a top-up that crashes makes no pairs, and stops changes for three minutes 
     cast = match_six()
     _ = offer(colleague("Pat"), ["sql"], 1)
     before = read_outcome()
-    _ = top_up_around(() => kill())
+    _ = pause(:top_up, :drafting, () => kill())
     start([])
     expect read_outcome().body == before.body
 
-    wait(170s)
+    wait(168s)
     expect try_each_change(cast).keys() == ["409 matching_runs"]
     if each(false, true) {
       wait(10s)
@@ -571,25 +418,20 @@ test "a top-up that crashes makes no pairs, and stops changes for three minutes 
 type Spoiler = leaving | moving | ending
 
 // Each of Mo's would-be employees reports to Oz, who is a mentor too. Cat is left waiting for Pat.
-data Crowd { route: Text, mo: Colleague, cat: Colleague, employees: List<Colleague> }
+data Crowd { mo: Colleague, cat: Colleague, employees: List<Colleague> }
 
-fn gather_crowd(size: Int, is_top_up: Bool) -> Crowd {
+fn gather_crowd(size: Int, kind: Kind) -> Crowd {
   start_round()
   (mo, oz) = (colleague("Mo"), colleague("Oz"))
   for mentor in [mo, oz] { _ = offer(mentor, ["Go"], size) }
   employees = List.filled_by(size, at => colleague("Employee {at}", oz.id))
   for employee in employees { _ = seek(employee, ["Go"]) }
-  if is_top_up { _ = match_now() }
+  if kind == :top_up { _ = match_now() }
 
   cat = colleague("Cat")
   _ = seek(cat, ["Art"])
   _ = offer(colleague("Pat"), ["Art"], 1)
-  Crowd {
-    route: "/rounds/2027/{if is_top_up { "top-ups" } else { "matching" }}",
-    mo,
-    cat,
-    employees,
-  }
+  Crowd { mo, cat, employees }
 }
 
 fn Crowd.spoil(self, spoiler: Spoiler, turn: Int) {
@@ -603,24 +445,24 @@ fn Crowd.spoil(self, spoiler: Spoiler, turn: Int) {
   expect reply.status() == 204
 }
 
-fn each_spoiler(is_top_up: Bool) -> Spoiler {
-  each(Spoiler.all.filter(spoiler => is_top_up or spoiler != :ending))
+fn each_spoiler(kind: Kind) -> Spoiler {
+  each(Spoiler.all.filter(spoiler => kind == :top_up or spoiler != :ending))
 }
 
 test "any run of the coordinator's changes soon makes a matching give up, and refuse no more" {
   set_time_limit(5m)
   with_server(() => {
-    is_top_up = each(false, true)
-    (crowd, spoiler) = (gather_crowd(40, is_top_up), each_spoiler(is_top_up))
+    kind = each(Kind.all)
+    (crowd, spoiler) = (gather_crowd(40, kind), each_spoiler(kind))
     began = Clock.now()
-    reply = match_slowly(crowd.route, turn => if turn < 40 { crowd.spoil(spoiler, turn) })
+    reply = slow_down(kind, turn => if turn < 40 { crowd.spoil(spoiler, turn) })
     expect refusal_in(reply) == "409 round_changing" and Clock.now() < began + 30s
 
     expect exclude(crowd.cat, crowd.mo.id).status() == 204
     expect refusal_in(seek(crowd.cat, ["Art"]))
-      == if is_top_up { "204" } else { "409 round_closed" }
+      == if kind == :top_up { "204" } else { "409 round_closed" }
     expect not read_outcome().contains("Pat")
-    expect pairs_in(coordinator().post(crowd.route, "")).has("Cat with Pat")
+    expect pairs_in(kind.run()).has("Cat with Pat")
   })
 }
 
@@ -628,11 +470,11 @@ test "any run of the coordinator's changes soon makes a matching give up, and re
 test "two of the coordinator's changes never make a matching give up, even after someone else's" {
   set_time_limit(5m)
   with_server(() => {
-    is_top_up = each(false, true)
-    (crowd, spoiler) = (gather_crowd(2, is_top_up), each_spoiler(is_top_up))
+    kind = each(Kind.all)
+    (crowd, spoiler) = (gather_crowd(2, kind), each_spoiler(kind))
     _ = exclude(crowd.cat, crowd.mo.id)
     gap = each(1..=5)
-    reply = match_slowly(crowd.route, turn => {
+    reply = slow_down(kind, turn => {
       if turn == 0 { _ = execute("delete from exclusion") }
 
       for at in 0..2 {
@@ -648,7 +490,8 @@ test "two of the coordinator's changes never make a matching give up, even after
 test "people's changes that land one after another can't make a matching give up" {
   set_time_limit(5m)
   with_server(() => {
-    crowd = gather_crowd(6, each(false, true))
+    kind = each(Kind.all)
+    crowd = gather_crowd(6, kind)
     for employee in crowd.employees { _ = exclude(employee, crowd.mo.id) }
     gap = each(2s, 3s, 4s)
 
@@ -667,7 +510,7 @@ test "people's changes that land one after another can't make a matching give up
       }),
       () => {
         _ = tasks.sleep(1s)
-        match_slowly(crowd.route, _ => {})
+        slow_down(kind, _ => {})
       },
     )
 
@@ -685,40 +528,36 @@ test "people's changes that land one after another can't make a matching give up
 
 type Mishap = kill | power_loss | outage
 
-// Begins a matching, and ends it during its first draft.
-fn cut_short(route: Str, mishap: Mishap) {
-  (_, _, reply) = tasks.all(
-    () => hold_lock("lock table entry", 0s, 2s) catch _ {},
-    () => {
-      _ = tasks.sleep(1s)
-      match mishap {
-        :kill => kill()
-        :power_loss => power_loss()
-        :outage => set_peer("sql", :down)
-      }
-    },
-    () => {
-      _ = tasks.sleep(500ms)
-      coordinator().with_timeout(1m).post(route, "")
-    },
-  )
+fn Mishap.strike(self) {
+  match self {
+    :kill => kill()
+    :power_loss => power_loss()
+    :outage => set_peer("sql", :down)
+  }
+}
 
-  expect reply.end is not :status(201)
-  if mishap == :outage { set_peer("sql", :ok) } else { start([]) }
+fn Mishap.recover(self) {
+  if self == :outage { set_peer("sql", :ok) } else { start([]) }
 }
 
 test "however a round's matchings were cut short, their refusals end once a later one is saved" {
   set_time_limit(5m)
   with_server(() => {
-    crowd = gather_crowd(1, each(false, true))
-    for _ in 0..each(1, 2) { cut_short(crowd.route, each(Mishap.all)) }
+    kind = each(Kind.all)
+    crowd = gather_crowd(1, kind)
+    for _ in 0..each(1, 2) {
+      mishap = each(Mishap.all)
+      (reply, _) = pause(kind, :drafting, () => mishap.strike())
+      expect reply.end is not :status(201)
+      mishap.recover()
+    }
 
     // Another round's matchings say nothing of this one's.
     start_round(2028)
     expect match_now(2028).status() == 201 and top_up_now(2028).status() == 201
     expect refusal_in(exclude(crowd.cat, crowd.mo.id)) == "409 matching_runs"
 
-    expect coordinator().post(crowd.route, "").status() == 201
+    expect kind.run().status() == 201
     for reply in [
       exclude(crowd.cat, crowd.mo.id),
       seek(crowd.cat, ["Zen"]),
@@ -734,19 +573,19 @@ test "however a round's matchings were cut short, their refusals end once a late
 test "a top-up that later ones overtake still can't be stopped by someone who keeps changing" {
   set_time_limit(5m)
   with_server(() => {
-    crowd = gather_crowd(1, true)
+    crowd = gather_crowd(1, :top_up)
     eve = colleague("Eve")
     _ = seek(eve, ["Zen"])
     (count, gap) = (each(1, 4), each(1s, 2s, 3s))
     (first, later) = tasks.all(
-      () => match_slowly(crowd.route, turn => {
+      () => slow_down(:top_up, turn => {
         if turn == 0 { crowd.spoil(:leaving, 0) }
         _ = seek(eve, ["Zen {turn}"])
         _ = eve.client.call(["PUT", "DELETE"][turn % 2], "/me/exclusions/{crowd.mo.id}", "")
       }),
       () => tasks.map_index(count, at => {
         _ = tasks.sleep(gap * (at + 1))
-        coordinator().with_timeout(5m).post(crowd.route, "")
+        Kind.top_up.run(timeout: 5m)
       }),
     )
 
