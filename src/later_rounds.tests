@@ -2,10 +2,11 @@
 import keys
 import server/scenarios
 import ./scenes {
-  Trio, colleague, end_pair, exclude, match_now, match_three, new_pairs_in, offer, openings_of,
-  pairs_in, read_openings, read_outcome, refusal_in, running_in, seek, start_round, test_keys,
-  top_up_now, unmatched_in, with_server,
+  Trio, colleague, end_pair, exclude, match_now, match_six, match_three, new_pairs_in, offer,
+  openings_of, pairs_in, read_openings, read_outcome, refusal_in, running_in, seek, start_round,
+  test_keys, top_up_now, try_each_change, unmatched_in, with_server,
 }
+import ./stalls { Kind, pause }
 
 with scenarios
 with Keys, keys.KeyChecks = test_keys()
@@ -65,5 +66,25 @@ test "an earlier round still has its yearly matching, and is then told of the la
     for year in [2028, 2026] { expect pairs_in(match_now(year)) == ["Bob with Mo"] }
     expect top_up_now(2026).text_at("error").contains("2028")
     expect end_pair(bob.client, bob, mo, year: 2026).status() == 204
+  })
+}
+
+test "a top-up that's under way makes no pairs once a later round has one, and stops no changes" {
+  with_server(() => {
+    cast = match_six()
+    (pat, rae) = (colleague("Pat"), colleague("Rae"))
+    _ = offer(pat, ["sql"], 1)
+    before = read_outcome()
+
+    start_round(2028)
+    kind = each(Kind.all)
+    if kind == :top_up { _ = match_now(2028) }
+    _ = offer(rae, ["sql"], 1, year: 2028)
+    _ = seek(cast.cat, ["sql"], year: 2028)
+
+    (outcome, later) = pause(:top_up, :saving(pat.id), () => kind.run(2028))
+    expect pairs_in(later) == ["Cat with Rae"] and refusal_in(outcome) == "409 later_round"
+    expect read_outcome().body == before.body
+    expect try_each_change(cast).keys() == ["204"]
   })
 }

@@ -1,10 +1,12 @@
 import keys
+import tasks
 import server/scenarios { anonymous }
 import ./scenes {
   Cast, Colleague, colleague, coordinator, dismiss, end_pair, exclude, match_now, match_six,
   new_pairs_in, offer, openings_of, pairs_in, read_openings, refusal_in, seek, set_manager,
   start_round, test_keys, top_up_now, with_new_token, with_server,
 }
+import ./stalls { pause, seconds_to_match }
 
 with scenarios
 with Keys, keys.KeyChecks = test_keys()
@@ -157,5 +159,33 @@ test "only someone who is waiting in a matched round has openings" {
 
     _ = cat.client.delete("/rounds/2027/employees/me")
     for who in [ann, mo, cat] { expect refusal_in(read_openings(who)) == "409 not_waiting" }
+  })
+}
+
+// ## While a top-up runs
+
+test "openings show none of a top-up's pairs until it's saved, and reserve nothing" {
+  with_server(() => {
+    Cast { cat, .. } = match_six()
+    (eve, pat) = (colleague("Eve"), colleague("Pat"))
+    _ = seek(eve, ["sql"])
+    _ = offer(pat, ["sql"], 1)
+
+    (outcome, _) = pause(:top_up, :saving(pat.id), () => {
+      expect tasks.map([eve, cat], who => openings_of(who)) == [["Pat"], ["Pat"]]
+      expect seek(eve, ["sql"]).text_at("code") == "matching_runs"
+    })
+
+    expect new_pairs_in(outcome) == ["Cat with Pat"]
+    expect read_openings(cat).text_at("code") == "not_waiting" and openings_of(eve) == []
+  })
+}
+
+test "reading openings doesn't make a top-up start over" {
+  with_server(() => {
+    Cast { cat, .. } = match_six()
+    _ = offer(colleague("Pat"), ["art"], 1)
+    undisturbed = seconds_to_match(:top_up, _ => {})
+    expect seconds_to_match(:top_up, _ => { expect openings_of(cat) == ["Pat"] }) == undisturbed
   })
 }

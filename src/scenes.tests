@@ -188,3 +188,18 @@ pub const member_bodies: List<Text> = [
   `{"goals":["Go"],"free_hours":[{"day":"mon","from":9,"to":12}]}`,
   `{"expertise":["Go"],"capacity":1}`,
 ]
+
+// Makes each kind of change that a top-up refuses, and returns the statuses with any codes.
+pub fn try_each_change(cast: Cast) -> Set<Text> {
+  Cast { mo, nia, ann, cat, dan, .. } = cast
+  replies = [
+    exclude(ann, nia.id),
+    ann.client.delete("/me/exclusions/{nia.id}"),
+    seek(ann, ["art"]),
+    offer(mo, ["sql"], 3),
+    offer(cat, ["art"], 1),
+    cat.client.delete("/rounds/2027/mentors/me"),
+    end_pair(dan.client, dan, nia),
+  ]
+  Set.of(replies.map(reply => refusal_in(reply)))
+}
