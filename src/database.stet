@@ -1,4 +1,5 @@
-// The tables, and the rules that the database checks before each commit.
+// The database's history, in which later steps change or undo earlier ones. To see which tables,
+// columns and rules count today, read src/schema.sql.
 import server/db
 import server/db_rules
 import server/idempotency_sql
@@ -6,15 +7,13 @@ import server/idempotency_sql
 pub type Migrations {}
 
 // At startup the server runs any of these that it hasn't run before. To change a table, add a step
-// at the end, and never edit one that has run.
+// at the end, bring src/schema.sql up to date, and never edit a step that has run.
 pub Migrations is db.Schema {
   steps = [
     // Another app has another id, so neither starts on the other's database.
     db.app_id("8c7046577d6af1f7"),
     idempotency_sql.create_table,
 
-    // `managers` is everyone above a person, with the nearest first. The rule after it keeps that
-    // exact, which also rules out a cycle, since each list is longer than the manager's.
     db.step(
       "create_person",
       """
@@ -26,6 +25,8 @@ pub Migrations is db.Schema {
         create index person_by_manager on person (manager_id)
         """,
     ),
+
+    // This also rules out a cycle, since each list is longer than the manager's.
     db_rules.always(
       "managers_follow_the_line",
       "person",
@@ -52,7 +53,6 @@ pub Migrations is db.Schema {
     ),
     db.step("create_round", "create table round (year bigint primary key, matched_at timestamptz)"),
 
-    // `number` gives the order in which people entered.
     db.step(
       "create_entry",
       """
@@ -71,7 +71,6 @@ pub Migrations is db.Schema {
         """,
     ),
 
-    // An exclusion that's sealed still applies, but is no longer shown even to its author.
     db.step(
       "create_exclusion",
       """
@@ -121,6 +120,8 @@ pub Migrations is db.Schema {
           select 1 from person where person.id = pair.mentor_id and pair.employee_id = any(managers))
         """,
     ),
+
+    // This is dropped below, in favor of `running_pairs_are_within_capacity`.
     db_rules.always(
       "mentor_is_within_capacity",
       "entry",
@@ -163,6 +164,8 @@ pub Migrations is db.Schema {
       "(new.year, new.employee_id, new.mentor_id) = (old.year, old.employee_id, old.mentor_id)",
     ),
 
+    // These two are dropped below, in favor of `entry_is_added_unless_closed` and
+    // `entry_is_changed_unless_closed`.
     db_rules.on_insert(
       "entry_is_added_while_open",
       "entry",
@@ -176,6 +179,7 @@ pub Migrations is db.Schema {
           and exists (select 1 from round where round.year = new.year and closed_at is null)
         """,
     ),
+
     db_rules.on_update(
       "round_never_goes_back",
       "round",
@@ -184,6 +188,8 @@ pub Migrations is db.Schema {
           and (old.matched_at is null or new.matched_at = old.matched_at)
         """,
     ),
+
+    // This is dropped below, in favor of `paired_entry_stays`.
     db_rules.on_delete(
       "matched_entry_stays",
       "entry",
@@ -283,7 +289,6 @@ pub Migrations is db.Schema {
         """,
     ),
 
-    // Each matching's hold on its round, with when it runs out of time (src/holds.stet).
     db.step(
       "create_top_up",
       """
@@ -294,8 +299,6 @@ pub Migrations is db.Schema {
         """,
     ),
 
-    // A draft doesn't load the entries again when it's saved, but compares their revisions. They're
-    // drawn from one sequence, so an entry that's withdrawn and made again has a new one too.
     db.step(
       "add_entry_revision",
       """
@@ -316,7 +319,6 @@ pub Migrations is db.Schema {
         """,
     ),
 
-    // The pairs that a top-up made under an idempotency key.
     db.step(
       "create_receipt",
       """
