@@ -7,23 +7,11 @@ import time
 from concurrent.futures import ThreadPoolExecutor
 
 from harness import (
-    COORDINATOR, EMPLOYEES, MENTORS, amid, as_coordinator, call, new_token, run_sql, serving, timed,
+    COORDINATOR, HOURS, LAST, MENTORS, amid, as_coordinator, call, new_token, seed_full_round,
+    serving, timed,
 )
 
-LAST = EMPLOYEES + MENTORS
 ROUND = "/rounds/2027"
-HOURS = [{"day": "mon", "from": 9, "to": 12}]
-
-# Everyone has two topics, and there are places for four employees in five.
-SEED = f"""
-insert into person (id, name, managers)
-  select id, 'Person ' || id, array[]::bigint[] from generate_series(1, {LAST}) id;
-insert into entry (year, side, person_id, capacity, topics, free_hours, ranking)
-  select 2027, case when id <= {MENTORS} then 'mentor' else 'employee' end, id,
-    case when id <= {MENTORS} then 4 end, array['a' || id % 40, 'b' || id % 37],
-    '[{{"day":"mon","from":9,"to":12}}]', array[]::bigint[]
-  from generate_series(1, {LAST}) id;
-"""
 
 leavers = iter(range(MENTORS + 1, LAST))
 
@@ -60,8 +48,8 @@ def check_answers_amid(change, route, token):
 
 
 def match_amid_changes():
-    as_coordinator("POST", "/rounds", {"year": 2027})
-    timed("seeding", lambda: run_sql(SEED))
+    # Everyone has two topics, and there are places for four employees in five.
+    seed_full_round(topics="array['a' || id % 40, 'b' || id % 37]", capacity="4")
     token = new_token(LAST)
     if check_answers_amid(record_a_leaver, "matching", token) != 201:
         timed("matching", lambda: as_coordinator("POST", f"{ROUND}/matching"))

@@ -12,6 +12,8 @@ from itertools import count, groupby
 
 COORDINATOR = "the coordinator's token for tests"
 EMPLOYEES, MENTORS = 10_000, 2_000
+LAST = EMPLOYEES + MENTORS  # In a full round, the mentors have the first ids.
+HOURS = [{"day": "mon", "from": 9, "to": 12}]
 
 
 def call(token, method, path, body=None):
@@ -66,6 +68,25 @@ def serving():
 def run_sql(statements):
     psql = ["psql", "-X", "-v", "ON_ERROR_STOP=1", "-c", statements, os.environ["DATABASE_URL"]]
     subprocess.run(psql, check=True, stdout=subprocess.DEVNULL)
+
+
+def seed_full_round(topics, capacity):
+    """Opens 2027 and fills both sides, with no managers or rankings, and everyone free at HOURS.
+
+    Each argument is SQL in terms of a person's `id`. The capacity is only used for mentors.
+    """
+    as_coordinator("POST", "/rounds", {"year": 2027})
+    seed = f"""
+        insert into person (id, name, managers)
+          select id, 'Person ' || id, array[]::bigint[] from generate_series(1, {LAST}) id;
+        select setval('person_id_seq', {LAST});
+        insert into entry (year, side, person_id, capacity, topics, free_hours, ranking)
+          select 2027, case when id <= {MENTORS} then 'mentor' else 'employee' end, id,
+            case when id <= {MENTORS} then {capacity} end, {topics},
+            '{json.dumps(HOURS)}', array[]::bigint[]
+          from generate_series(1, {LAST}) id;
+    """
+    timed("seeding", lambda: run_sql(seed))
 
 
 def new_token(id):

@@ -4,24 +4,18 @@ import time
 from itertools import groupby
 
 from harness import (
-    COORDINATOR, EMPLOYEES, MENTORS, amid, as_coordinator, call, new_token, run_sql, serving, timed,
+    COORDINATOR, LAST, MENTORS, amid, as_coordinator, call, new_token, run_sql, seed_full_round,
+    serving, timed,
 )
 
 FULL = 800  # These mentors have ten places each, which go to the first 8,000 employees.
-READER = EMPLOYEES + MENTORS  # No mentor ever knows this employee's topic.
+READER = LAST  # No mentor ever knows this employee's topic.
 
 # The other 1,200 mentors have two places each, and a topic that nobody wants yet.
-SEED = f"""
-insert into person (id, name, managers)
-  select id, 'Person ' || id, array[]::bigint[] from generate_series(1, {READER}) id;
-insert into entry (year, side, person_id, capacity, topics, free_hours, ranking)
-  select 2027, case when id <= {MENTORS} then 'mentor' else 'employee' end, id,
-    case when id <= {FULL} then 10 when id <= {MENTORS} then 2 end,
-    array[case when id = {READER} then 'zen' when id between {FULL + 1} and {MENTORS} then 'art'
-      else 'sql' end],
-    '[{{"day":"mon","from":9,"to":12}}]', array[]::bigint[]
-  from generate_series(1, {READER}) id;
-"""
+CAPACITY = f"case when id <= {FULL} then 10 else 2 end"
+TOPICS = f"""array[
+  case when id = {READER} then 'zen' when id between {FULL + 1} and {MENTORS} then 'art'
+    else 'sql' end]"""
 
 # A top-up then fills 999 of those mentors, and gives the next one an employee.
 WANT_ART = f"""
@@ -50,8 +44,7 @@ def read_pages(token):
 
 
 def main():
-    as_coordinator("POST", "/rounds", {"year": 2027})
-    timed("seeding", lambda: run_sql(SEED))
+    seed_full_round(TOPICS, CAPACITY)
     timed("matching", lambda: as_coordinator("POST", "/rounds/2027/matching"))
 
     token = new_token(READER)

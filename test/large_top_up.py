@@ -4,26 +4,13 @@ from collections import Counter
 from itertools import takewhile
 
 from harness import (
-    EMPLOYEES, MENTORS, amid, as_coordinator, call, check_refused_once, new_token, run_sql, serving,
-    timed,
+    HOURS, LAST, MENTORS, amid, as_coordinator, call, check_refused_once, new_token,
+    seed_full_round, serving, timed,
 )
 
 LEAVERS = range(1, 201)
-FIDGET = EMPLOYEES + MENTORS  # No mentor knows this employee's topic yet.
-HOURS = [{"day": "mon", "from": 9, "to": 12}]
-
-# There's one place to spare, so the leavers' employees have to wait for new mentors.
-SEED = f"""
-insert into person (id, name, managers)
-  select id, 'Person ' || id, array[]::bigint[] from generate_series(1, {FIDGET}) id;
-select setval('person_id_seq', {FIDGET});
-insert into entry (year, side, person_id, capacity, topics, free_hours, ranking)
-  select 2027, case when id <= {MENTORS} then 'mentor' else 'employee' end, id,
-    case when id <= {MENTORS} then 5 end,
-    case when id = {FIDGET} then array['none'] else array['any', (id % 40)::text] end,
-    '[{{"day":"mon","from":9,"to":12}}]', array[]::bigint[]
-  from generate_series(1, {FIDGET}) id;
-"""
+FIDGET = LAST  # No mentor knows this employee's topic yet.
+TOPICS = f"case when id = {FIDGET} then array['none'] else array['any', (id % 40)::text] end"
 
 
 def add_mentor(expertise, capacity):
@@ -43,8 +30,8 @@ def running_in(outcome):
 
 
 def main():
-    as_coordinator("POST", "/rounds", {"year": 2027})
-    timed("seeding", lambda: run_sql(SEED))
+    # There's one place to spare, so the leavers' employees have to wait for new mentors.
+    seed_full_round(TOPICS, capacity="5")
     yearly = timed("matching", lambda: as_coordinator("POST", "/rounds/2027/matching"))
     assert [person["id"] for person in yearly["unmatched"]] == [FIDGET]
 

@@ -15,11 +15,11 @@ from collections import Counter
 from concurrent.futures import ThreadPoolExecutor
 
 from harness import (
-    EMPLOYEES, MENTORS, amid, as_coordinator, call, check_refused_once, new_token, run_sql, serving,
-    timed,
+    EMPLOYEES, HOURS, LAST, MENTORS, amid, as_coordinator, call, check_refused_once, new_token,
+    run_sql, serving, timed,
 )
 
-FORM = {"goals": ["Go"], "free_hours": [{"day": "mon", "from": 9, "to": 12}]}
+FORM = {"goals": ["Go"], "free_hours": HOURS}
 VACANCIES = 30  # The last employees enter over HTTP.
 
 # TOPIC is SQL for a person's nth topic. The latecomers' topic is a shortage too.
@@ -35,20 +35,20 @@ SEED = f"""
 insert into person (id, name, manager_id, managers)
   select id, repeat('n', 200), nullif(least(id - 1, 50), 0),
     array(select generate_series(least(id - 1, 50), 1, -1))
-  from generate_series(1, {EMPLOYEES + MENTORS}) id;
-select setval('person_id_seq', {EMPLOYEES + MENTORS});
+  from generate_series(1, {LAST}) id;
+select setval('person_id_seq', {LAST});
 insert into entry (year, side, person_id, capacity, topics, free_hours, ranking)
   select 2027, case when id <= {MENTORS} then 'mentor' else 'employee' end, id,
     case when id <= {MENTORS} then 1 end,
     array(select {TOPIC} from generate_series(1, 20) n),
     (select jsonb_agg(jsonb_build_object('day', d, 'from', h, 'to', h + 1))
       from unnest('{{mon,tue,wed,thu,fri,sat,sun}}'::text[]) d, generate_series(0, 23) h),
-    array(select (id + n * 97) % {EMPLOYEES + MENTORS} + 1 from generate_series(1, 100) n)
-  from generate_series(1, {EMPLOYEES + MENTORS - VACANCIES}) id;
+    array(select (id + n * 97) % {LAST} + 1 from generate_series(1, 100) n)
+  from generate_series(1, {LAST - VACANCIES}) id;
 -- The rule on exclusions is about pairs, and there are none yet. It would triple the seeding's time.
 alter table exclusion disable trigger user;
 insert into exclusion (person_id, excluded_id)
-  select id, (id + n * 89) % {EMPLOYEES + MENTORS} + 1 from person, generate_series(1, 100) n;
+  select id, (id + n * 89) % {LAST} + 1 from person, generate_series(1, 100) n;
 alter table exclusion enable trigger user;
 analyze person, entry, exclusion;
 """
