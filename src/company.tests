@@ -1,5 +1,5 @@
 // A plain model of a company, which takes each step on the server too, and then judges its
-// outcomes. It's written from NOTES.md, and calls none of the code that it checks.
+// outcomes. It's written from README.md and NOTES.md, and calls none of the code that it checks.
 import json { Json }
 import random
 import server/scenarios { Reply }

@@ -1,6 +1,6 @@
 // A service that pairs a company's employees with mentors once a year, and tops that up in between.
-// Any number of copies can share the database. NOTES.md lists the rules, and README.md says what
-// makes sure of each.
+// Any number of copies can share the database. README.md and NOTES.md give the rules, and README.md
+// says what makes sure of them.
 
 import cores
 import keys
