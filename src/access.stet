@@ -110,7 +110,8 @@ pub fn reporting_line(me: Member) -> sql.Rows<Person> {
   directory().where("""
     id = {me.id}
       or id in (select unnest(own.managers) from {PersonTable.rows()} own where own.id = {me.id})
-      or id in (select report.id from {PersonTable.rows()} report where {me.id} = any(report.managers))
+      or id in (
+        select report.id from {PersonTable.rows()} report where {me.id} = any(report.managers))
     """)
 }
 
@@ -174,7 +175,8 @@ pub data Entrant is Json, Row { id: Int, name: Text, topics: List<Text> }
 pub fn entrants(year: Int, side: Side) -> sql.Rows<Entrant> {
   """
     select person.id, person.name, stated.topics
-    from {public_entries(year, side)} stated join {PersonTable.rows()} on person.id = stated.person_id
+    from {public_entries(year, side)} stated
+      join {PersonTable.rows()} on person.id = stated.person_id
     """
 }
 

@@ -24,7 +24,8 @@ import ./saving
 import ./top_ups
 import ./yearly
 
-// An outcome is only saved after the check that its draft still holds.
+// An outcome is only saved after the check that its draft still holds, and so is whatever else
+// each kind of matching records with it.
 claim never uses saving.save except [saving.try_save]
 claim before rounds.mark_matched inside saving.try_save { saving.has_checked_draft() }
 claim before holds.release_all inside saving.try_save { saving.has_checked_draft() }

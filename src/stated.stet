@@ -16,7 +16,7 @@ pub data EntryRow is Row {
   capacity: Size?,
 }
 
-// All that shortages need of an entry. They leave out its wishes, which are most of it.
+// All that shortages need of an entry. They don't depend on its wishes, which are most of it.
 pub data TopicsRow is Row { id: Int, topics: List<Text>, capacity: Size? }
 
 pub data Wishes { free_hours: List<Span>, ranking: List<Int> }

@@ -27,11 +27,15 @@ fn match_round(coordinator: Coordinator, year: Year, request: http.Request) -> C
   }
 
   hold = db.transaction(tx => begin(coordinator, edit tx, year))
-  (saved, lists) = matchmaker.draft_until_settled(coordinator, request, year, hold, (tx, draft) => {
-    settle(coordinator, edit tx, year, draft)
-  })
+  (last_draft, lists) = matchmaker.draft_until_settled(
+    coordinator,
+    request,
+    year,
+    hold,
+    (tx, draft) => settle(coordinator, edit tx, year, draft),
+  )
 
-  Created(Outcome.of(lists, saved.shortages))
+  Created(Outcome.of(lists, last_draft.shortages))
 }
 
 fn begin(coordinator: Coordinator, edit tx: Tx, year: Year) -> Hold {
